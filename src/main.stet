@@ -1,0 +1,57 @@
+// guide-star-picker --listen HOST:PORT
+//
+// Answers each request datagram with one reply. It keeps nothing between requests, so a console
+// that hears nothing just asks again.
+
+import cli
+import io
+import net
+import serving
+import tasks
+import ./protocol
+
+// Picks guide stars for a telescope's consoles, over UDP.
+data Options is cli.Cli {
+  listen: net.Address,  // where consoles send their requests
+}
+
+data Datagram { sender: net.Peer, bytes: List<u8> }
+
+// Further requests wait in the socket's buffer, and the system drops what doesn't fit there.
+const max_requests_at_once = 64
+
+fn receive(socket: net.Socket) -> tasks.Next<Datagram> {
+  var bytes = List<u8>()
+  match Udp.receive(socket, edit bytes, protocol.max_request_size) {
+    :ok(_, sender) => :ok(Datagram { sender, bytes })
+    :refused | :timed_out => :not_yet
+    :closed | :canceled | :malformed => :done
+  }
+}
+
+fn answer(socket: net.Socket, datagram: Datagram) {
+  reply = protocol.reply_to(datagram.bytes) else return
+
+  // A reply that can't be sent is like one that's lost on the way.
+  _ = Udp.reply(socket, datagram.sender, reply)
+}
+
+// Returns true if it was told to stop, and false if the socket failed.
+fn serve(socket: net.Socket) -> Bool {
+  tasks.workers<Datagram>(
+    max_tasks: max_requests_at_once,
+    limits: tasks.request_limits,
+    () => receive(socket),
+    datagram => answer(socket, datagram),
+  )
+  tasks.is_canceled()
+}
+
+fn main() -> u8 {
+  options = cli.read<Options>("guide-star-picker") catch e { return cli.report(e) }
+  _serving = serving.begin()
+  socket = net.listen_udp(options.listen.host, options.listen.port)
+  Console.line("listening on {options.listen}")
+  was_told_to_stop = tasks.cancel_when(() => serve(socket), () => { _ = Signal.wait_for_term() })
+  if was_told_to_stop { 0 } else { io.report(1, "the socket failed") }
+}
