@@ -1,0 +1,21 @@
+// A star as the catalog gives it.
+import ./sky { Place, Velocity }
+
+// Only printable ASCII, so that two ids that look the same are the same.
+pub type StarId = Text
+  where 1 <= it.size <= 40 and it.bytes.all(byte => ' ' <= byte <= '~') and it == it.trim(),
+    "must be 1 to 40 printable ASCII characters"
+
+// In thousandths of a magnitude. A larger one is fainter.
+pub type Magnitude = Int where -30_000 <= it <= 40_000
+
+// `place` is where it was at the catalog's epoch.
+pub data Star { id: StarId, magnitude: Magnitude, place: Place, velocity: Velocity }
+
+pub fn Star.place_after(self, days: Int) -> Place {
+  Place {
+    x: @place.x + sky.drift(@velocity.x, days),
+    y: @place.y + sky.drift(@velocity.y, days),
+    z: @place.z + sky.drift(@velocity.z, days),
+  }
+}
