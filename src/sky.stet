@@ -20,6 +20,9 @@ pub type ProperMotion = F64 where -15_000.0 <= it <= 15_000.0
 // Days since the start of 2000, from 1950 to 2100.
 pub type Day = Int where -18_263 <= it <= 36_890
 
+// The days from one Day to another.
+pub type Days = Int where -55_153 <= it <= 55_153
+
 // A Julian year, such as 2016.0.
 pub type Epoch = F64 where 1950.0 <= it <= 2100.0
 
@@ -59,7 +62,7 @@ pub type Speed = Int where -22_000_000 <= it <= 22_000_000
 pub data Velocity { x: Speed, y: Speed, z: Speed }
 
 // Returns how far a star moves along one axis in that many days.
-pub fn drift(speed: Speed, days: Int) -> Mas { speed * days / 365_250 }
+pub fn drift(speed: Speed, days: Days) -> Mas { speed * days / 365_250 }
 
 // A star moves in a straight line, so it slowly rises off the sphere. This is more than the fastest
 // one rises between the first Day and the last.

@@ -11,8 +11,11 @@ pub type Magnitude = Int where -30_000 <= it <= 40_000
 
 // `place` is where it was at the catalog's epoch.
 pub data Star { id: StarId, magnitude: Magnitude, place: Place, velocity: Velocity }
+  where max(place.x.abs(), max(place.y.abs(), place.z.abs())) <= sky.mas_per_radian
 
-pub fn Star.place_after(self, days: Int) -> Place {
+pub fn Star.place_after(self, days: sky.Days) -> Place {
+  claim never panics
+
   Place {
     x: @place.x + sky.drift(@velocity.x, days),
     y: @place.y + sky.drift(@velocity.y, days),

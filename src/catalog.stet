@@ -1,0 +1,127 @@
+// The stars, and the search for those that are near a place on a given day.
+//
+// They're sorted by z, so a search only has to look at one band of declination. Bands of equal
+// height have equal areas, even at the poles.
+import ./sky { Day, Mas, Place }
+import ./star { Star }
+
+pub type Catalog {
+  pub readonly stars: List<Star>,
+  pub readonly epoch: Day,
+  top_speed: sky.Speed,  // of any star, along z
+}
+  claim @stars.all_distinct(star => star.id)
+  claim @stars.sorted((a, b) => a.place.z < b.place.z)
+  claim every star in @stars { star.velocity.z.abs() <= @top_speed }
+  claim @top_speed >= 0
+
+pub data RepeatedId { id: Text }
+
+RepeatedId is Shown {
+  fn text(self) -> LogLine { "two stars have the id {@id}" }
+}
+
+fn check_ids(stars: [Star]) fails RepeatedId {
+  claim succeeds == stars.all_distinct(star => star.id)
+
+  var seen = Set<Text>()
+  for at, star in stars {
+    invariant stars[..at].all_distinct(earlier => earlier.id)
+    invariant every id: Text { seen.has(id) == stars[..at].any(earlier => earlier.id == id) }
+
+    if not seen.add(star.id) { fail RepeatedId { id: star.id } }
+  }
+}
+
+pub fn Catalog.new(take stars: List<Star>, epoch: Day) -> Catalog fails RepeatedId {
+  claim succeeds == (old stars).all_distinct(star => star.id)
+  claim if succeeds {
+    is_permutation(result.stars, old stars) and result.epoch == epoch
+  }
+
+  check_ids(stars)
+  stars.sort_by_int(star => star.place.z)
+  var top_speed = 0
+  for star in stars { top_speed = max(top_speed, star.velocity.z.abs()) }
+
+  Catalog { stars, epoch, top_speed }
+}
+
+pub data Cone { center: Place, radius: Mas } where 0 <= radius <= sky.mas_per_radian
+
+pub fn Cone.has(self, place: Place) -> Bool { place.squared_distance(@center) <= @radius * @radius }
+
+// Returns the stars that are inside the cone on that day.
+pub fn Catalog.search(self, cone: Cone, day: Day) -> List<Star> {
+  // It finds just what a scan of the whole catalog does.
+  claim result == @stars.filter(star => cone.has(star.place_after(day - @epoch)))
+  claim result.all_distinct(star => star.id) by {
+    filter_keeps_distinct(@stars, star => star.id, star => cone.has(star.place_after(day - @epoch)))
+  }
+
+  days = day - @epoch
+
+  // The band is widened by as far as any star can have drifted into it.
+  reach = cone.radius + sky.drift(@top_speed, days.abs())
+  from = @stars.partition_point(star => star.place.z < cone.center.z - reach)
+  to = @stars.partition_point(star => star.place.z <= cone.center.z + reach)
+  prove every star in @stars {
+    if cone.has(star.place_after(days)) { (star.place.z - cone.center.z).abs() <= reach }
+  } by {
+    is_in_band(star, cone, days, @top_speed)
+  }
+
+  proof filter_none(@stars[..from], star => cone.has(star.place_after(days)))
+  proof filter_none(@stars[to..], star => cone.has(star.place_after(days)))
+  prove @stars == @stars[..from] + @stars[from..to] + @stars[to..]
+  proof filter_join(@stars[..from], @stars[from..to], star => cone.has(star.place_after(days)))
+  proof filter_join(
+    @stars[..from] + @stars[from..to],
+    @stars[to..],
+    star => cone.has(star.place_after(days)),
+  )
+  @stars[from..to].filter(star => cone.has(star.place_after(days)))
+}
+
+// A star that ends up in the cone started no further from it than the fastest star can drift.
+proof fn is_in_band(star: Star, cone: Cone, days: sky.Days, top_speed: sky.Speed) {
+  require star.velocity.z.abs() <= top_speed
+  claim if cone.has(star.place_after(days)) {
+    (star.place.z - cone.center.z).abs() <= cone.radius + sky.drift(top_speed, days.abs())
+  }
+
+  prove (star.velocity.z * days).abs() <= top_speed * days.abs()
+  prove sky.drift(star.velocity.z, days).abs() <= sky.drift(top_speed, days.abs())
+
+  place = star.place_after(days)
+  is_within_radius(
+    place.x - cone.center.x,
+    place.y - cone.center.y,
+    place.z - cone.center.z,
+    cone.radius,
+  )
+}
+
+proof fn is_within_radius(x: Int, y: Int, z: Int, radius: Int) {
+  require radius >= 0
+  claim if x * x + y * y + z * z <= radius * radius { z.abs() <= radius }
+
+  prove x * x >= 0 and y * y >= 0
+}
+
+proof fn filter_keeps_distinct<T: Exact, K: Exact>(
+  items: [T],
+  key: fn(T) -> K,
+  keep: fn(T) -> Bool,
+) {
+  require items.all_distinct(key)
+  claim items.filter(keep).all_distinct(key)
+
+  if items.last() is some(last) {
+    earlier = items[..items.size - 1]
+    filter_keeps_distinct(earlier, key, keep)
+    prove identical(items, earlier + [last])
+    filter_join(earlier, [last], keep)
+    distinct_push(earlier.filter(keep), last, key)
+  }
+}
