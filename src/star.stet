@@ -9,6 +9,11 @@ pub type StarId = Text
 // In thousandths of a magnitude. A larger one is fainter.
 pub type Magnitude = Int where -30_000 <= it <= 40_000
 
+// In magnitudes, as people write them.
+pub type RawMagnitude = F64 where -30.0 <= it <= 40.0
+
+pub fn round_magnitude(magnitude: RawMagnitude) -> Magnitude { sky.nearest(magnitude * 1000.0) }
+
 // `place` is where it was at the catalog's epoch.
 pub data Star { id: StarId, magnitude: Magnitude, place: Place, velocity: Velocity }
   where max(place.x.abs(), max(place.y.abs(), place.z.abs())) <= sky.mas_per_radian

@@ -1,0 +1,47 @@
+import system { FakeDisk }
+import ./helpers { star_at }
+
+with Fs, Disk, FileInfo, FileControl = FakeDisk.new()
+
+const header = "id,ra,dec,pmra,pmdec,mag\n"
+
+fn read_text(text: Str) -> Catalog {
+  io.save("stars.csv", text)
+  read("stars.csv", 2016.0)
+}
+
+fn complaint(text: Str) -> Text {
+  _ = read_text(text) catch e { return "{e}" }
+  "none"
+}
+
+test "columns are found by name, and others are ignored" {
+  found = read_text("mag,color,dec,ra,id,pmdec,pmra\r\n10.0002,red,-30,12.5, HD 1 ,-4,3")
+  expect found.stars == [star_at("HD 1", 12.5, -30.0, east: 3.0, north: -4.0)]
+  expect found.epoch == 5844
+}
+
+test "a star with no measured proper motion stays put" {
+  expect read_text("{header}a,1,2,,,10\n").stars == [star_at("a", 1.0, 2.0)]
+}
+
+test "a bad row refuses the file, and is named by its line" {
+  row = each(
+    "b,361,2,0,0,10",
+    "b,1,-90.1,0,0,10",
+    "b,1,2,99999,0,10",
+    "b,1,2,0,0,",
+    "b,1,2,0,0,99.9",
+    "b,NaN,2,0,0,10",
+    ",1,2,0,0,10",
+    "b,1,2,0,0",
+    "\"b,1,2,0,0,10",
+  )
+  expect complaint("{header}a,1,2,0,0,10\n{row}\n").contains("line 3")
+}
+
+test "a file is refused if it lacks a column, has no stars or repeats an id" {
+  expect complaint("id,ra,dec,pm_ra,pmdec,mag\na,1,2,0,0,10\n").contains("pmra")
+  expect complaint(each("", header)) == "there are no stars"
+  expect complaint("{header}a,1,2,0,0,10\na,3,4,0,0,11\n") == "two stars have the id a"
+}
