@@ -68,8 +68,11 @@ pub fn drift(speed: Speed, days: Days) -> Mas { speed * days / 365_250 }
 // one rises between the first Day and the last.
 pub const max_rise: Mas = 27_000
 
+// Two and a half degrees, which is more than any instrument sees.
+type Displacement = Mas where -9_000_000 <= it <= 9_000_000
+
 // A point in a plane, measured from the target.
-pub data Offset { east: Mas, north: Mas }
+pub data Offset { east: Displacement, north: Displacement }
 
 // The sky as it's seen from one direction. At a pole, the right ascension says which way is north.
 pub type View { outward: Vec3<F64>, east: Vec3<F64>, north: Vec3<F64> }
@@ -96,7 +99,7 @@ pub fn View.velocity(self, east: ProperMotion, north: ProperMotion) -> Velocity 
 }
 
 // Projects a place onto the plane that touches the sky at the center, as a telescope does. The
-// place has to be well within 90 degrees of the center.
+// place has to be near enough for an Offset.
 pub fn View.project(self, place: Place) -> Offset {
   vector = place.vector()
   scale = F64(mas_per_radian) / vector.dot(@outward)

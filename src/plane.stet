@@ -1,0 +1,67 @@
+// Exact geometry in the focal plane, in milliarcseconds. The target is at the origin.
+part proofs/plane
+
+import ./sky { Mas, Offset }
+
+pub type Coordinate = Mas where -20_000_000 <= it <= 20_000_000
+pub type Length = Mas where 0 <= it <= 20_000_000
+
+// In the instrument's own axes. When its angle is zero, x points east and y points north.
+pub data Point { x: Coordinate, y: Coordinate }
+
+pub fn Point.dot(self, other: Point) -> Int { @x * other.x + @y * other.y }
+
+pub fn Point.cross(self, other: Point) -> Int { @x * other.y - @y * other.x }
+
+pub fn Point.squared_distance(self, other: Point) -> Int {
+  (@x - other.x) * (@x - other.x) + (@y - other.y) * (@y - other.y)
+}
+
+const one = 1 << 30
+type Ratio = Int where -one <= it <= one
+
+// An angle, as its sine and cosine in units of 1 / `one`.
+pub data Angle { sin: Ratio, cos: Ratio }
+
+pub fn Angle.from_degrees(degrees: F64) -> Angle {
+  radians = degrees.to_radians()
+  Angle { sin: sky.nearest(radians.sin() * F64(one)), cos: sky.nearest(radians.cos() * F64(one)) }
+}
+
+// Returns where a star falls when the instrument's y axis points `angle` east of north.
+pub fn Point.of(offset: Offset, angle: Angle) -> Point {
+  claim never panics
+
+  Point {
+    x: (offset.east * angle.cos - offset.north * angle.sin + one / 2).floor_div(one),
+    y: (offset.east * angle.sin + offset.north * angle.cos + one / 2).floor_div(one),
+  }
+}
+
+// True if the point that's `part / whole` of the way from `from` to `to` is at least `gap` from
+// the origin.
+pub spec fn is_clear_at(from: Point, to: Point, part: Int, whole: Int, gap: Int) -> Bool {
+  x = from.x * whole + (to.x - from.x) * part
+  y = from.y * whole + (to.y - from.y) * part
+  x * x + y * y >= gap * gap * whole * whole
+}
+
+pub spec fn is_clear_all_along(from: Point, to: Point, gap: Int) -> Bool {
+  every whole: Int {
+    every part in 0..=whole { is_clear_at(from, to, part, whole, gap) }
+  }
+}
+
+// Returns whether the line from `from` to `to` stays at least `gap` from the origin.
+pub fn stays_clear(from: Point, to: Point, gap: Length) -> Bool {
+  claim never panics
+  claim result == is_clear_all_along(from, to, gap)
+
+  proof nearest_point_decides(from, to, gap)
+
+  // The nearest point is an end, unless the line passes the origin on its way.
+  if to.dot(to) <= to.dot(from) { return to.dot(to) >= gap * gap }
+  if from.dot(from) <= to.dot(from) { return from.dot(from) >= gap * gap }
+  area = i128(from.cross(to))
+  area * area >= i128(gap * gap) * i128(from.squared_distance(to))
+}
