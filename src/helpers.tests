@@ -1,3 +1,5 @@
+import ./arm { Arm }
+import ./plane { Angle, Point }
 import ./sky { View }
 import ./star { Star }
 
@@ -5,4 +7,19 @@ import ./star { Star }
 pub fn star_at(id: Str, ra: F64, dec: F64, east: F64 = 0.0, north: F64 = 0.0) -> Star {
   view = View(ra, dec)
   Star { id, magnitude: 10_000, place: view.center(), velocity: view.velocity(east, north) }
+}
+
+pub fn arcseconds(x: Int, y: Int) -> Point { Point { x: x * 1000, y: y * 1000 } }
+
+// It comes in from the south when the instrument's angle is zero.
+pub fn sample_arm() -> Arm {
+  Arm {
+    pivot: arcseconds(0, -400),
+    field_radius: 240_000,
+    min_extension: 200_000,
+    max_extension: 600_000,
+    max_swing: Angle.from_degrees(30.0),
+    half_width: 6000,
+    head_radius: 12_000,
+  }
 }
