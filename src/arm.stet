@@ -14,7 +14,7 @@ pub data Arm {
   max_swing: Angle,  // to either side of the line from the pivot to the target
   half_width: Radius,
   head_radius: Radius,
-}
+} where field_radius > 0, half_width >= 500
 
 // Returns where `tip` is as the pivot sees it: how far toward the target, and how far to the side,
 // both times the pivot's distance. The side is positive in the sense that takes x toward y.

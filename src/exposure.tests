@@ -1,0 +1,40 @@
+import random
+import ./helpers { arcseconds, sample_arm }
+
+fn turning(angle: F64, rotation: F64) -> Exposure { Exposure(sample_arm(), angle, rotation, 2000) }
+
+fn offset(east: Int, north: Int) -> Offset { Offset { east: east * 1000, north: north * 1000 } }
+
+test "both ends are checked, with even steps of at most a degree between them" {
+  expect turning(10.0, 0.0).angles == [Angle.from_degrees(10.0)]
+  expect turning(10.0, 1e-9).angles.size == 2
+  expect turning(10.0, -1.5).angles == [10.0, 9.25, 8.5].map(angle => Angle.from_degrees(angle))
+  expect turning(360.0, 360.0).angles.size == 361
+}
+
+test "the arm starts and ends where the star does" {
+  expect turning(0.0, 90.0).start(offset(100, 0)) == arcseconds(100, 0)
+  expect turning(0.0, 90.0).end(offset(100, 0)) == arcseconds(0, 100)
+}
+
+test "a star can be out of reach only in the middle of an exposure" {
+  star = offset(0, -205)
+  expect turning(each(-25.0, 25.0), 0.0).stays_in_reach(sample_arm(), star)
+  expect not turning(-25.0, 50.0).stays_in_reach(sample_arm(), star)
+}
+
+test "the direction of the rotation decides whether a star passes behind the target" {
+  star = offset(100, 0)
+  expect turning(0.0, 180.0).is_ever_shadowed(sample_arm(), star)
+  expect not turning(0.0, -180.0).is_ever_shadowed(sample_arm(), star)
+}
+
+test "even the thinnest arm can't cross the target between two checks" (seed: u32) {
+  arm = Arm { ..sample_arm(), half_width: 500, head_radius: 500 }
+  var rng = random.new(seed)
+  star = offset(0, 1 + rng.below(240))
+
+  // The star is right behind the target when the angle is zero.
+  (before, after) = (rng.float() * 20.0, rng.float() * 20.0)
+  expect Exposure(arm, -before, before + after, 0).is_ever_shadowed(arm, star)
+}
