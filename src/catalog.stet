@@ -94,19 +94,12 @@ proof fn is_in_band(star: Star, cone: Cone, days: sky.Days, top_speed: sky.Speed
   prove sky.drift(star.velocity.z, days).abs() <= sky.drift(top_speed, days.abs())
 
   place = star.place_after(days)
-  is_within_radius(
+  sky.is_within_radius(
     place.x - cone.center.x,
     place.y - cone.center.y,
     place.z - cone.center.z,
     cone.radius,
   )
-}
-
-proof fn is_within_radius(x: Int, y: Int, z: Int, radius: Int) {
-  require radius >= 0
-  claim if x * x + y * y + z * z <= radius * radius { z.abs() <= radius }
-
-  prove x * x >= 0 and y * y >= 0
 }
 
 proof fn filter_keeps_distinct<T: Exact, K: Exact>(

@@ -9,6 +9,17 @@ pub fn star_at(id: Str, ra: F64, dec: F64, east: F64 = 0.0, north: F64 = 0.0) ->
   Star { id, magnitude: 10_000, place: view.center(), velocity: view.velocity(east, north) }
 }
 
+// The tests' target is on the equator, where right ascension wraps.
+pub fn target() -> View { View(0.0, 0.0) }
+
+// Makes a star that's this many arcseconds from the target.
+pub fn star_near(id: Str, east: F64, north: F64, magnitude: F64 = 10.0) -> Star {
+  Star {
+    ..star_at(id, (east / 3600.0).floor_mod(360.0), north / 3600.0),
+    magnitude: star.round_magnitude(magnitude),
+  }
+}
+
 pub fn arcseconds(x: Int, y: Int) -> Point { Point { x: x * 1000, y: y * 1000 } }
 
 // It comes in from the south when the instrument's angle is zero.

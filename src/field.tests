@@ -1,0 +1,35 @@
+import ./helpers { star_at, star_near, target }
+
+const confusion = Confusion { radius: 5000, contrast: 2000 }
+
+fn crowded_ids(stars: [Star], year: F64 = 2000.0) -> List<Text> {
+  field = Field.around(target(), 240_000, Catalog(stars, 0), sky.day_of_epoch(year))
+  field.stars.filter(star => field.is_crowded(star, confusion)).map(star => Text(star.id)).sorted()
+}
+
+test "a star isn't its own neighbor" { expect crowded_ids([star_near("a", 9.0, 9.0)]).is_empty() }
+
+test "a neighbor confuses up to the radius, in any direction" {
+  (east, north) = each((5.0, 0.0), (0.0, 5.0), (0.0, -5.0), (-3.0, 4.0), (0.0, 0.0))
+  expect crowded_ids([star_near("a", 0.0, 0.0), star_near("b", east, north)]) == ["a", "b"]
+  expect crowded_ids([star_near("a", 0.0, 0.0), star_near("b", 3.0, 4.002)]).is_empty()
+}
+
+test "a neighbor that's faint enough doesn't confuse" {
+  expect crowded_ids([star_near("a", 0.0, 0.0), star_near("b", 1.0, 0.0, 12.0)]) == ["b"]
+  expect crowded_ids([star_near("a", 0.0, 0.0), star_near("b", 1.0, 0.0, 11.999)]) == ["a", "b"]
+}
+
+test "a neighbor counts where it has drifted to" {
+  stars = [star_near("a", 0.0, 0.0), star_at("b", 0.0, -0.01, north: 1000.0)]
+  expect crowded_ids(stars, 2000.0).is_empty()
+  expect crowded_ids(stars, 2036.0) == ["a", "b"]
+  expect crowded_ids(stars, 2050.0).is_empty()
+}
+
+test "the fastest star is seen after the longest time, though it has risen off the sphere" {
+  star = star_at("a", 359.4, -0.6, east: 15_000.0, north: 15_000.0)
+  (ra, dec) = star.place_after(55_153).coordinates()
+  field = Field.around(View(ra, dec), 10, Catalog([star], -18_263), 36_890)
+  expect field.stars.map(seen => seen.offset) == [Offset { east: 0, north: 0 }]
+}
