@@ -1,0 +1,60 @@
+import ./catalog { Catalog }
+import ./helpers { sample_arm, star_near, target }
+import ./star { Star }
+
+// The arm comes in from the south at first.
+fn choose_among(stars: [Star], rotation: F64 = 0.0, limit: Size = 5) -> Choice {
+  demands = Demands {
+    arm: sample_arm(),
+    exposure: Exposure(sample_arm(), 0.0, rotation, 2000),
+    faintest: 15_000,
+    confusion: Confusion { radius: 5000, contrast: 2000 },
+  }
+
+  choose(Field.around(target(), 245_000, Catalog(stars, 0), 0), demands, limit)
+}
+
+fn Choice.ids(self) -> List<Text> { @candidates.map(star => Text(star.id)) }
+
+test "the brightest come first, and ties go by id whatever the catalog's order" {
+  stars = [
+    star_near("c", 50.0, 0.0, 11.0),
+    star_near("a", -50.0, 0.0, 12.0),
+    star_near("b", 90.0, 0.0, 11.0),
+    star_near("d", 0.0, -90.0, -1.0),
+  ]
+  expect choose_among(each(copy stars[..], stars.reversed())).ids() == ["d", "b", "c", "a"]
+  expect choose_among(stars, limit: 2).ids() == ["d", "b"]
+}
+
+test "each kind of flaw rules a star out" {
+  choice = choose_among([
+    star_near("the target itself", 0.0, 0.0, 5.0),
+    star_near("behind the target", 0.0, 100.0, 6.0),
+    star_near("too near the pivot", 0.0, -220.0, 7.0),
+    star_near("double A", 100.0, 0.0, 8.0),
+    star_near("double B", 102.0, 0.0, 9.0),
+    star_near("at the limit", -100.0, 0.0, 15.0),
+    star_near("past the limit", -150.0, 0.0, 15.001),
+  ])
+  expect choice.ids() == ["at the limit"]
+  expect choice.flaws
+    == [:shadows_target, :shadows_target, :out_of_reach, :crowded, :crowded, :too_faint]
+}
+
+test "a neighbor counts even if it's too faint to use, or outside the field" {
+  expect choose_among([star_near("a", 100.0, 0.0, 14.5), star_near("b", 101.0, 0.0, 16.0)]).flaws
+    == [:crowded, :too_faint]
+  expect choose_among([star_near("a", 191.0, 143.0), star_near("b", 194.0, 145.0)]).flaws
+    == [:crowded]
+}
+
+test "a star that's only behind the target in the middle of the exposure is ruled out" {
+  stars = [star_near("a", 70.0, 70.0)]
+  expect choose_among(stars, rotation: each(0.0, 30.0, -90.0)).ids() == ["a"]
+  expect choose_among(stars, rotation: 90.0).flaws == [:shadows_target]
+}
+
+test "an empty field has no candidates" {
+  expect choose_among([]) == Choice { candidates: [], flaws: [] }
+}
