@@ -1,4 +1,6 @@
 import ./arm { Arm }
+import ./field { Confusion }
+import ./instrument { Instrument }
 import ./plane { Angle, Point }
 import ./sky { View }
 import ./star { Star }
@@ -33,4 +35,12 @@ pub fn sample_arm() -> Arm {
     half_width: 6000,
     head_radius: 12_000,
   }
+}
+
+pub const instrument_file: Str = embed "../sample/instrument.json"
+
+// What that file describes.
+pub fn sample_instrument() -> Instrument {
+  confusion = Confusion { radius: 5000, contrast: 2000 }
+  Instrument { arm: sample_arm(), clearance: 2000, faintest: 15_000, confusion }
 }
