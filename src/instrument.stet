@@ -4,7 +4,7 @@ import settings
 import ./arm { Arm }
 import ./field { Confusion }
 import ./plane { Angle, Point }
-import ./sky { Mas }
+import ./sky { Mas, to_mas }
 import ./star { Magnitude, RawMagnitude }
 
 // The clearance and a target's radius have to add up to an arm.Radius.
@@ -13,8 +13,6 @@ pub type MarginInArcseconds = F64 where 0.0 <= it <= 1800.0
 
 // `clearance` is kept free of shadow beyond the edge of every target.
 pub data Instrument { arm: Arm, clearance: Margin, faintest: Magnitude, confusion: Confusion }
-
-pub fn to_mas(arcseconds: F64) -> Mas { sky.nearest(arcseconds * 1000.0) }
 
 type Position = F64 where -10_000.0 <= it <= 10_000.0
 type Extension = F64 where 0.0 <= it <= 20_000.0

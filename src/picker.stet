@@ -10,12 +10,16 @@ pub data Demands { arm: Arm, exposure: Exposure, faintest: Magnitude, confusion:
 
 pub type Flaw = too_faint | out_of_reach | shadows_target | crowded
 
+pub spec fn Demands.can_follow(self, star: Sighting) -> Bool {
+  every angle in @exposure.angles {
+    @arm.reaches(Point.of(star.offset, angle))
+      and @arm.casts_no_shadow(Point.of(star.offset, angle), @exposure.clear_radius)
+  }
+}
+
 pub spec fn Demands.are_met(self, star: Sighting, field: Field) -> Bool {
   star.magnitude <= @faintest
-    and (every angle in @exposure.angles { @arm.reaches(Point.of(star.offset, angle)) })
-    and (every angle in @exposure.angles {
-      @arm.casts_no_shadow(Point.of(star.offset, angle), @exposure.clear_radius)
-    })
+    and @can_follow(star)
     and every other in field.stars { not @confusion.confuses(star, other) }
 }
 

@@ -35,6 +35,8 @@ pub fn day_of_date(date: time.Date) -> Day? {
 // Rounds a number that its caller knows to be finite and of a modest size.
 pub fn nearest(x: F64) -> Int { x.round().to_int() else panic("the number is finite") }
 
+pub fn to_mas(arcseconds: F64) -> Mas { nearest(arcseconds * 1000.0) }
+
 // The range leaves room for a star that has drifted off the sphere.
 type Coordinate = Int where -210_000_000 <= it <= 210_000_000
 
