@@ -1,10 +1,21 @@
 // These tests run the real main on a simulated network and clock.
 import server/scenarios { checkpoint, send_sigterm, udp_connect_to, write_bytes }
+import ./helpers { instrument_file }
 
 with scenarios
 
+const stars_file: Str = embed "../sample/stars.csv"
+
+const command_line =
+  "--listen 127.0.0.1:8090 --catalog stars.csv --epoch 2016 --instrument arm.json"
+
 fn with_server(scenario: fn()) {
-  scenarios.run(main, settings: ["--listen", "127.0.0.1:8090"], scenario)
+  scenarios.run(
+    main,
+    settings: command_line.words().list(),
+    files: [("stars.csv", stars_file), ("arm.json", instrument_file)],
+    scenario,
+  )
 }
 
 // Sends a datagram, and returns the reply, which is empty if none came.
@@ -17,9 +28,32 @@ fn pick(id: Str, fields: Str) -> Text { `{"id":"` + id + `","pick":{` + fields +
 
 const exposure = `"ra":0,"dec":-30,"angle":0,"rotation":10`
 
-test "a request is answered under its own id" {
+test "a request is answered under its own id, and the same way if it's repeated" {
   with_server(() => {
-    expect ask("console", pick("a1", exposure)) == `{"id":"a1","candidates":[]}`
+    request = pick("a1", exposure + `,"date":"2027-01-07","limit":1`)
+    reply = ask("console", request)
+    expect reply
+      == `{"id":"a1","answer":{"date":"2027-01-07","checked_angles":11,"candidates":[`
+        + `{"star":"runner","mag":10.300,"ra":359.9630040,"dec":-30.0112849,`
+        + `"start":{"x":-115.329,"y":-40.644,"swing":17.7931211,"extension":377.408},`
+        + `"end":{"x":-106.519,"y":-60.053,"swing":17.3978618,"extension":356.244}}],`
+        + `"rejected":{"too_faint":0,"out_of_reach":1,"shadows_target":2,"crowded":2}}}`
+    expect ask("console", request) == reply
+  })
+}
+
+test "a request with no date is for today" {
+  with_server(() => {
+    expect ask("console", pick("a1", exposure)).contains("\"date\":\"{time.date(Clock.now())}\"")
+  })
+}
+
+test "consoles that ask at once each get their own answer" {
+  with_server(() => {
+    requests = [0, 1, 2].map(i => pick("r{i}", exposure.replace("10", "{i * 90}")))
+    alone = requests.map(request => ask("console", request))
+    together = simulate(only: [], () => tasks.map_index(3, i => ask("console-{i}", requests[i])))
+    expect together == alone and alone.all(reply => reply.contains("candidates"))
   })
 }
 
@@ -30,6 +64,8 @@ test "a bad request is told what's wrong" {
     expect ask("console", pick("a2", `"ra":0,"dec":-30,"angle":0`))
       == `{"id":"a2","error":"pick.rotation: is needed"}`
     expect ask("console", pick("a3", exposure + `,"rotaton":5`)).contains("rotaton")
+    expect ask("console", pick("a4", exposure + `,"date":"2200-01-01"`))
+      == `{"id":"a4","error":"pick.date: must be in the years 1950 to 2100"}`
   })
 }
 
