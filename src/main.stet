@@ -15,6 +15,7 @@ import ./instrument
 import ./observatory { Observatory }
 import ./protocol
 import ./sky
+import ./tokens { Tokens }
 
 // Picks guide stars for a telescope's consoles, over UDP.
 data Options is cli.Cli {
@@ -38,11 +39,13 @@ fn receive(socket: net.Socket) -> tasks.Next<Datagram> {
   }
 }
 
-fn answer(socket: net.Socket, datagram: Datagram, observatory: Observatory) {
+fn answer(socket: net.Socket, datagram: Datagram, tokens: Tokens, observatory: Observatory) {
+  sender = datagram.sender.endpoint() else panic("a sender over UDP has an address")
+  token = tokens.for_address(sender.address)
   today = time.date(Clock.now())
 
   // The work is done on another thread, so that a crowded field doesn't hold up other consoles.
-  computed = cores.compute(() => protocol.reply_to(datagram.bytes, observatory, today))
+  computed = cores.compute(() => protocol.reply_to(datagram.bytes, token, observatory, today))
   some(some(reply)) = computed else return
 
   // A reply that can't be sent is like one that's lost on the way.
@@ -51,11 +54,12 @@ fn answer(socket: net.Socket, datagram: Datagram, observatory: Observatory) {
 
 // Returns true if it was told to stop, and false if the socket failed.
 fn serve(socket: net.Socket, observatory: Observatory) -> Bool {
+  tokens = Tokens()
   tasks.workers<Datagram>(
     max_tasks: max_requests_at_once,
     limits: tasks.request_limits,
     () => receive(socket),
-    datagram => answer(socket, datagram, observatory),
+    datagram => answer(socket, datagram, tokens, observatory),
   )
   tasks.is_canceled()
 }

@@ -1,5 +1,6 @@
 // These tests run the real main on a simulated network and clock.
-import server/scenarios { checkpoint, send_sigterm, udp_connect_to, write_bytes }
+import json
+import server/scenarios { checkpoint, send_sigterm, start, udp_connect_to, write_bytes }
 import ./helpers { instrument_file }
 
 with scenarios
@@ -19,7 +20,7 @@ fn with_server(scenario: fn()) {
 }
 
 // Sends a datagram, and returns the reply, which is empty if none came.
-fn ask(console: Str, request: Str) -> Text {
+fn send(console: Str, request: Str) -> Text {
   udp_connect_to(console, 8090)
   write_bytes(console, request, 1s).bytes().utf8_lossy()
 }
@@ -27,6 +28,29 @@ fn ask(console: Str, request: Str) -> Text {
 fn pick(id: Str, fields: Str) -> Text { `{"id":"` + id + `","pick":{` + fields + "}}" }
 
 const exposure = `"ra":0,"dec":-30,"angle":0,"rotation":10`
+
+fn token_in(reply: Str) -> Text { json.parse(reply).at("token").text() }
+
+fn with_token(request: Str, token: Str) -> Text { `{"token":"` + token + `",` + request[1..] }
+
+// Asks as a console does, by first getting a token.
+fn ask(console: Str, request: Str) -> Text {
+  send(console, with_token(request, token_in(send(console, pick("hello", exposure)))))
+}
+
+test "a request is only answered once it repeats the token, which changes at a restart" {
+  with_server(() => {
+    request = pick("a1", exposure)
+    token = token_in(send("console", request))
+    expect token_in(send("console", with_token(request, "a guess"))) == token
+    expect send("console", with_token(request, token)).contains("candidates")
+
+    send_sigterm()
+    start([])
+    new_token = token_in(send("console", with_token(request, token)))
+    expect send("console", with_token(request, new_token)).contains("candidates")
+  })
+}
 
 test "a request is answered under its own id, and the same way if it's repeated" {
   with_server(() => {
@@ -71,8 +95,9 @@ test "a bad request is told what's wrong" {
 
 test "a datagram that isn't a request gets no reply, even if it's one of our own" {
   with_server(() => {
-    expect ask("console", "hello") == ""
-    expect ask("console", `{"pick":{}}`) == ""
+    expect send("console", "hello") == ""
+    expect send("console", `{"pick":{` + exposure + "}}") == ""
+    expect send("console", send("console", pick("a1", exposure))) == ""
     expect ask("console", ask("console", pick("a1", exposure))) == ""
     expect ask("console", ask("console", pick("a2", ""))) == ""
   })

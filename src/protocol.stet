@@ -8,9 +8,11 @@ pub const max_request_size = 65_535  // No datagram is larger, so none is droppe
 // The console chooses this, and the reply repeats it.
 type RequestId = Text where 1 <= it.size <= 64
 
-data Request is Json { id: RequestId, pick: Pick }
+data Request is Json { id: RequestId, token: Text, pick: Pick }
 
-data Envelope is Json { id: RequestId, pick: json.RawJson }
+data Envelope is Json { id: RequestId, token: Text?, pick: json.RawJson }
+
+data Challenge is Json { id: RequestId, token: Text }
 
 data Refusal is Json { id: RequestId, error: Text }
 
@@ -18,10 +20,7 @@ data Reply is Json { id: RequestId, answer: Answer }
 
 // Returns none if the datagram isn't a request, and then it gets no reply. No reply has a "pick",
 // so two servers can't be tricked into answering each other forever.
-fn request_id(datagram: [u8]) -> RequestId? {
-  envelope = json.decode<Envelope>(datagram) catch _ { return none }
-  envelope.id
-}
+fn open_envelope(datagram: [u8]) -> Envelope? { json.try_decode<Envelope>(try datagram.utf8()) }
 
 // An error can quote a name from the request, which may be of any length.
 const max_error_size = 200
@@ -30,8 +29,12 @@ fn refuse(id: RequestId, error: Str) -> Text {
   json.encode(Refusal { id, error: error.first_bytes(max_error_size) })
 }
 
-pub fn reply_to(datagram: [u8], observatory: Observatory, today: time.Date) -> Text? {
-  id = try request_id(datagram)
+fn answer_request(
+  id: RequestId,
+  datagram: [u8],
+  observatory: Observatory,
+  today: time.Date,
+) -> Text {
   request = json.decode_strict<Request>(datagram, accepts_non_finite: false) catch e {
     return refuse(id, "{e.path}: {e.reason}")
   }
@@ -41,4 +44,20 @@ pub fn reply_to(datagram: [u8], observatory: Observatory, today: time.Date) -> T
   }
 
   json.encode(Reply { id, answer })
+}
+
+// `token` is the one for the sender's address.
+pub fn reply_to(datagram: [u8], token: Str, observatory: Observatory, today: time.Date) -> Text? {
+  // Whoever lacks the token is never sent more than they sent.
+  claim if result is some(reply) and reply.size > datagram.size {
+    open_envelope(datagram) is some(sent) and sent.token is some(given) and given == token
+  }
+
+  envelope = try open_envelope(datagram)
+  if envelope.token == token {
+    return answer_request(envelope.id, datagram, observatory, today)
+  }
+
+  challenge = json.encode(Challenge { id: envelope.id, token })
+  if challenge.size <= datagram.size { challenge } else { none }
 }

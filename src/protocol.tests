@@ -1,0 +1,40 @@
+import ./catalog { Catalog }
+import ./helpers { sample_instrument, star_at }
+import ./star { Star }
+
+const token = "0123456789abcdef"
+
+fn reply_among(stars: [Star], datagram: [u8]) -> Text? {
+  observatory = Observatory { catalog: Catalog(stars, 0), instrument: sample_instrument() }
+  reply_to(datagram, token, observatory, time.date(Moment.epoch()))
+}
+
+test "even the shortest valid request is long enough to be sent its token" (id: RequestId) {
+  request = `{"id":` + json.quote(id) + `,"pick":{"ra":0,"dec":0,"angle":0,"rotation":0}}`
+  expect reply_among([], request) == json.encode(Challenge { id, token })
+}
+
+test "a request that's shorter than its token's datagram gets nothing" {
+  expect reply_among([], `{"id":"a","pick":0}`) is none
+}
+
+test "an error is kept short, whatever it quotes" {
+  request = `{"id":"a","token":"` + token + `","pick":{"` + "é".repeat(20_000) + `":0}}`
+  expect reply_among([], request) is some(reply) and reply.contains("error") and reply.size < 300
+}
+
+test "the longest answer is under 8 KB" {
+  stars = List.filled_by(20, i => {
+    id = `"`.repeat(38) + i.zero_pad(2)
+    Star { ..star_at(id, 359.97, -10.03 + F64(i) * 0.002), magnitude: -20_000 }
+  })
+
+  request = `{"id":"`
+    + `\u0001`.repeat(64)
+    + `","token":"`
+    + token
+    + `","pick":{"ra":0,"dec":-10,"angle":0,"rotation":1,"limit":20}}`
+  expect reply_among(stars, request) is some(reply)
+    and reply.count("start") == 20
+    and reply.size < 8000
+}
