@@ -1,0 +1,86 @@
+#!/usr/bin/env python3
+"""Runs the server on a large catalog with a crowded cluster, and on files that it has to refuse.
+
+Pass a number of stars to try a larger catalog.
+"""
+import random
+import subprocess
+import sys
+import time
+from math import asin, degrees
+
+from support import server
+
+SKY_STARS = int(sys.argv[1]) if len(sys.argv) > 1 else 1_000_000
+CLUSTER_STARS = 100_000
+CLUSTER = dict(ra=201.7, dec=-47.5)
+
+
+def make_stars(rng):
+    # The fastest star that's allowed widens every search.
+    yield "fastest", 10, 0, 15_000, 15_000, 10
+    for i in range(SKY_STARS):
+        dec = degrees(asin(rng.uniform(-1, 1)))
+        yield 4_000_000_000_000_000_000 + i, rng.uniform(0, 360), dec, 5, -5, rng.uniform(8, 16)
+    for i in range(CLUSTER_STARS):
+        ra, dec = CLUSTER["ra"] + rng.uniform(-0.1, 0.1), CLUSTER["dec"] + rng.uniform(-0.07, 0.07)
+        yield f"cluster-{i}", ra, dec, -3, -7, rng.uniform(13, 15)
+
+
+def timed(what, work):
+    start = time.monotonic()
+    result = work()
+    print(f"{what}: {time.monotonic() - start:.3f} s")
+    return result
+
+
+def check_refused(stars, instrument, words):
+    server.write_files(stars, instrument)
+    run = subprocess.run(server.command(), capture_output=True, text=True, timeout=30)
+    assert run.returncode == 2 and words in run.stderr and not run.stdout, run
+
+
+def check_many_consoles(picks):
+    consoles = [server.Console() for _ in picks]
+    alone = [consoles[0].ask(pick) for pick in picks]
+    for console, pick in zip(consoles, picks):
+        console.send(pick)
+    assert [console.receive()["answer"] for console in consoles] == alone
+
+
+def main():
+    rng, instrument = random.Random(1), server.sample_instrument()
+    check_refused([("a", 1, 95, 0, 0, 9)], instrument, "line 2")
+    check_refused([("a", 1, 2, 0, 0, 9)] * 2, instrument, "two stars")
+    check_refused([("a", 1, 2, 0, 0, 9)], dict(instrument, pivot_y=0), "pivot")
+
+    server.write_files(make_stars(rng), instrument)
+    picks = [dict(ra=rng.uniform(0, 360), dec=rng.uniform(-90, 30), angle=0, rotation=30,
+                  date="2027-01-07") for _ in range(1000)]
+    start = time.monotonic()
+    with server.running():
+        print(f"loading: {time.monotonic() - start:.3f} s")
+        console = server.Console()
+        answers = timed("1,000 picks", lambda: [console.ask(pick) for pick in picks])
+        assert any(answer["candidates"] for answer in answers)
+
+        # No star here is usable, so every one of them has to be tried.
+        for rotation in [180, 360]:
+            pick = dict(CLUSTER, angle=0, rotation=rotation, date="2100-12-31", limit=20)
+            answer = timed(f"the cluster, through {rotation} degrees", lambda: console.ask(pick))
+            assert not answer["candidates"] and sum(answer["rejected"].values()) > 70_000
+
+        check_many_consoles(picks[:100])
+
+        # The largest datagram is answered.
+        console.send(picks[0], size=65_507)
+        assert console.receive()["answer"] == answers[0]
+
+        # One address's token is no good from another.
+        stranger = server.Console("127.0.0.2")
+        stranger.token = console.token
+        stranger.send(picks[0])
+        assert "answer" not in stranger.receive()
+
+
+main()

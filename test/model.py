@@ -1,0 +1,169 @@
+#!/usr/bin/env python3
+"""Compares the server's answers with a slow model that scans the whole catalog.
+
+The model shares no method with the server: it uses spherical trigonometry and polar coordinates,
+in floats, where the server uses vectors of integers.
+"""
+import collections
+import datetime
+import random
+from math import atan2, ceil, cos, degrees, hypot, radians, sin, tan
+
+from support import server
+
+TARGETS = [(0, -30), (360, 0), (359.99, 55), (0.02, -72), (266.4, -29),
+           (0, -90), (123, -90), (200, -89.97), (77, 90), (310, 89.99)]
+TOLERANCE = 0.004  # arcseconds
+
+
+def travel(ra, dec, bearing, arcseconds):
+    """Returns where a great circle leads. The bearing is in radians east of north."""
+    d, dec = radians(arcseconds / 3600), radians(dec)
+    x = cos(dec) * cos(d) - sin(dec) * sin(d) * cos(bearing)
+    y = sin(d) * sin(bearing)
+    z = sin(dec) * cos(d) + cos(dec) * sin(d) * cos(bearing)
+    return (ra + degrees(atan2(y, x))) % 360, degrees(atan2(z, hypot(x, y)))
+
+
+def course(start, end):
+    """Returns the bearing and the distance, both in radians."""
+    ra, a, b = radians(end[0] - start[0]), radians(start[1]), radians(end[1])
+    east, north = cos(b) * sin(ra), cos(a) * sin(b) - sin(a) * cos(b) * cos(ra)
+    return atan2(east, north), atan2(hypot(east, north), sin(a) * sin(b) + cos(a) * cos(b) * cos(ra))
+
+
+def separation(start, end):
+    return degrees(course(start, end)[1]) * 3600
+
+
+def make_stars(rng):
+    stars = []
+    for ra, dec in TARGETS:
+        for _ in range(120):
+            place = travel(ra, dec, rng.uniform(0, 7), 400 * rng.random() ** 0.5)
+            speed = rng.choice([20, 20, 500, 10000])
+            motion = rng.uniform(-speed, speed), rng.uniform(-speed, speed)
+            stars.append((f"s{len(stars)}", *place, *motion, rng.randrange(80, 170) / 10))
+            if rng.random() < 0.3:
+                place = travel(*place, rng.uniform(0, 7), rng.uniform(0, 9))
+                stars.append((f"s{len(stars)}", *place, *motion, rng.randrange(80, 190) / 10))
+    return stars
+
+
+def drifted(stars, date):
+    years = (date - datetime.date(server.EPOCH, 1, 1)).days / 365.25
+    return [(mag, id, travel(ra, dec, atan2(east, north), hypot(east, north) / 1000 * years))
+            for id, ra, dec, east, north, mag in stars]
+
+
+def tip_at(pick, place, angle):
+    bearing, distance = course((pick["ra"], pick["dec"]), place)
+    radius = degrees(tan(distance)) * 3600
+    return radius * sin(bearing - radians(angle)), radius * cos(bearing - radians(angle))
+
+
+def home_heading(arm):
+    return atan2(-arm["pivot_y"], -arm["pivot_x"])
+
+
+def pose_at(arm, tip):
+    x, y = tip[0] - arm["pivot_x"], tip[1] - arm["pivot_y"]
+    return (degrees(atan2(y, x) - home_heading(arm)) + 180) % 360 - 180, hypot(x, y)
+
+
+def reaches(arm, tip):
+    swing, extension = pose_at(arm, tip)
+    return abs(swing) <= arm["max_swing"] and arm["min_extension"] <= extension <= arm["max_extension"]
+
+
+def room(arm, tip):
+    """Returns how far the nearest edge of the arm or its head is from the target's center."""
+    swing, extension = pose_at(arm, tip)
+    pivot = hypot(arm["pivot_x"], arm["pivot_y"])
+    passes = extension > pivot * cos(radians(swing))
+    shaft = pivot * abs(sin(radians(swing))) if passes else hypot(*tip)
+    return min(shaft - arm["arm_width"] / 2, hypot(*tip) - arm["head_radius"])
+
+
+def tips_along(pick, place, steps):
+    return [tip_at(pick, place, pick["angle"] + pick["rotation"] * i / max(steps, 1))
+            for i in range(steps + 1)]
+
+
+def flaw(arm, pick, star, sky):
+    mag, id, place = star
+    tips = tips_along(pick, place, ceil(abs(pick["rotation"])))
+    if mag > min(pick["faintest"], arm["faintest"]):
+        return "too_faint"
+    if not all(reaches(arm, tip) for tip in tips):
+        return "out_of_reach"
+    if any(room(arm, tip) < arm["clearance"] + pick["target_radius"] for tip in tips):
+        return "shadows_target"
+    if any(other_id != id and round(other_mag - mag, 3) < arm["neighbor_contrast"]
+           and separation(place, other_place) <= arm["neighbor_radius"]
+           for other_mag, other_id, other_place in sky):
+        return "crowded"
+
+
+def expected(arm, pick, sky):
+    chosen, rejected = [], collections.Counter()
+    for star in sorted(sky):
+        if separation((pick["ra"], pick["dec"]), star[2]) > arm["field_radius"]:
+            continue
+        if len(chosen) == pick["limit"]:
+            break
+        if reason := flaw(arm, pick, star, sky):
+            rejected[reason] += 1
+        else:
+            chosen.append(star)
+    return chosen, rejected
+
+
+def check_candidate(arm, pick, candidate, star):
+    mag, _, place = star
+    assert candidate["mag"] == mag
+    assert separation((candidate["ra"], candidate["dec"]), place) < TOLERANCE
+
+    # Drive the arm to each pose, and see that its head is on the star.
+    for pose, tip in zip([candidate["start"], candidate["end"]], tips_along(pick, place, 1)):
+        heading = home_heading(arm) + radians(pose["swing"])
+        x = arm["pivot_x"] + pose["extension"] * cos(heading)
+        y = arm["pivot_y"] + pose["extension"] * sin(heading)
+        assert hypot(x - tip[0], y - tip[1]) < TOLERANCE
+        assert hypot(pose["x"] - tip[0], pose["y"] - tip[1]) < TOLERANCE
+
+    # The target is clear between the checked angles too.
+    for tip in tips_along(pick, place, 3 * ceil(abs(pick["rotation"])) + 1):
+        assert room(arm, tip) > arm["clearance"] + pick["target_radius"] - TOLERANCE
+
+
+def random_pick(rng, ra, dec):
+    return dict(ra=ra, dec=dec, angle=rng.uniform(-360, 360),
+                rotation=rng.choice([0, 15, 60, 360]) * rng.uniform(-1, 1),
+                date=f"{rng.randrange(1990, 2050)}-06-15", target_radius=rng.choice([0, 3, 40]),
+                faintest=rng.choice([11, 15, 20]), limit=rng.choice([1, 5, 20, 20]))
+
+
+def main():
+    rng = random.Random(1)
+    stars, seen = make_stars(rng), collections.Counter()
+    sample = server.sample_instrument()
+    for arm in [sample, dict(sample, pivot_x=310, pivot_y=220, max_swing=25, neighbor_radius=8)]:
+        server.write_files(stars, arm)
+        with server.running():
+            console = server.Console()
+            for pick in [random_pick(rng, *target) for target in TARGETS * 10]:
+                answer = console.ask(pick)
+                sky = drifted(stars, datetime.date.fromisoformat(pick["date"]))
+                chosen, rejected = expected(arm, pick, sky)
+                assert [c["star"] for c in answer["candidates"]] == [s[1] for s in chosen], pick
+                assert +collections.Counter(answer["rejected"]) == rejected, pick
+                for candidate, star in zip(answer["candidates"], chosen):
+                    check_candidate(arm, pick, candidate, star)
+                seen.update(rejected, chosen=len(chosen))
+
+    assert len(seen) == 5 and min(seen.values()) > 300, f"some outcome was hardly tried: {seen}"
+    print(dict(seen))
+
+
+main()
