@@ -29,7 +29,8 @@ pub type Epoch = F64 where 1950.0 <= it <= 2100.0
 pub fn day_of_epoch(epoch: Epoch) -> Day { Day(nearest((epoch - 2000.0) * 365.25)) }
 
 pub fn day_of_date(date: time.Date) -> Day? {
-  Day.of(time.days_between(time.Date.of(2000, 1, 1) else panic("that's a date"), date))
+  if not (1950 <= date.year <= 2100) { return none }
+  Day(time.days_between(time.Date.of(2000, 1, 1) else panic("that's a date"), date))
 }
 
 // Rounds a number that its caller knows to be finite and of a modest size.

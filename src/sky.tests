@@ -42,5 +42,5 @@ test "dates and epochs count the same days, from 1950 to 2100" {
   expect day_of("2016-01-01") == day_of_epoch(2016.0)
   expect day_of("1950-01-01") == -18_262 and day_of_epoch(1950.0) == -18_263
   expect day_of("2100-12-31") == 36_889 and day_of_epoch(2100.0) == 36_525
-  expect day_of("1949-12-01") is none and day_of("9999-01-01") is none
+  expect day_of(each("1949-12-01", "1949-12-31", "2101-01-01", "9999-01-01")) is none
 }
