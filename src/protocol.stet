@@ -5,8 +5,8 @@ import ./observatory { Answer, DateOutOfRange, Observatory, Pick }
 
 pub const max_request_size = 65_535  // No datagram is larger, so none is dropped for its size.
 
-// The console chooses this, and the reply repeats it.
-type RequestId = Text where 1 <= it.size <= 64
+// The console chooses this, which is any short JSON value, and the reply repeats it exactly.
+type RequestId = json.RawJson where it.text().size <= 100
 
 data Request is Json { id: RequestId, token: Text, pick: Pick }
 

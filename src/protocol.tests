@@ -9,9 +9,15 @@ fn reply_among(stars: [Star], datagram: [u8]) -> Text? {
   reply_to(datagram, token, observatory, time.date(Moment.epoch()))
 }
 
-test "even the shortest valid request is long enough to be sent its token" (id: RequestId) {
-  request = `{"id":` + json.quote(id) + `,"pick":{"ra":0,"dec":0,"angle":0,"rotation":0}}`
-  expect reply_among([], request) == json.encode(Challenge { id, token })
+test "even the shortest valid request is long enough to be sent its token" (name: Text, n: Int) {
+  id = each(json.quote(name.first_bytes(16)), "{n}", json.quote("a".repeat(98)))
+  request = `{"id":` + id + `,"pick":{"ra":0,"dec":0,"angle":0,"rotation":0}}`
+  expect reply_among([], request) == `{"id":` + id + `,"token":"` + token + `"}`
+}
+
+test "a request whose id is too long to repeat gets nothing" {
+  id = json.quote("a".repeat(99))
+  expect reply_among([], `{"id":` + id + `,"pick":{"ra":0,"dec":0,"angle":0,"rotation":0}}`) is none
 }
 
 test "a request that's shorter than its token's datagram gets nothing" {
@@ -30,7 +36,7 @@ test "the longest answer is under 8 KB" {
   })
 
   request = `{"id":"`
-    + `\u0001`.repeat(64)
+    + "a".repeat(98)
     + `","token":"`
     + token
     + `","pick":{"ra":0,"dec":-10,"angle":0,"rotation":1,"limit":20}}`
