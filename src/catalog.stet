@@ -2,6 +2,8 @@
 //
 // They're sorted by z, so a search only has to look at one band of declination. Bands of equal
 // height have equal areas, even at the poles.
+part proofs/catalog
+
 import ./sky { Day, Mas, Place }
 import ./star { Star }
 
@@ -81,40 +83,4 @@ pub fn Catalog.search(self, cone: Cone, day: Day) -> List<Star> {
     star => cone.has(star.place_after(days)),
   )
   @stars[from..to].filter(star => cone.has(star.place_after(days)))
-}
-
-// A star that ends up in the cone started no further from it than the fastest star can drift.
-proof fn is_in_band(star: Star, cone: Cone, days: sky.Days, top_speed: sky.Speed) {
-  require star.velocity.z.abs() <= top_speed
-  claim if cone.has(star.place_after(days)) {
-    (star.place.z - cone.center.z).abs() <= cone.radius + sky.drift(top_speed, days.abs())
-  }
-
-  prove (star.velocity.z * days).abs() <= top_speed * days.abs()
-  prove sky.drift(star.velocity.z, days).abs() <= sky.drift(top_speed, days.abs())
-
-  place = star.place_after(days)
-  sky.is_within_radius(
-    place.x - cone.center.x,
-    place.y - cone.center.y,
-    place.z - cone.center.z,
-    cone.radius,
-  )
-}
-
-proof fn filter_keeps_distinct<T: Exact, K: Exact>(
-  items: [T],
-  key: fn(T) -> K,
-  keep: fn(T) -> Bool,
-) {
-  require items.all_distinct(key)
-  claim items.filter(keep).all_distinct(key)
-
-  if items.last() is some(last) {
-    earlier = items[..items.size - 1]
-    filter_keeps_distinct(earlier, key, keep)
-    prove identical(items, earlier + [last])
-    filter_join(earlier, [last], keep)
-    distinct_push(earlier.filter(keep), last, key)
-  }
 }
