@@ -75,12 +75,5 @@ pub fn Catalog.search(self, cone: Cone, day: Day) -> List<Star> {
 
   proof filter_none(@stars[..from], star => cone.has(star.place_after(days)))
   proof filter_none(@stars[to..], star => cone.has(star.place_after(days)))
-  prove @stars == @stars[..from] + @stars[from..to] + @stars[to..]
-  proof filter_join(@stars[..from], @stars[from..to], star => cone.has(star.place_after(days)))
-  proof filter_join(
-    @stars[..from] + @stars[from..to],
-    @stars[to..],
-    star => cone.has(star.place_after(days)),
-  )
   @stars[from..to].filter(star => cone.has(star.place_after(days)))
 }

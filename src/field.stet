@@ -41,19 +41,6 @@ pub fn Field.is_crowded(self, star: Sighting, confusion: Confusion) -> Bool {
   claim never panics
   claim result == @stars.any(other => confusion.confuses(star, other))
 
-  prove every other in @stars {
-    if confusion.confuses(star, other) {
-      (other.offset.north - star.offset.north).abs() <= confusion.radius
-    }
-  } by {
-    sky.is_within_radius(
-      other.offset.east - star.offset.east,
-      0,
-      other.offset.north - star.offset.north,
-      confusion.radius,
-    )
-  }
-
   from = @stars.partition_point(other => other.offset.north < star.offset.north - confusion.radius)
   to = @stars.partition_point(other => other.offset.north <= star.offset.north + confusion.radius)
   @stars[from..to].any(other => confusion.confuses(star, other))

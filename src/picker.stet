@@ -83,7 +83,6 @@ pub fn choose(field: Field, demands: Demands, limit: Size) -> Choice {
   ranked = rank(field, demands.arm)
   var candidates = List<Sighting>(), flaws = List<Flaw>()
   for at, star in ranked {
-    invariant candidates.size <= limit
     invariant every listed in candidates {
       ranked[..at].has(listed) and demands.are_met(listed, field)
     }
@@ -91,9 +90,6 @@ pub fn choose(field: Field, demands: Demands, limit: Size) -> Choice {
     invariant every seen in ranked[..at] {
       if demands.are_met(seen, field) { candidates.has(seen) }
     }
-
-    invariant candidates.all_distinct(listed => listed.id)
-    invariant candidates.sorted((a, b) => a.magnitude < b.magnitude)
 
     if candidates.size == limit { break }
     if demands.flaw(star, field) is some(flaw) { flaws.push(flaw) } else { candidates.push(star) }

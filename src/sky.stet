@@ -51,14 +51,6 @@ pub fn Place.squared_distance(self, other: Place) -> Int {
   x * x + y * y + z * z
 }
 
-// A point that's within a radius is within it along one axis too.
-pub proof fn is_within_radius(x: Int, y: Int, z: Int, radius: Int) {
-  require radius >= 0
-  claim if x * x + y * y + z * z <= radius * radius { z.abs() <= radius }
-
-  prove x * x >= 0 and y * y >= 0
-}
-
 fn Place.vector(self) -> Vec3<F64> { vec3(F64(@x), F64(@y), F64(@z)) }
 
 // Returns the right ascension and the declination, in degrees.

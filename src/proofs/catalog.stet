@@ -7,16 +7,19 @@ proof fn is_in_band(star: Star, cone: Cone, days: sky.Days, top_speed: sky.Speed
     (star.place.z - cone.center.z).abs() <= cone.radius + sky.drift(top_speed, days.abs())
   }
 
-  prove (star.velocity.z * days).abs() <= top_speed * days.abs()
-  prove sky.drift(star.velocity.z, days).abs() <= sky.drift(top_speed, days.abs())
-
   place = star.place_after(days)
-  sky.is_within_radius(
+  is_within_radius(
     place.x - cone.center.x,
     place.y - cone.center.y,
     place.z - cone.center.z,
     cone.radius,
   )
+}
+
+// A point that's within a radius is within it along one axis too.
+proof fn is_within_radius(x: Int, y: Int, z: Int, radius: Int) {
+  require radius >= 0
+  claim if x * x + y * y + z * z <= radius * radius { z.abs() <= radius }
 }
 
 proof fn filter_keeps_distinct<T: Exact, K: Exact>(
@@ -30,8 +33,6 @@ proof fn filter_keeps_distinct<T: Exact, K: Exact>(
   if items.last() is some(last) {
     earlier = items[..items.size - 1]
     filter_keeps_distinct(earlier, key, keep)
-    prove identical(items, earlier + [last])
-    filter_join(earlier, [last], keep)
     distinct_push(earlier.filter(keep), last, key)
   }
 }

@@ -14,16 +14,14 @@ proof fn no_point_is_nearer(a: Int, b: Int, c: Int, g: Int, u: Int, v: Int) {
   require u >= 0, v >= 0, a - 2 * b + c >= 0, is_nearest_clear(a, b, c, g)
   claim weighted(a, b, c, u, v) >= g * (u + v) * (u + v)
 
-  if c <= b or a <= b {
-    prove a >= g and b >= g and c >= g
-    prove (a - g) * (u * u) >= 0 and (b - g) * (u * v) >= 0 and (c - g) * (v * v) >= 0
-  } else {
+  if c > b and a > b {
     length = a - 2 * b + c
     along = (a - b) * u - (c - b) * v
+
+    // This is Pythagoras: a distance has one part along the line, and one across it.
     prove length * weighted(a, b, c, u, v) == along * along + (a * c - b * b) * ((u + v) * (u + v))
     prove along * along >= 0
     prove (a * c - b * b) * ((u + v) * (u + v)) >= g * length * ((u + v) * (u + v))
-    prove length * (weighted(a, b, c, u, v) - g * (u + v) * (u + v)) >= 0
   }
 }
 
@@ -36,8 +34,6 @@ proof fn as_weights(from: Point, to: Point, part: Int, whole: Int, gap: Int) {
 proof fn nearest_point_is_inside(a: Int, b: Int, c: Int, g: Int) {
   require c > b, a > b, a * c - b * b < g * (a - 2 * b + c)
   claim weighted(a, b, c, c - b, a - b) < g * (a - 2 * b + c) * (a - 2 * b + c)
-
-  prove weighted(a, b, c, c - b, a - b) == (a * c - b * b) * (a - 2 * b + c)
 }
 
 proof fn nearest_point_decides(from: Point, to: Point, gap: Length) {
@@ -47,14 +43,11 @@ proof fn nearest_point_decides(from: Point, to: Point, gap: Length) {
   claim from.squared_distance(to) == from.dot(from) - 2 * to.dot(from) + to.dot(to)
 
   (a, b, c) = (from.dot(from), to.dot(from), to.dot(to))
-  prove from.squared_distance(to) == a - 2 * b + c
-  prove from.squared_distance(to) >= 0
   if is_nearest_clear(a, b, c, gap * gap) {
     prove every whole: Int {
       every part in 0..=whole { is_clear_at(from, to, part, whole, gap) }
     } by {
       no_point_is_nearer(a, b, c, gap * gap, whole - part, part)
-      as_weights(from, to, part, whole, gap)
     }
   } else if c <= b {
     prove not is_clear_at(from, to, 1, 1, gap)
@@ -63,6 +56,8 @@ proof fn nearest_point_decides(from: Point, to: Point, gap: Length) {
   } else {
     nearest_point_is_inside(a, b, c, gap * gap)
     as_weights(from, to, a - b, a - 2 * b + c, gap)
+
+    // This point is the foot of the perpendicular from the origin.
     prove not is_clear_at(from, to, a - b, a - 2 * b + c, gap)
   }
 }
