@@ -18,3 +18,21 @@ SPEC.md is a brief, so these were decided without the observatory.
 4. No star is listed twice.
 5. I'm never offered a star that's too faint, or that the camera could confuse with a neighbor.
 6. I get the brightest usable stars, in order, and none is left out while the list has room.
+
+## Other rules
+- Stars of equal magnitude, to a thousandth, are ranked by id, compared as text.
+- The steps between checked angles are less than a degree if the arm is thin enough to cross the
+  target within one.
+- An arm that just touches the edge of the clearance doesn't shadow the target.
+- A neighbor counts even if it's too faint to guide on, or outside the field.
+- A star with a blank proper motion is taken not to move, and can be offered.
+- Stars are moved to noon UTC of the date.
+- At a pole, north is the direction in which the declination would grow along the request's `ra`.
+- The server won't start, and exits with 2, if the catalog is empty, repeats an id or has any bad row,
+  or if the instrument's file is incomplete or impossible. Both are read only at the start.
+- A star's id is 1 to 40 printable ASCII characters, its magnitude is -30 to 40, and each part of its
+  proper motion is at most 15,000 mas a year. Other columns are ignored.
+- An unknown field in a request is an error, so that a misspelled `target_radius` isn't ignored.
+- Until a request has the right token, it gets no error message, and no reply at all if it's shorter
+  than the token's would be.
+- Requests that are in progress when the server stops get no reply.

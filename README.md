@@ -1,4 +1,122 @@
 # Guide Star Picker
 
 A UDP server that picks stars which a telescope's guiding arm can reach throughout an exposure,
-without shadowing the object being studied.
+without shadowing the object being studied. It searches your catalog, moves each star to where it is
+on the night, rejects those that are too faint or have a confusing neighbor, and returns the
+brightest of the rest with positions for the arm.
+
+## Running it
+
+    stet build
+    tmp/main --listen 127.0.0.1:7400 --catalog sample/stars.csv --epoch 2016.0 \
+      --instrument sample/instrument.json
+
+This is a whole console, in Python:
+
+```python
+import json, socket
+
+server = socket.socket(socket.AF_INET, socket.SOCK_DGRAM)
+server.settimeout(2)
+server.connect(("127.0.0.1", 7400))
+
+def send(request):
+    server.send(json.dumps(request).encode())
+    return json.loads(server.recv(8192))
+
+request = {"id": 1, "pick": {"ra": 0, "dec": -30, "angle": 0, "rotation": 10,
+                             "date": "2027-01-07", "limit": 1}}
+reply = send(request)
+if "token" in reply:
+    reply = send(request | {"token": reply["token"]})
+print(json.dumps(reply))
+```
+
+```json
+{"id": 1, "answer": {"date": "2027-01-07", "checked_angles": 11,
+  "candidates": [{"star": "runner", "mag": 10.3, "ra": 359.963004, "dec": -30.0112849,
+    "start": {"x": -115.329, "y": -40.644, "swing": 17.7931211, "extension": 377.408},
+    "end": {"x": -106.519, "y": -60.053, "swing": 17.3978618, "extension": 356.244}}],
+  "rejected": {"too_faint": 0, "out_of_reach": 1, "shadows_target": 2, "crowded": 2}}}
+```
+
+## The protocol
+
+Each message is one JSON object in one datagram. Angles are in degrees, and lengths in arcseconds of
+sky. A request has an `id`, which is any JSON value of up to 100 bytes, a `token` and a `pick`:
+
+| In `pick` | |
+|-|-|
+| `ra`, `dec` | The target, in the catalog's frame |
+| `angle` | Where the instrument's y axis points at the start, east of north (-360 to 360) |
+| `rotation` | How much `angle` grows during the exposure (-360 to 360) |
+| `date` | Optional: the day, in 1950 to 2100. The default is today, in UTC |
+| `target_radius` | Optional: the target's size, up to 1800. The default is 0 |
+| `faintest` | Optional: a magnitude limit, if it's to be stricter than the camera's |
+| `limit` | Optional: the most candidates to list, 1 to 20. The default is 5 |
+
+The reply repeats the `id`, and has one of these:
+
+- **`token`:** send the request again with this in it. It's good for your IP address until the server
+  restarts. It stops a forged sender from aiming answers at someone else, and isn't a password.
+- **`error`:** what's wrong with the request.
+- **`answer`:** the `candidates`, brightest first, each with its place on that date and the arm's pose
+  at the `start` and `end` of the exposure. `rejected` counts the stars in the field that were passed
+  over before the list was full, each under the first of those four reasons that applied.
+
+Anything without an `id` and a `pick` gets no reply. If a reply is lost, ask again.
+
+## The catalog
+
+It's a CSV file with the columns `id`, `ra`, `dec`, `pmra`, `pmdec` and `mag`, in any order. Proper
+motions are in milliarcseconds a year, and `pmra` includes the factor cos(dec), as Gaia's does.
+`--epoch` is the year that the positions are for. Ten million stars took 9 s and 1.9 GB to load, and
+then a pick took under a millisecond, or 0.2 s in a cluster of 100,000 stars with none usable.
+
+## The instrument
+
+The target is at the origin of the instrument's axes, which turn about it. At an `angle` of zero, x
+points east and y north. A straight arm swings about a pivot outside the field, and slides in and out
+to put its round head on a star. Its `swing` is zero when it points at the target, and grows in the
+sense that takes x toward y. Its `extension` is from the pivot to the center of the head.
+
+| In the file | |
+|-|-|
+| `field_radius` | How far from the target a star can be used, up to 3600 |
+| `pivot_x`, `pivot_y` | Where the pivot is |
+| `min_extension`, `max_extension`, `max_swing` | The arm's travel, with the swing to either side |
+| `arm_width`, `head_radius` | The size of its shadow, including any blur |
+| `clearance` | How much beyond the target's radius has to stay out of shadow |
+| `faintest` | The faintest magnitude that the camera can guide on |
+| `neighbor_radius`, `neighbor_contrast` | A neighbor this close confuses the camera, unless it's at least this many magnitudes fainter |
+
+## What's proved, and what's only tested
+
+Positions are rounded to whole milliarcseconds, and the proofs are about those. It's proved that:
+
+- A search finds exactly the stars that a scan of the whole catalog finds, wherever it's centered and
+  on any date.
+- At each checked angle, every candidate is within the field and the arm's range of extension, and
+  passes the test of its swing. No point of the arm or its head is within the target's radius plus
+  the clearance. The same holds of the start and end positions in the answer.
+- No star is listed twice in an answer.
+- No candidate is too faint, or has a confusing neighbor among the stars that the search found.
+- Candidates are chosen brightest first. A usable star that the search found in the field is only
+  left out of a full list of stars that are at least as bright.
+- The reply to a request without the right token is never larger than the request.
+
+These are only tested: the trigonometry (from coordinates to positions, and the arm's swing and its
+limit), the formula for drift, which angles are checked, that the search is wide enough for the field
+and its neighbors, and the files, JSON and sockets. So is that the arm can't cross the target between
+two checked angles. test/model.py compares the built server's answers with an independent model, at
+both poles and where right ascension wraps, and test/load.py runs it on a million stars.
+
+Reach isn't checked between the checked angles, where a star can stray a few hundredths of an
+arcsecond past the sample arm's limits, so set them a little inside the hard stops. Parallax, radial
+velocity, refraction, aberration and optical distortion aren't modeled.
+
+## The source
+
+A request goes from src/main.stet through protocol (datagrams) and observatory (units) to picker,
+which draws on field (neighbors), catalog (the search), exposure (angles) and arm. The geometry is in
+sky and plane.
