@@ -99,17 +99,18 @@ Positions are rounded to whole milliarcseconds, and the proofs are about those. 
 - At each checked angle, every candidate is within the field and the arm's range of extension, and
   passes the test of its swing. No point of the arm or its head is within the target's radius plus
   the clearance. The same holds of the start and end positions in the answer.
-- No star is listed twice in an answer.
+- An answer lists no star twice, lists the brightest first, and keeps to the `limit`.
 - No candidate is too faint, or has a confusing neighbor among the stars that the search found.
-- Candidates are chosen brightest first. A usable star that the search found in the field is only
-  left out of a full list of stars that are at least as bright.
+- A usable star that the search found in the field is only left out of a full list of stars that are
+  at least as bright.
 - The reply to a request without the right token is never larger than the request.
 
 These are only tested: the trigonometry (from coordinates to positions, and the arm's swing and its
-limit), the formula for drift, which angles are checked, that the search is wide enough for the field
-and its neighbors, and the files, JSON and sockets. So is that the arm can't cross the target between
-two checked angles. test/model.py compares the built server's answers with an independent model, at
-both poles and where right ascension wraps, and test/load.py runs it on a million stars.
+limit), the formula for drift, which angles are checked, that the search is made around the right
+place and wide enough for the field and its neighbors, that the answer lists just the stars that were
+chosen, and the files, JSON and sockets. So is that the arm can't cross the target between two
+checked angles. test/model.py compares the built server's answers with an independent model, at both
+poles and where right ascension wraps, and test/load.py runs it on a million stars.
 
 Reach isn't checked between the checked angles, where a star can stray a few hundredths of an
 arcsecond past the sample arm's limits, so set them a little inside the hard stops. Parallax, radial

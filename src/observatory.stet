@@ -93,6 +93,7 @@ fn Rejected.of(flaws: [Flaw]) -> Rejected {
 fn Pick.demands(self, instrument: Instrument) -> Demands {
   claim result.arm == instrument.arm and result.confusion == instrument.confusion
   claim result.faintest <= instrument.faintest
+  claim if @faintest is some(asked) { result.faintest <= star.round_magnitude(asked) }
   claim result.exposure.clear_radius == instrument.clearance + sky.to_mas(@target_radius)
 
   clear_radius = instrument.clearance + sky.to_mas(@target_radius)
@@ -119,6 +120,8 @@ pub spec fn Pose.is_safe(self, arm: Arm, clear_radius: Int) -> Bool {
 
 pub fn Observatory.answer(self, pick: Pick, today: time.Date) -> Answer fails DateOutOfRange {
   claim if succeeds { result.candidates.all_distinct(candidate => candidate.star) }
+  claim if succeeds { result.candidates.size <= pick.limit }
+  claim if succeeds { result.candidates.sorted((a, b) => a.mag < b.mag) }
   claim if succeeds {
     clear_radius = @instrument.clearance + sky.to_mas(pick.target_radius)
     every candidate in result.candidates {
