@@ -40,6 +40,20 @@ data Description is Json {
     pivot_x.hypot(pivot_y) > field_radius, "the pivot has to be outside the field"
 
 fn Description.instrument(self) -> Instrument {
+  // Each setting goes where it belongs, and is changed only by rounding.
+  claim result.arm.pivot.x == to_mas(@pivot_x) and result.arm.pivot.y == to_mas(@pivot_y)
+  claim result.arm.field_radius == to_mas(@field_radius)
+    and result.arm.min_extension == to_mas(@min_extension)
+    and result.arm.max_extension == to_mas(@max_extension)
+    and result.arm.max_swing == Angle.from_degrees(@max_swing)
+  claim result.faintest == star.round_magnitude(@faintest)
+    and result.confusion.radius == to_mas(@neighbor_radius)
+    and result.confusion.contrast == sky.nearest(@neighbor_contrast * 1000.0)
+
+  // The shadow isn't made thinner than the file says, even by halving an odd width.
+  claim to_mas(@arm_width) <= 2 * result.arm.half_width <= to_mas(@arm_width) + 1
+  claim result.arm.head_radius == to_mas(@head_radius) and result.clearance == to_mas(@clearance)
+
   Instrument {
     arm: Arm {
       pivot: Point { x: to_mas(@pivot_x), y: to_mas(@pivot_y) },

@@ -36,7 +36,11 @@ pub fn day_of_date(date: time.Date) -> Day? {
 // Rounds a number that its caller knows to be finite and of a modest size.
 pub fn nearest(x: F64) -> Int { x.round().to_int() else panic("the number is finite") }
 
-pub fn to_mas(arcseconds: F64) -> Mas { nearest(arcseconds * 1000.0) }
+pub fn to_mas(arcseconds: F64) -> Mas {
+  claim if arcseconds.abs() <= 1e6 { (F64(result) - arcseconds * 1000.0).abs() <= 0.500_001 }
+
+  nearest(arcseconds * 1000.0)
+}
 
 // The range leaves room for a star that has drifted off the sphere.
 type Coordinate = Int where -210_000_000 <= it <= 210_000_000

@@ -12,7 +12,11 @@ pub type Magnitude = Int where -30_000 <= it <= 40_000
 // In magnitudes, as people write them.
 pub type RawMagnitude = F64 where -30.0 <= it <= 40.0
 
-pub fn round_magnitude(magnitude: RawMagnitude) -> Magnitude { sky.nearest(magnitude * 1000.0) }
+pub fn round_magnitude(magnitude: RawMagnitude) -> Magnitude {
+  claim (F64(result) - magnitude * 1000.0).abs() <= 0.500_001
+
+  sky.nearest(magnitude * 1000.0)
+}
 
 // `place` is where it was at the catalog's epoch.
 pub data Star { id: StarId, magnitude: Magnitude, place: Place, velocity: Velocity }
