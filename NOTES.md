@@ -26,7 +26,7 @@ SPEC.md is a brief, so these were decided without the observatory.
 - An arm that just touches the edge of the clearance doesn't shadow the target.
 - A neighbor counts even if it's too faint to guide on, or outside the field.
 - A star with a blank proper motion is taken not to move, and can be offered.
-- Stars are moved to noon UTC of the date.
+- Stars are moved to noon UTC of the date, from the noon that's nearest to the catalog's epoch.
 - At a pole, north is the direction in which the declination would grow along the request's `ra`.
 - The server won't start, and exits with 2, if the catalog is empty, repeats an id or has any bad row,
   or if the instrument's file is incomplete or impossible. Both are read only at the start.

@@ -42,6 +42,8 @@ fn add_row(edit stars: List<Star>, rows: csv.LineReader, outcome: csv.LineResult
 }
 
 pub fn read(path: Path, epoch: sky.Epoch) -> Catalog {
+  claim if succeeds { result.epoch == sky.day_of_epoch(epoch) }
+
   file = io.open(path)
   var lines = streams.LineReader.new(max_line_bytes: 1 << 20), rows = csv.named_line_reader(',')
   var stars = List<Star>()

@@ -65,6 +65,15 @@ fn serve(socket: net.Socket, observatory: Observatory) -> Bool {
 }
 
 fn main() -> u8 {
+  // It serves the files that the command line names, and takes the catalog's epoch as it's given.
+  claim before serve(_, served) {
+    any cli.read<Options>(_, _, _, _, _) returned given {
+      served.catalog.epoch == sky.day_of_epoch(given.epoch)
+        and catalog_file.read(given.catalog.path(), _) returned served.catalog
+        and instrument.read(given.instrument.path()) returned served.instrument
+    }
+  }
+
   options = cli.read<Options>("guide-star-picker") catch e { return cli.report(e) }
   instrument = instrument.read(options.instrument.path())
   catalog = catalog_file.read(options.catalog.path(), options.epoch) catch e {

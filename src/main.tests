@@ -7,14 +7,12 @@ with scenarios
 
 const stars_file: Str = embed "../sample/stars.csv"
 
-const command_line =
-  "--listen 127.0.0.1:8090 --catalog stars.csv --epoch 2016 --instrument arm.json"
-
-fn with_server(scenario: fn()) {
+fn with_server(scenario: fn(), epoch: Str = "2016", stars: Str = stars_file) {
+  command_line = "--listen 127.0.0.1:8090 --catalog stars.csv --epoch {epoch} --instrument arm.json"
   scenarios.run(
     main,
     settings: command_line.words().list(),
-    files: [("stars.csv", stars_file), ("arm.json", instrument_file)],
+    files: [("stars.csv", stars), ("arm.json", instrument_file)],
     scenario,
   )
 }
@@ -70,6 +68,25 @@ test "a request with no date is for today" {
   with_server(() => {
     expect ask("console", pick("a1", exposure)).contains("\"date\":\"{time.date(Clock.now())}\"")
   })
+}
+
+// The star starts due east of the target, and moves north by an arcsecond a year.
+test "a star drifts from the catalog's epoch, whether that's before the date or after it" {
+  (epoch, north) = each(
+    ("1950", "50.001"),
+    ("1991.25", "8.750"),
+    ("2000", "0.000"),
+    ("2015.5", "-15.498"),
+    ("2100", "-100.000"),
+  )
+  with_server(
+    epoch: epoch,
+    stars: "id,ra,dec,pmra,pmdec,mag\na,0.025,0,0,1000,10\n",
+    scenario: () => {
+      request = pick("a1", `"ra":0,"dec":0,"angle":0,"rotation":0,"date":"2000-01-01"`)
+      expect ask("console", request).contains(`"start":{"x":90.000,"y":` + north + ",")
+    },
+  )
 }
 
 test "consoles that ask at once each get their own answer" {

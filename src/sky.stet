@@ -26,9 +26,15 @@ pub type Days = Int where -55_153 <= it <= 55_153
 // A Julian year, such as 2016.0.
 pub type Epoch = F64 where 1950.0 <= it <= 2100.0
 
-pub fn day_of_epoch(epoch: Epoch) -> Day { Day(nearest((epoch - 2000.0) * 365.25)) }
+pub fn day_of_epoch(epoch: Epoch) -> Day {
+  claim (F64(result) - (epoch - 2000.0) * 365.25).abs() <= 0.500_001
+
+  Day(nearest((epoch - 2000.0) * 365.25))
+}
 
 pub fn day_of_date(date: time.Date) -> Day? {
+  claim (result is not none) == (1950 <= date.year <= 2100)
+
   if not (1950 <= date.year <= 2100) { return none }
   Day(time.days_between(time.Date.of(2000, 1, 1) else panic("that's a date"), date))
 }
