@@ -22,18 +22,34 @@ fn Arm.bearing(self, tip: Point) -> (Int, Int) {
   (@pivot.dot(@pivot) - @pivot.dot(tip), tip.cross(@pivot))
 }
 
+// True if the arm points between its stops when its head is at `tip`. Each stop is the direction
+// from the pivot to the target, turned by `max_swing`.
+pub spec fn Arm.is_between_stops(self, tip: Point) -> Bool {
+  (x, y) = (tip.x - @pivot.x, tip.y - @pivot.y)
+  (home_x, home_y) = (-@pivot.x, -@pivot.y)
+  (sin, cos) = (@max_swing.sin, @max_swing.cos)
+  (low_x, low_y) = (home_x * cos + home_y * sin, home_y * cos - home_x * sin)
+  (high_x, high_y) = (home_x * cos - home_y * sin, home_y * cos + home_x * sin)
+  low_x * y - low_y * x >= 0 and x * high_y - y * high_x >= 0
+}
+
+// What "reachable" means: `tip` is in the field, and the arm can slide and swing to it.
+pub spec fn Arm.can_reach(self, tip: Point) -> Bool {
+  (x, y) = (tip.x - @pivot.x, tip.y - @pivot.y)
+  tip.x * tip.x + tip.y * tip.y <= @field_radius * @field_radius
+    and @min_extension * @min_extension <= x * x + y * y <= @max_extension * @max_extension
+    and @is_between_stops(tip)
+}
+
 pub fn Arm.reaches(self, tip: Point) -> Bool {
   claim never panics
-  claim if result {
-    tip.x * tip.x + tip.y * tip.y <= @field_radius * @field_radius
-      and @min_extension <= @extension(tip) <= @max_extension
-  }
+  claim result == @can_reach(tip)
 
   squared_extension = @pivot.squared_distance(tip)
   (ahead, aside) = @bearing(tip)
   tip.dot(tip) <= @field_radius * @field_radius
     and @min_extension * @min_extension <= squared_extension <= @max_extension * @max_extension
-    and i128(aside.abs()) * i128(@max_swing.cos) <= i128(ahead) * i128(@max_swing.sin)
+    and (i128(aside) * i128(@max_swing.cos)).abs() <= i128(ahead) * i128(@max_swing.sin)
 }
 
 // True if no part of the arm or its head is within `clear_radius` of the target.
@@ -53,7 +69,14 @@ pub fn Arm.shadows(self, tip: Point, clear_radius: Radius) -> Bool {
 }
 
 // The distance from the pivot to the head's center, rounded down.
-pub fn Arm.extension(self, tip: Point) -> Mas { @pivot.squared_distance(tip).isqrt() }
+pub fn Arm.extension(self, tip: Point) -> Mas {
+  claim never panics
+  claim result >= 0
+    and result * result <= @pivot.squared_distance(tip) < (result + 1) * (result + 1)
+  claim if @can_reach(tip) { @min_extension <= result <= @max_extension }
+
+  @pivot.squared_distance(tip).isqrt()
+}
 
 // In degrees. It's zero when the arm points at the target.
 pub fn Arm.swing(self, tip: Point) -> F64 {

@@ -45,3 +45,31 @@ test "a swing and an extension put the head on the star" (x: InField, y: InField
   expect (F64(pivot.y) + extension * heading.sin() - F64(tip.y)).abs() <= 1.0
   expect not arm.reaches(tip) or arm.swing(tip).abs() <= 30.000_001
 }
+
+type Bearing = Int where 0 <= it < 360
+type SwingLimit = Int where 1 <= it <= 90
+
+test "the arm stops within a thousandth of a degree of its limit, wherever its pivot is" (
+  bearing: Bearing,
+  limit: SwingLimit,
+) {
+  home = F64(bearing).to_radians()
+  arm = Arm {
+    ..sample_arm(),
+    pivot: Point {
+      x: sky.nearest(-400_000.0 * home.cos()),
+      y: sky.nearest(-400_000.0 * home.sin()),
+    },
+    field_radius: 3_600_000,
+    max_swing: Angle.from_degrees(F64(limit)),
+  }
+
+  past = each(-0.001, 0.001, 89.0)
+  heading = home + (each(-1.0, 1.0) * (F64(limit) + past)).to_radians()
+  tip = Point {
+    x: arm.pivot.x + sky.nearest(500_000.0 * heading.cos()),
+    y: arm.pivot.y + sky.nearest(500_000.0 * heading.sin()),
+  }
+
+  expect arm.reaches(tip) == (past < 0.0)
+}

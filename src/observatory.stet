@@ -114,7 +114,7 @@ fn Pick.demands(self, instrument: Instrument) -> Demands {
 pub spec fn Pose.is_safe(self, arm: Arm, clear_radius: Int) -> Bool {
   tip = Point { x: @x.units, y: @y.units }
   arm.min_extension <= @extension.units <= arm.max_extension
-    and arm.reaches(tip)
+    and arm.can_reach(tip)
     and arm.casts_no_shadow(tip, clear_radius)
 }
 

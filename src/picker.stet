@@ -12,7 +12,7 @@ pub type Flaw = too_faint | out_of_reach | shadows_target | crowded
 
 pub spec fn Demands.can_follow(self, star: Sighting) -> Bool {
   every angle in @exposure.angles {
-    @arm.reaches(Point.of(star.offset, angle))
+    @arm.can_reach(Point.of(star.offset, angle))
       and @arm.casts_no_shadow(Point.of(star.offset, angle), @exposure.clear_radius)
   }
 }
