@@ -11,16 +11,54 @@ pub type Exposure {
 }
   claim @angles.size >= 1
 
-// As a star passes behind the target, the arm shadows the target for over twice this many degrees.
-// So the arm can't sweep across the target unnoticed between two checks.
-fn max_step(arm: Arm, clear_radius: Radius) -> F64 {
-  min(1.0, (F64(arm.half_width + clear_radius) / F64(arm.field_radius)).to_degrees())
+// True if no step is over a degree, or moves a star at the edge of the field by more than the arm's
+// half width and the clear radius. The constants leave room for rounding, and a radian is 57.296°.
+pub spec fn are_small_steps(steps: Int, rotation: F64, arm: Arm, clear_radius: Radius) -> Bool {
+  gap = F64(arm.half_width + clear_radius) / F64(arm.field_radius)
+  0 <= steps <= 50_000
+    and rotation.abs() <= F64(steps) * 1.000_001 + 1e-9
+    and rotation.abs() <= F64(steps) * gap * 57.296 + 1e-9
+}
+
+// As a star passes behind the target, the arm shadows the target for over twice `max_step`. So the
+// arm can't sweep across the target unnoticed between two checks.
+fn count_steps(rotation: Degrees, arm: Arm, clear_radius: Radius) -> Int {
+  claim are_small_steps(result, rotation, arm, clear_radius)
+
+  gap = F64(arm.half_width + clear_radius) / F64(arm.field_radius)
+  prove 0.000_138 <= gap <= 7_200_001.0
+  max_step = min(1.0, gap.to_degrees())
+  prove 0.0079 <= max_step <= 1.0
+  prove max_step <= gap * 57.2959
+  steps = (rotation.abs() / max_step).ceil()
+  prove 0.0 <= steps <= 46_000.0
+  prove rotation.abs() <= steps * max_step * 1.000_000_1 + 1e-10
+  prove rotation.abs() <= steps * 1.000_001 + 1e-9
+  prove rotation.abs() <= steps * gap * 57.296 + 1e-9
+  prove steps.round() == steps
+  prove 0 <= sky.nearest(steps) <= 46_001
+  prove F64(sky.nearest(steps)) >= steps
+  sky.nearest(steps)
+}
+
+// True if the checked angles go from `angle` through `rotation`, in even steps.
+pub spec fn Exposure.turns_through(self, angle: F64, rotation: F64) -> Bool {
+  steps = @angles.size - 1
+  @angles[0] == Angle.from_degrees(angle) and every step in 1..=steps {
+    @angles[step] == Angle.from_degrees(angle + rotation * (F64(step) / F64(steps)))
+  }
 }
 
 pub fn Exposure.new(arm: Arm, angle: Degrees, rotation: Degrees, clear_radius: Radius) -> Exposure {
-  steps = sky.nearest((rotation.abs() / max_step(arm, clear_radius)).ceil())
+  claim result.clear_radius == clear_radius
+  claim result.turns_through(angle, rotation)
+  claim are_small_steps(result.angles.size - 1, rotation, arm, clear_radius)
+
+  steps = count_steps(rotation, arm, clear_radius)
   var angles: List<Angle> = [Angle.from_degrees(angle)]
   for step in 1..=steps {
+    invariant angles.size == step and angles[0] == Angle.from_degrees(angle)
+
     angles.push(Angle.from_degrees(angle + rotation * (F64(step) / F64(steps))))
   }
 

@@ -12,6 +12,17 @@ test "both ends are checked, with even steps of at most a degree between them" {
   expect turning(360.0, 360.0).angles.size == 361
 }
 
+test "a thin arm in a wide field is checked more often, unless the clearance makes up for it" {
+  arm = Arm { ..sample_arm(), field_radius: 3_600_000, half_width: 500 }
+  expect Exposure(arm, 0.0, each(-360.0, 360.0), 0).angles.size == 45_240
+  expect Exposure(arm, 0.0, 360.0, 9500).angles.size == 2263
+  expect Exposure(arm, 0.0, 360.0, 70_000).angles.size == 361
+}
+
+test "the last angle is exactly where the rotation ends" (angle: Degrees, rotation: Degrees) {
+  expect turning(angle, rotation).angles.last() == Angle.from_degrees(angle + rotation)
+}
+
 test "the arm starts and ends where the star does" {
   expect turning(0.0, 90.0).start(offset(100, 0)) == arcseconds(100, 0)
   expect turning(0.0, 90.0).end(offset(100, 0)) == arcseconds(0, 100)

@@ -93,7 +93,18 @@ fn Rejected.of(flaws: [Flaw]) -> Rejected {
 fn Pick.demands(self, instrument: Instrument) -> Demands {
   claim result.arm == instrument.arm and result.confusion == instrument.confusion
   claim result.faintest <= instrument.faintest
-  claim if @faintest is some(asked) { result.faintest <= star.round_magnitude(asked) }
+  claim result.faintest == match @faintest {
+    some(asked) => min(star.round_magnitude(asked), instrument.faintest)
+    none => instrument.faintest
+  }
+
+  claim result.exposure.turns_through(@angle, @rotation)
+  claim exposure.are_small_steps(
+    result.exposure.angles.size - 1,
+    @rotation,
+    result.arm,
+    result.exposure.clear_radius,
+  )
   claim result.exposure.clear_radius == instrument.clearance + sky.to_mas(@target_radius)
 
   clear_radius = instrument.clearance + sky.to_mas(@target_radius)

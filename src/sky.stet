@@ -40,7 +40,11 @@ pub fn day_of_date(date: time.Date) -> Day? {
 }
 
 // Rounds a number that its caller knows to be finite and of a modest size.
-pub fn nearest(x: F64) -> Int { x.round().to_int() else panic("the number is finite") }
+pub fn nearest(x: F64) -> Int {
+  claim if x.abs() <= 1e12 { F64(result) == x.round() }
+
+  x.round().to_int() else panic("the number is finite")
+}
 
 pub fn to_mas(arcseconds: F64) -> Mas {
   claim if arcseconds.abs() <= 1e6 { (F64(result) - arcseconds * 1000.0).abs() <= 0.500_001 }
