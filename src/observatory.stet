@@ -132,7 +132,12 @@ pub spec fn Pose.is_safe(self, arm: Arm, clear_radius: Int) -> Bool {
 pub fn Observatory.answer(self, pick: Pick, today: time.Date) -> Answer fails DateOutOfRange {
   claim if succeeds { result.candidates.all_distinct(candidate => candidate.star) }
   claim if succeeds { result.candidates.size <= pick.limit }
-  claim if succeeds { result.candidates.sorted((a, b) => a.mag < b.mag) }
+  claim if succeeds {
+    result.candidates.strictly_sorted(
+      (a, b) => a.mag < b.mag or (a.mag == b.mag and a.star < b.star)
+    )
+  }
+
   claim if succeeds {
     clear_radius = @instrument.clearance + sky.to_mas(pick.target_radius)
     every candidate in result.candidates {

@@ -43,14 +43,20 @@ pub fn is_in_view(star: Sighting, arm: Arm) -> Bool {
 }
 
 // Ties go by id, so that the order of the catalog's rows doesn't matter.
+pub spec fn outranks(a: Sighting, b: Sighting) -> Bool {
+  if a.magnitude == b.magnitude { a.id < b.id } else { a.magnitude < b.magnitude }
+}
+
 fn ranks_before(a: Sighting, b: Sighting) -> Bool {
+  claim result == outranks(a, b)
+
   a.magnitude < b.magnitude or (a.magnitude == b.magnitude and a.id < b.id)
 }
 
 fn rank(field: Field, arm: Arm) -> List<Sighting> {
   claim result.all_distinct(star => star.id)
-  claim result.sorted((a, b) => a.magnitude < b.magnitude)
-  claim every star in result { field.stars.has(star) }
+  claim result.strictly_sorted(outranks)
+  claim every star in result { field.stars.has(star) and is_in_view(star, arm) }
   claim every star in field.stars {
     if is_in_view(star, arm) { result.has(star) }
   }
@@ -68,15 +74,14 @@ pub fn choose(field: Field, demands: Demands, limit: Size) -> Choice {
   claim every star in result.candidates { field.stars.has(star) and demands.are_met(star, field) }
   claim result.candidates.all_distinct(star => star.id)
 
-  // The brightest comes first. A usable star is only left out of a full list of stars that are at
-  // least as bright.
+  // The best comes first. A usable star is only left out of a full list of stars that outrank it.
   claim result.candidates.size <= limit
-  claim result.candidates.sorted((a, b) => a.magnitude < b.magnitude)
+  claim result.candidates.strictly_sorted(outranks)
   claim every star in field.stars {
     if is_in_view(star, demands.arm) and demands.are_met(star, field) {
       result.candidates.has(star)
         or (result.candidates.size == limit
-          and every listed in result.candidates { listed.magnitude <= star.magnitude })
+          and every listed in result.candidates { outranks(listed, star) })
     }
   }
 

@@ -27,6 +27,12 @@ test "the brightest come first, and ties go by id whatever the catalog's order" 
   expect choose_among(stars, limit: 2).ids() == ["d", "b"]
 }
 
+test "a tie goes by the id as text, even at the end of a full list" {
+  ids = each(["10", "9", "B", "a"], ["a", "B", "9", "10"], ["9", "a", "10", "B"])
+  stars = List.filled_by(4, i => star_near(ids[i], 90.0, -20.0 * F64(i)))
+  expect choose_among(stars, limit: 3).ids() == ["10", "9", "B"]
+}
+
 test "each kind of flaw rules a star out" {
   choice = choose_among([
     star_near("the target itself", 0.0, 0.0, 5.0),
