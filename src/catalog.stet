@@ -57,6 +57,16 @@ pub fn Cone.has(self, place: Place) -> Bool { place.squared_distance(@center) <=
 pub fn Catalog.search(self, cone: Cone, day: Day) -> List<Star> {
   // It finds just what a scan of the whole catalog does.
   claim result == @stars.filter(star => cone.has(star.place_after(day - @epoch)))
+  claim every star in result {
+    @stars.has(star) and cone.has(star.place_after(day - @epoch))
+  }
+
+  claim every star in @stars {
+    if cone.has(star.place_after(day - @epoch)) { result.has(star) }
+  } by {
+    filter_is(@stars, other => cone.has(other.place_after(day - @epoch)))
+  }
+
   claim result.all_distinct(star => star.id) by {
     filter_keeps_distinct(@stars, star => star.id, star => cone.has(star.place_after(day - @epoch)))
   }

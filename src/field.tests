@@ -33,3 +33,23 @@ test "the fastest star is seen after the longest time, though it has risen off t
   field = Field.around(View(ra, dec), 10, Catalog([star], -18_263), 36_890)
   expect field.stars.map(seen => seen.offset) == [Offset { east: 0, north: 0 }]
 }
+
+type Nudge = F64 where -1.4 <= it <= 1.4
+
+// The proofs stop at the cone, so this checks that the cone is wide enough and in the right place.
+test "a star at the very edge is seen, anywhere on the sky and on any day" (
+  ra: sky.RightAscension,
+  east: sky.ProperMotion,
+  north: sky.ProperMotion,
+  day: Day,
+  nudge: (Nudge, Nudge),
+) {
+  star = star_at("a", ra, each(-90.0, -89.0, -30.0, 0.0, 61.0, 90.0), east, north)
+  epoch: Day = each(-18_263, 36_890)
+  place = star.place_after(day - epoch)
+  (star_ra, star_dec) = place.coordinates()
+  view = View((star_ra + nudge.0).floor_mod(360.0), (star_dec + nudge.1).clamp(-90.0, 90.0))
+  offset = view.project(place)
+  radius = (offset.east * offset.east + offset.north * offset.north).isqrt()
+  expect Field.around(view, radius, Catalog([star], epoch), day).stars.size == 1
+}

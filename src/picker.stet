@@ -20,7 +20,7 @@ pub spec fn Demands.can_follow(self, star: Sighting) -> Bool {
 pub spec fn Demands.are_met(self, star: Sighting, field: Field) -> Bool {
   star.magnitude <= @faintest
     and @can_follow(star)
-    and every other in field.stars { not @confusion.confuses(star, other) }
+    and every other in field.stars { not @confusion.can_mistake(star, other) }
 }
 
 // Returns the first reason not to use a star, or none if it can be used.
