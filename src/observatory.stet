@@ -1,4 +1,6 @@
 // Answers a console's question from the catalog and the instrument, in the console's own units.
+part proofs/observatory
+
 import json { Json }
 import time
 import ./arm { Arm }
@@ -8,8 +10,8 @@ import ./field { Field, Sighting }
 import ./instrument { Instrument, MarginInArcseconds }
 import ./picker { Demands, Flaw }
 import ./plane { Point }
-import ./sky { Declination, RightAscension, View }
-import ./star { RawMagnitude, StarId }
+import ./sky { Day, Declination, RightAscension, View }
+import ./star { RawMagnitude, Star, StarId }
 
 pub data Observatory { catalog: Catalog, instrument: Instrument }
 
@@ -63,8 +65,21 @@ fn Pose.of(tip: Point, arm: Arm) -> Pose {
   }
 }
 
+spec fn Pose.is_at(self, tip: Point, arm: Arm) -> Bool {
+  @x.units == tip.x and @y.units == tip.y and @extension.units == arm.extension(tip)
+}
+
+// True if this is that star, with the arm's head on it at the first and the last checked angle.
+spec fn Candidate.describes(self, star: Sighting, demands: Demands) -> Bool {
+  angles = demands.exposure.angles
+  @star == star.id
+    and @mag.units == star.magnitude
+    and @start.is_at(Point.of(star.offset, angles[0]), demands.arm)
+    and @end.is_at(Point.of(star.offset, angles[angles.size - 1]), demands.arm)
+}
+
 fn Candidate.of(star: Sighting, demands: Demands) -> Candidate {
-  claim result.star == star.id and result.mag.units == star.magnitude
+  claim result.describes(star, demands)
   claim if demands.can_follow(star) {
     result.start.is_safe(demands.arm, demands.exposure.clear_radius)
       and result.end.is_safe(demands.arm, demands.exposure.clear_radius)
@@ -129,15 +144,88 @@ pub spec fn Pose.is_safe(self, arm: Arm, clear_radius: Int) -> Bool {
     and arm.casts_no_shadow(tip, clear_radius)
 }
 
+// Where a star of the catalog appears on that day, if it's near enough to the target to matter.
+spec fn Observatory.sight(self, star: Star, pick: Pick, day: Day) -> Sighting? {
+  radius = @instrument.arm.field_radius + @instrument.confusion.radius
+  field.sight(star, View(pick.ra, pick.dec), radius, day - @catalog.epoch)
+}
+
+// True if the star is in the field and bright enough, the arm can follow it through every checked
+// angle without shadowing the target, and no other star of the catalog could be mistaken for it.
+spec fn Observatory.is_usable(
+  self,
+  star: Sighting,
+  pick: Pick,
+  day: Day,
+  demands: Demands,
+) -> Bool {
+  picker.is_in_view(star, demands.arm)
+    and star.magnitude <= demands.faintest
+    and demands.can_follow(star)
+    and every other in @catalog.stars {
+      if @sight(other, pick, day) is some(seen) { not demands.confusion.can_mistake(star, seen) }
+    }
+}
+
+// True if each candidate is a usable star of the catalog.
+spec fn Observatory.offers_only_usable(
+  self,
+  candidates: [Candidate],
+  pick: Pick,
+  day: Day,
+  demands: Demands,
+) -> Bool {
+  every candidate in candidates {
+    any star in @catalog.stars {
+      @sight(star, pick, day) is some(seen)
+        and candidate.describes(seen, demands)
+        and @is_usable(seen, pick, day, demands)
+    }
+  }
+}
+
+// True if a usable star of the catalog is only left out of a full list of stars that outrank it.
+spec fn Observatory.offers_the_best(
+  self,
+  candidates: [Candidate],
+  pick: Pick,
+  day: Day,
+  demands: Demands,
+) -> Bool {
+  every star in @catalog.stars {
+    if @sight(star, pick, day) is some(seen) and @is_usable(seen, pick, day, demands) {
+      candidates.any(listed => listed.star == star.id)
+        or (candidates.size == pick.limit
+          and every listed in candidates { listed.outranks(star.magnitude, star.id) })
+    }
+  }
+}
+
+spec fn Candidate.outranks(self, magnitude: Int, id: StarId) -> Bool {
+  @mag.units < magnitude or (@mag.units == magnitude and @star < id)
+}
+
 pub fn Observatory.answer(self, pick: Pick, today: time.Date) -> Answer fails DateOutOfRange {
-  claim if succeeds { result.candidates.all_distinct(candidate => candidate.star) }
-  claim if succeeds { result.candidates.size <= pick.limit }
-  claim if succeeds {
-    result.candidates.strictly_sorted(
-      (a, b) => a.mag < b.mag or (a.mag == b.mag and a.star < b.star)
-    )
+  // Every request for a date in range is answered, and for that date.
+  claim succeeds == (1950 <= (pick.date else today).year <= 2100)
+  claim if succeeds { result.date == (pick.date else today) }
+
+  // It lists the best of the catalog's usable stars, in order, and each of them once.
+  claim if succeeds and sky.day_of_date(result.date) is some(night) {
+    asked = pick.demands(@instrument)
+    @offers_only_usable(result.candidates, pick, night, asked)
+      and @offers_the_best(result.candidates, pick, night, asked)
+      and result.checked_angles == asked.exposure.angles.size
   }
 
+  claim if succeeds {
+    result.candidates.strictly_sorted((a, b) => a.outranks(b.mag.units, b.star))
+  }
+
+  claim if succeeds { result.candidates.all_distinct(candidate => candidate.star) }
+  claim if succeeds { result.candidates.size <= pick.limit }
+
+  // The poses that the arm will be sent to are safe.
   claim if succeeds {
     clear_radius = @instrument.clearance + sky.to_mas(pick.target_radius)
     every candidate in result.candidates {
@@ -155,10 +243,14 @@ pub fn Observatory.answer(self, pick: Pick, today: time.Date) -> Answer fails Da
   radius = demands.arm.field_radius + demands.confusion.radius
   field = Field.around(View(pick.ra, pick.dec), radius, @catalog, day)
   choice = picker.choose(field, demands, pick.limit)
+  candidates = choice.candidates.map(star => Candidate.of(star, demands))
+  proof chosen_are_usable(self, field, choice.candidates, candidates, pick, day, demands)
+  proof chosen_are_the_best(self, field, choice.candidates, candidates, pick, day, demands)
+  proof order_is_kept(choice.candidates, candidates, demands)
   Answer {
     date,
     checked_angles: demands.exposure.angles.size,
-    candidates: choice.candidates.map(star => Candidate.of(star, demands)),
+    candidates,
     rejected: Rejected.of(choice.flaws),
   }
 }

@@ -37,6 +37,10 @@ fn Demands.flaw(self, star: Sighting, field: Field) -> Flaw? {
 
 // The field also has stars that only matter as neighbors.
 pub fn is_in_view(star: Sighting, arm: Arm) -> Bool {
+  claim never panics
+  claim result
+    == (star.offset.east.power(2) + star.offset.north.power(2) <= arm.field_radius.power(2))
+
   east = star.offset.east
   north = star.offset.north
   east * east + north * north <= arm.field_radius * arm.field_radius
@@ -71,7 +75,10 @@ pub data Choice { candidates: List<Sighting>, flaws: List<Flaw> }
 
 pub fn choose(field: Field, demands: Demands, limit: Size) -> Choice {
   // Each candidate is a real star that's safe to use, and is listed once.
-  claim every star in result.candidates { field.stars.has(star) and demands.are_met(star, field) }
+  claim every star in result.candidates {
+    field.stars.has(star) and is_in_view(star, demands.arm) and demands.are_met(star, field)
+  }
+
   claim result.candidates.all_distinct(star => star.id)
 
   // The best comes first. A usable star is only left out of a full list of stars that outrank it.

@@ -1,0 +1,75 @@
+part of observatory
+
+// These carry what `picker.choose` claims of a field over to the catalog and the answer.
+
+// True if the field has just the catalog's stars that are near the target.
+spec fn Observatory.is_seen_as(self, around: Field, pick: Pick, day: Day) -> Bool {
+  every star in @catalog.stars {
+    if @sight(star, pick, day) is some(seen) { around.stars.has(seen) }
+  }
+    and every seen in around.stars {
+      any star in @catalog.stars { @sight(star, pick, day) == seen }
+    }
+}
+
+spec fn describe_each(listed: [Candidate], chosen: [Sighting], demands: Demands) -> Bool {
+  listed.size == chosen.size and every at, star in chosen { listed[at].describes(star, demands) }
+}
+
+proof fn chosen_are_usable(
+  observatory: Observatory,
+  around: Field,
+  chosen: [Sighting],
+  listed: [Candidate],
+  pick: Pick,
+  day: Day,
+  demands: Demands,
+) {
+  require observatory.is_seen_as(around, pick, day), describe_each(listed, chosen, demands)
+  require every star in chosen {
+    around.stars.has(star)
+      and picker.is_in_view(star, demands.arm)
+      and demands.are_met(star, around)
+  }
+
+  claim observatory.offers_only_usable(listed, pick, day, demands)
+
+  prove every star in chosen { observatory.is_usable(star, pick, day, demands) }
+}
+
+proof fn chosen_are_the_best(
+  observatory: Observatory,
+  around: Field,
+  chosen: [Sighting],
+  listed: [Candidate],
+  pick: Pick,
+  day: Day,
+  demands: Demands,
+) {
+  require observatory.is_seen_as(around, pick, day), describe_each(listed, chosen, demands)
+  require every star in around.stars {
+    if picker.is_in_view(star, demands.arm) and demands.are_met(star, around) {
+      chosen.has(star)
+        or (chosen.size == pick.limit and every other in chosen { picker.outranks(other, star) })
+    }
+  }
+
+  claim observatory.offers_the_best(listed, pick, day, demands)
+
+  prove every star in around.stars {
+    if observatory.is_usable(star, pick, day, demands) { demands.are_met(star, around) }
+  }
+
+  prove every star in observatory.catalog.stars {
+    if observatory.sight(star, pick, day) is some(seen) {
+      seen.id == star.id and seen.magnitude == star.magnitude
+    }
+  }
+}
+
+proof fn order_is_kept(chosen: [Sighting], listed: [Candidate], demands: Demands) {
+  require describe_each(listed, chosen, demands)
+  require chosen.strictly_sorted(picker.outranks), chosen.all_distinct(star => star.id)
+  claim listed.strictly_sorted((a, b) => a.outranks(b.mag.units, b.star))
+  claim listed.all_distinct(candidate => candidate.star)
+}
