@@ -35,6 +35,13 @@ fn answer_request(
   observatory: Observatory,
   today: time.Date,
 ) -> Text {
+  // A valid request is sent the observatory's answer to its own pick.
+  claim if json.decode_strict<Request>(datagram, accepts_non_finite: false) returns sent {
+    if observatory.answer(sent.pick, today) returns due {
+      result == json.encode(Reply { id, answer: due })
+    }
+  }
+
   request = json.decode_strict<Request>(datagram, accepts_non_finite: false) catch e {
     return refuse(id, "{e.path}: {e.reason}")
   }
@@ -51,6 +58,11 @@ pub fn reply_to(datagram: [u8], token: Str, observatory: Observatory, today: tim
   // Whoever lacks the token is never sent more than they sent.
   claim if result is some(reply) and reply.size > datagram.size {
     open_envelope(datagram) is some(sent) and sent.token is some(given) and given == token
+  }
+
+  // Whoever has it always gets a reply, under their own id.
+  claim if open_envelope(datagram) is some(sent) and sent.token == token {
+    result == answer_request(sent.id, datagram, observatory, today)
   }
 
   envelope = try open_envelope(datagram)
