@@ -22,7 +22,8 @@ SPEC.md is a brief, so these were decided without the observatory.
 ## Other rules
 - Stars of equal magnitude, to a thousandth, are ranked by id, compared as text.
 - The steps between checked angles are less than a degree if the arm is thin enough to cross the
-  target within one.
+  target within one. No step moves a star at the edge of the field by more than half the arm's width
+  plus the clearance and the target's radius.
 - An arm that just touches the edge of the clearance doesn't shadow the target.
 - A neighbor counts even if it's too faint to guide on, or outside the field.
 - A star with a blank proper motion is taken not to move, and can be offered.

@@ -7,13 +7,35 @@ in floats, where the server uses vectors of integers.
 import collections
 import datetime
 import random
-from math import atan2, ceil, cos, degrees, hypot, radians, sin, tan
+from math import atan, atan2, ceil, cos, degrees, hypot, radians, sin, tan
 
 from support import server
 
 TARGETS = [(0, -30), (360, 0), (359.99, 55), (0.02, -72), (266.4, -29),
            (0, -90), (123, -90), (200, -89.97), (77, 90), (310, 89.99)]
 TOLERANCE = 0.004  # arcseconds
+
+# `arm` is what differs from the sample instrument, and `rounds` is the picks for each target.
+Setup = collections.namedtuple("Setup", "name epoch rotations rounds arm")
+SETUPS = [
+    Setup("sample", 2016, [0, 15, 60, 360], 10, {}),
+    Setup("slanted", 2016, [0, 15, 60, 360], 10,
+          dict(pivot_x=310, pivot_y=220, max_swing=25, neighbor_radius=8)),
+    Setup("small field, large head", 2000, [0, 15, 60, 360], 4,
+          dict(field_radius=90, pivot_x=-130, pivot_y=15, min_extension=60, max_extension=200,
+               max_swing=35, arm_width=3, head_radius=21, clearance=7, faintest=14,
+               neighbor_radius=3, neighbor_contrast=0.5)),
+    Setup("wide arm, small head", 2032.5, [0, 15, 60, 360], 4,
+          dict(field_radius=1000, pivot_x=-800, pivot_y=-900, min_extension=350, max_extension=2000,
+               max_swing=50, arm_width=130, head_radius=20, clearance=45, faintest=16,
+               neighbor_radius=30, neighbor_contrast=3.5)),
+    Setup("thin arm", 1991.25, [0, 15, 360, 360], 4,
+          dict(field_radius=600, pivot_x=0, pivot_y=700, min_extension=150, max_extension=1250,
+               max_swing=55, arm_width=4, head_radius=3, clearance=0.5, neighbor_radius=12)),
+    Setup("thinnest arm, widest field", 2015.5, [0, 15, 60, 360], 6,
+          dict(field_radius=3600, pivot_x=4000, pivot_y=0, min_extension=900, max_extension=7000,
+               max_swing=55, arm_width=1, head_radius=1, clearance=0, neighbor_radius=75)),
+]
 
 
 def travel(ra, dec, bearing, arcseconds):
@@ -36,29 +58,38 @@ def separation(start, end):
     return degrees(course(start, end)[1]) * 3600
 
 
-def make_stars(rng):
-    stars = []
+def make_stars(rng, arm):
+    stars, scale = [], arm["field_radius"] / 240
     for ra, dec in TARGETS:
         for _ in range(120):
-            place = travel(ra, dec, rng.uniform(0, 7), 400 * rng.random() ** 0.5)
+            place = travel(ra, dec, rng.uniform(0, 7), 400 * scale * rng.random() ** 0.5)
             speed = rng.choice([20, 20, 500, 10000])
             motion = rng.uniform(-speed, speed), rng.uniform(-speed, speed)
             stars.append((f"s{len(stars)}", *place, *motion, rng.randrange(80, 170) / 10))
             if rng.random() < 0.3:
-                place = travel(*place, rng.uniform(0, 7), rng.uniform(0, 9))
+                place = travel(*place, rng.uniform(0, 7), rng.uniform(0, 9 * scale))
                 stars.append((f"s{len(stars)}", *place, *motion, rng.randrange(80, 190) / 10))
     return stars
 
 
-def drifted(stars, date):
-    years = (date - datetime.date(server.EPOCH, 1, 1)).days / 365.25
-    return [(mag, id, travel(ra, dec, atan2(east, north), hypot(east, north) / 1000 * years))
+def swept(mas):
+    """Returns the arcseconds that a star seems to move, as it goes this far in a straight line."""
+    return degrees(atan(radians(mas / 3_600_000))) * 3600
+
+
+def drifted(stars, epoch, date):
+    years = ((date - datetime.date(2000, 1, 1)).days - round((epoch - 2000) * 365.25)) / 365.25
+    return [(mag, id, travel(ra, dec, atan2(east, north), swept(hypot(east, north) * years)))
             for id, ra, dec, east, north, mag in stars]
 
 
-def tip_at(pick, place, angle):
+def polar(pick, place):
+    """Returns a place's bearing from the target, and its distance in the focal plane."""
     bearing, distance = course((pick["ra"], pick["dec"]), place)
-    radius = degrees(tan(distance)) * 3600
+    return bearing, degrees(tan(distance)) * 3600 if distance < 1 else float("inf")
+
+
+def tip_at(bearing, radius, angle):
     return radius * sin(bearing - radians(angle)), radius * cos(bearing - radians(angle))
 
 
@@ -85,30 +116,43 @@ def room(arm, tip):
     return min(shaft - arm["arm_width"] / 2, hypot(*tip) - arm["head_radius"])
 
 
+def count_steps(arm, pick):
+    path = radians(abs(pick["rotation"])) * arm["field_radius"]
+    gap = arm["arm_width"] / 2 + arm["clearance"] + pick["target_radius"]
+    return ceil(max(abs(pick["rotation"]), path / gap))
+
+
 def tips_along(pick, place, steps):
-    return [tip_at(pick, place, pick["angle"] + pick["rotation"] * i / max(steps, 1))
-            for i in range(steps + 1)]
+    bearing, radius = polar(pick, place)
+    return (tip_at(bearing, radius, pick["angle"] + pick["rotation"] * i / max(steps, 1))
+            for i in range(steps + 1))
+
+
+def focal_distance(pick, a, b):
+    (ax, ay), (bx, by) = tip_at(*polar(pick, a), 0), tip_at(*polar(pick, b), 0)
+    return hypot(ax - bx, ay - by)
 
 
 def flaw(arm, pick, star, sky):
     mag, id, place = star
-    tips = tips_along(pick, place, ceil(abs(pick["rotation"])))
+    steps, clear_radius = count_steps(arm, pick), arm["clearance"] + pick["target_radius"]
     if mag > min(pick["faintest"], arm["faintest"]):
         return "too_faint"
-    if not all(reaches(arm, tip) for tip in tips):
+    if not all(reaches(arm, tip) for tip in tips_along(pick, place, steps)):
         return "out_of_reach"
-    if any(room(arm, tip) < arm["clearance"] + pick["target_radius"] for tip in tips):
+    if any(room(arm, tip) < clear_radius for tip in tips_along(pick, place, steps)):
         return "shadows_target"
     if any(other_id != id and round(other_mag - mag, 3) < arm["neighbor_contrast"]
-           and separation(place, other_place) <= arm["neighbor_radius"]
+           and focal_distance(pick, place, other_place) <= arm["neighbor_radius"]
            for other_mag, other_id, other_place in sky):
         return "crowded"
 
 
 def expected(arm, pick, sky):
     chosen, rejected = [], collections.Counter()
+    sky = [star for star in sky if polar(pick, star[2])[1] < 3 * arm["field_radius"]]
     for star in sorted(sky):
-        if separation((pick["ra"], pick["dec"]), star[2]) > arm["field_radius"]:
+        if polar(pick, star[2])[1] > arm["field_radius"]:
             continue
         if len(chosen) == pick["limit"]:
             break
@@ -133,37 +177,46 @@ def check_candidate(arm, pick, candidate, star):
         assert hypot(pose["x"] - tip[0], pose["y"] - tip[1]) < TOLERANCE
 
     # The target is clear between the checked angles too.
-    for tip in tips_along(pick, place, 3 * ceil(abs(pick["rotation"])) + 1):
+    for tip in tips_along(pick, place, 3 * count_steps(arm, pick) + 1):
         assert room(arm, tip) > arm["clearance"] + pick["target_radius"] - TOLERANCE
 
 
-def random_pick(rng, ra, dec):
+def random_pick(rng, rotations, ra, dec):
     return dict(ra=ra, dec=dec, angle=rng.uniform(-360, 360),
-                rotation=rng.choice([0, 15, 60, 360]) * rng.uniform(-1, 1),
+                rotation=rng.choice(rotations) * rng.uniform(-1, 1),
                 date=f"{rng.randrange(1990, 2050)}-06-15", target_radius=rng.choice([0, 3, 40]),
                 faintest=rng.choice([11, 15, 20]), limit=rng.choice([1, 5, 20, 20]))
 
 
-def main():
-    rng = random.Random(1)
-    stars, seen = make_stars(rng), collections.Counter()
-    sample = server.sample_instrument()
-    for arm in [sample, dict(sample, pivot_x=310, pivot_y=220, max_swing=25, neighbor_radius=8)]:
-        server.write_files(stars, arm)
-        with server.running():
-            console = server.Console()
-            for pick in [random_pick(rng, *target) for target in TARGETS * 10]:
-                answer = console.ask(pick)
-                sky = drifted(stars, datetime.date.fromisoformat(pick["date"]))
-                chosen, rejected = expected(arm, pick, sky)
-                assert [c["star"] for c in answer["candidates"]] == [s[1] for s in chosen], pick
-                assert +collections.Counter(answer["rejected"]) == rejected, pick
-                for candidate, star in zip(answer["candidates"], chosen):
-                    check_candidate(arm, pick, candidate, star)
-                seen.update(rejected, chosen=len(chosen))
+def check_setup(setup):
+    """Returns how often each outcome was seen."""
+    rng, arm = random.Random(1), server.sample_instrument() | setup.arm
+    stars, seen = make_stars(rng, arm), collections.Counter()
+    server.write_files(stars, arm)
+    with server.running(setup.epoch):
+        console = server.Console()
+        for target in TARGETS * setup.rounds:
+            pick = random_pick(rng, setup.rotations, *target)
+            answer = console.ask(pick)
+            sky = drifted(stars, setup.epoch, datetime.date.fromisoformat(pick["date"]))
+            chosen, rejected = expected(arm, pick, sky)
+            assert answer["checked_angles"] == count_steps(arm, pick) + 1, pick
+            assert [c["star"] for c in answer["candidates"]] == [s[1] for s in chosen], pick
+            assert +collections.Counter(answer["rejected"]) == rejected, pick
+            for candidate, star in zip(answer["candidates"], chosen):
+                check_candidate(arm, pick, candidate, star)
+            seen.update(rejected, chosen=len(chosen))
+    return seen
 
-    assert len(seen) == 5 and min(seen.values()) > 300, f"some outcome was hardly tried: {seen}"
-    print(dict(seen))
+
+def main():
+    total = collections.Counter()
+    for setup in SETUPS:
+        seen = check_setup(setup)
+        print(setup.name, dict(seen))
+        assert len(seen) == 5 and min(seen.values()) >= 10, "some outcome was hardly tried"
+        total += seen
+    assert min(total.values()) > 300, f"some outcome was hardly tried: {total}"
 
 
 main()

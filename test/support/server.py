@@ -6,7 +6,6 @@ import socket
 import subprocess
 
 PORT = int(os.environ["PORT"])
-EPOCH = 2016
 
 
 def write_files(stars, instrument):
@@ -17,9 +16,9 @@ def write_files(stars, instrument):
         json.dump(instrument, file)
 
 
-def command():
+def command(epoch=2016):
     return [os.environ["PROGRAM"], "--listen", f"127.0.0.1:{PORT}", "--catalog", "stars.csv",
-            "--epoch", str(EPOCH), "--instrument", "instrument.json"]
+            "--epoch", str(epoch), "--instrument", "instrument.json"]
 
 
 def sample_instrument():
@@ -28,8 +27,8 @@ def sample_instrument():
 
 
 @contextlib.contextmanager
-def running():
-    server = subprocess.Popen(command(), stdout=subprocess.PIPE)
+def running(epoch=2016):
+    server = subprocess.Popen(command(epoch), stdout=subprocess.PIPE)
     try:
         assert server.stdout.readline().startswith(b"listening"), "the server didn't start"
         yield server
