@@ -1,5 +1,7 @@
 // The arm that carries the guide camera. It swings about a pivot outside the field, and slides in
 // and out to put its head, which is round, on a star.
+part proofs/arm
+
 import ./plane { Angle, Point }
 import ./sky { Mas }
 
@@ -41,15 +43,29 @@ pub spec fn Arm.can_reach(self, tip: Point) -> Bool {
     and @is_between_stops(tip)
 }
 
-pub fn Arm.reaches(self, tip: Point) -> Bool {
+// With some `slack`, it's only true if the arm also reaches every point that's as close as that.
+pub fn Arm.reaches(self, tip: Point, slack: Radius = 0) -> Bool {
   claim never panics
-  claim result == @can_reach(tip)
+  claim if slack == 0 { result == @can_reach(tip) }
+  claim every near: Point {
+    if result and near.is_within(slack, tip) { @can_reach(near) }
+  } by {
+    reach_has_slack(self, tip, near, slack)
+  }
 
+  (widest, shortest, longest) =
+    (@field_radius - slack, @min_extension + slack, @max_extension - slack)
   squared_extension = @pivot.squared_distance(tip)
   (ahead, aside) = @bearing(tip)
-  tip.dot(tip) <= @field_radius * @field_radius
-    and @min_extension * @min_extension <= squared_extension <= @max_extension * @max_extension
-    and (i128(aside) * i128(@max_swing.cos)).abs() <= i128(ahead) * i128(@max_swing.sin)
+  (sin, cos) = (i128(@max_swing.sin), i128(@max_swing.cos))
+
+  // This is the most that the slack can add to `ahead` or to `aside`.
+  stray = i128(slack * (@pivot.x.abs() + @pivot.y.abs()))
+  widest >= 0
+    and longest >= 0
+    and tip.dot(tip) <= widest * widest
+    and shortest * shortest <= squared_extension <= longest * longest
+    and (i128(aside) * cos).abs() + stray * (sin.abs() + cos.abs()) <= i128(ahead) * sin
 }
 
 // True if no part of the arm or its head is within `clear_radius` of the target.
@@ -59,13 +75,19 @@ pub spec fn Arm.casts_no_shadow(self, tip: Point, clear_radius: Int) -> Bool {
     and plane.is_clear_all_along(@pivot, tip, @half_width + clear_radius)
 }
 
-pub fn Arm.shadows(self, tip: Point, clear_radius: Radius) -> Bool {
+// With some `slack`, it's only false if no point that's as close as that casts a shadow either.
+pub fn Arm.shadows(self, tip: Point, clear_radius: Radius, slack: Radius = 0) -> Bool {
   claim never panics
-  claim result == not @casts_no_shadow(tip, clear_radius)
+  claim result == not @casts_no_shadow(tip, clear_radius + slack)
+  claim every near: Point {
+    if not result and near.is_within(slack, tip) { @casts_no_shadow(near, clear_radius) }
+  } by {
+    shadow_has_slack(self, tip, near, clear_radius, slack)
+  }
 
-  head_gap = @head_radius + clear_radius
+  head_gap = @head_radius + clear_radius + slack
   tip.dot(tip) < head_gap * head_gap
-    or not plane.stays_clear(@pivot, tip, @half_width + clear_radius)
+    or not plane.stays_clear(@pivot, tip, @half_width + clear_radius + slack)
 }
 
 // The distance from the pivot to the head's center, rounded down.

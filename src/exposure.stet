@@ -1,4 +1,6 @@
 // The angles that the instrument turns through, and whether the arm can follow a star all the way.
+part proofs/exposure
+
 import ./arm { Arm, Radius }
 import ./plane { Angle, Point }
 import ./sky { Offset }
@@ -8,8 +10,10 @@ pub type Degrees = F64 where -360.0 <= it <= 360.0
 pub type Exposure {
   pub readonly angles: List<Angle>,   // those that are checked, from the first to the last
   pub readonly clear_radius: Radius,  // how much around the target has to stay out of shadow
+  stride: plane.Chord,                // the longest step from one angle to the next
 }
-  claim @angles.size >= 1
+  claim 1 <= @angles.size <= 50_001
+  claim every at in 1..@angles.size { @angles[at].is_within(@stride, @angles[at - 1]) }
 
 // True if no step is over a degree, or moves a star at the edge of the field by more than the arm's
 // half width and the clear radius. The constants leave room for rounding, and a radian is 57.296°.
@@ -49,6 +53,15 @@ pub spec fn Exposure.turns_through(self, angle: F64, rotation: F64) -> Bool {
   }
 }
 
+fn longest_step(angles: [Angle]) -> plane.Chord {
+  claim every at in 1..angles.size { angles[at].is_within(result, angles[at - 1]) }
+
+  var longest: plane.Chord = 0
+  for at in 1..angles.size { longest = max(longest, angles[at].chord_to(angles[at - 1])) }
+
+  longest
+}
+
 pub fn Exposure.new(arm: Arm, angle: Degrees, rotation: Degrees, clear_radius: Radius) -> Exposure {
   claim result.clear_radius == clear_radius
   claim result.turns_through(angle, rotation)
@@ -62,21 +75,70 @@ pub fn Exposure.new(arm: Arm, angle: Degrees, rotation: Degrees, clear_radius: R
     angles.push(Angle.from_degrees(angle + rotation * (F64(step) / F64(steps))))
   }
 
-  Exposure { angles, clear_radius }
+  Exposure { stride: longest_step(angles), angles, clear_radius }
 }
 
 pub fn Exposure.start(self, star: Offset) -> Point { Point.of(star, @angles[0]) }
 
 pub fn Exposure.end(self, star: Offset) -> Point { Point.of(star, @angles[@angles.size - 1]) }
 
+const max_slack: Radius = 3_600_000
+
+// Returns whether a star passes a test at every checked angle. A thin arm has tens of thousands, so
+// this settles a run of them at once, by testing its middle with enough slack to cover its ends.
+// The runs grow while there's room to spare, and shrink to a single angle near a limit.
+fn Exposure.always_passes(self, star: Offset, passes: fn(Point, Radius) -> Bool) -> Bool {
+  proved require every tip: Point {
+    every near: Point {
+      every slack: Radius {
+        if passes(tip, slack) and near.is_within(slack, tip) { passes(near, 0) }
+      }
+    }
+  }
+
+  claim never panics
+  claim terminates
+  claim result == every angle in @angles { passes(Point.of(star, angle), 0) }
+
+  pace = plane.max_move(star, @stride)
+  max_span = max_slack / pace
+  var done = 0, span = 0
+  while done < @angles.size {
+    decreases (max(@angles.size - done, 0), span)
+    invariant 0 <= done <= 4_000_000 and 0 <= span <= max_span
+    invariant every at in 0..min(done, @angles.size) { passes(Point.of(star, @angles[at]), 0) }
+
+    middle = min(done + span, @angles.size - 1)
+    if passes(Point.of(star, @angles[middle]), span * pace) {
+      prove every at in done..min(middle + span + 1, @angles.size) {
+        passes(Point.of(star, @angles[at]), 0)
+      } by {
+        run_stays_near(@angles, star, pace, at, middle, span)
+      }
+
+      done = middle + span + 1
+      span = min(2 * span + 1, max_span)
+    } else if span == 0 {
+      return false
+    } else {
+      span /= 4
+    }
+  }
+
+  true
+}
+
 pub fn Exposure.stays_in_reach(self, arm: Arm, star: Offset) -> Bool {
   claim never panics
+  claim result == every angle in @angles { arm.can_reach(Point.of(star, angle)) }
 
-  @angles.all(angle => arm.reaches(Point.of(star, angle)))
+  @always_passes(star, (tip, slack) => arm.reaches(tip, slack))
 }
 
 pub fn Exposure.is_ever_shadowed(self, arm: Arm, star: Offset) -> Bool {
   claim never panics
+  claim result
+    == not every angle in @angles { arm.casts_no_shadow(Point.of(star, angle), @clear_radius) }
 
-  @angles.any(angle => arm.shadows(Point.of(star, angle), @clear_radius))
+  not @always_passes(star, (tip, slack) => not arm.shadows(tip, @clear_radius, slack))
 }

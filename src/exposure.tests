@@ -49,3 +49,26 @@ test "even the thinnest arm can't cross the target between two checks" (seed: u3
   (before, after) = (rng.float() * 20.0, rng.float() * 20.0)
   expect Exposure(arm, -before, before + after, 0).is_ever_shadowed(arm, star)
 }
+
+// It reaches the whole field, and is checked at 45,240 angles in a turn.
+fn thinnest_arm() -> Arm {
+  Arm {
+    pivot: arcseconds(0, -4000),
+    field_radius: 3_600_000,
+    min_extension: 0,
+    max_extension: 8_000_000,
+    max_swing: Angle.from_degrees(90.0),
+    half_width: 500,
+    head_radius: 1000,
+  }
+}
+
+test "a limit that's passed by a milliarcsecond, at a few angles among thousands, is noticed" {
+  exposure = Exposure(thinnest_arm(), each(-170.0, -31.7, -0.3), 359.0, 0)
+  star = offset(0, each(-3000, 3000))
+  arm = Arm { ..thinnest_arm(), min_extension: 999_999, max_extension: 7_000_001 }
+  expect exposure.stays_in_reach(arm, star)
+  expect not exposure.stays_in_reach(Arm { ..arm, min_extension: 1_000_001 }, star)
+  expect not exposure.stays_in_reach(Arm { ..arm, max_extension: 6_999_999 }, star)
+  expect exposure.is_ever_shadowed(arm, star)
+}

@@ -17,6 +17,15 @@ pub fn Point.squared_distance(self, other: Point) -> Int {
   (@x - other.x) * (@x - other.x) + (@y - other.y) * (@y - other.y)
 }
 
+// True if the vector (x, y) is no longer than `length`.
+pub spec fn is_no_longer(x: Int, y: Int, length: Int) -> Bool {
+  length >= 0 and x * x + y * y <= length * length
+}
+
+pub spec fn Point.is_within(self, distance: Int, other: Point) -> Bool {
+  is_no_longer(@x - other.x, @y - other.y, distance)
+}
+
 const one = 1 << 30
 type Ratio = Int where -one <= it <= one
 
@@ -26,6 +35,46 @@ pub data Angle { sin: Ratio, cos: Ratio }
 pub fn Angle.from_degrees(degrees: F64) -> Angle {
   radians = degrees.to_radians()
   Angle { sin: sky.nearest(radians.sin() * F64(one)), cos: sky.nearest(radians.cos() * F64(one)) }
+}
+
+// How far apart two angles are, along a straight line, in units of 1 / `one` of a radius.
+pub type Chord = Int where 0 <= it <= 4 * one
+
+pub spec fn Angle.is_within(self, chord: Int, other: Angle) -> Bool {
+  is_no_longer(@sin - other.sin, @cos - other.cos, chord)
+}
+
+// It may be too long, but is never too short.
+pub fn Angle.chord_to(self, other: Angle) -> Chord {
+  claim never panics
+  claim @is_within(result, other)
+
+  (@sin - other.sin).abs() + (@cos - other.cos).abs()
+}
+
+// Returns the most that a star can move when the instrument turns by up to `chord`.
+pub fn max_move(offset: Offset, chord: Chord) -> Mas {
+  claim never panics
+  claim 1 <= result <= 60_000_000
+  claim every a: Angle {
+    every b: Angle {
+      if a.is_within(chord, b) { Point.of(offset, a).is_within(result, Point.of(offset, b)) }
+    }
+  }
+
+  radius = (offset.east * offset.east + offset.north * offset.north).isqrt() + 1
+  prove every a: Angle {
+    every b: Angle {
+      if a.is_within(chord, b) {
+        Point.of(offset, a).is_within(radius * chord / one + 3, Point.of(offset, b))
+      }
+    }
+  } by {
+    moves_no_further(offset, radius, a, b, chord)
+  }
+
+  // The rest is for rounding this quotient, and the star's two positions.
+  radius * chord / one + 3
 }
 
 // Returns where a star falls when the instrument's y axis points `angle` east of north.

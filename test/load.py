@@ -13,6 +13,7 @@ from support import server
 
 SKY_STARS = int(sys.argv[1]) if len(sys.argv) > 1 else 1_000_000
 CLUSTER_STARS = 100_000
+THIN_ARM_STARS = 770_000  # in a square, so that over 600,000 are in the field
 CLUSTER = dict(ra=201.7, dec=-47.5)
 
 
@@ -48,6 +49,24 @@ def check_many_consoles(picks):
     assert [console.receive()["answer"] for console in consoles] == alone
 
 
+def check_thinnest_arm(rng):
+    """The arm reaches every star, so each has to be followed through tens of thousands of angles."""
+    arm = dict(server.sample_instrument(), field_radius=3600, pivot_y=-4000, min_extension=0,
+               max_extension=8000, max_swing=90, arm_width=1, head_radius=1, clearance=0,
+               neighbor_radius=30)
+    stars = ((i, 10 + rng.uniform(-1, 1), rng.uniform(-1, 1), 0, 0, rng.uniform(8, 9))
+             for i in range(THIN_ARM_STARS))
+    server.write_files(stars, arm)
+    with server.running():
+        console = server.Console()
+        for rotation, angles in [(180, 22_621), (360, 45_240)]:
+            # Trying every angle would take minutes, and the console gives up after 30 s.
+            pick = dict(ra=10, dec=0, angle=0, rotation=rotation, date="2027-01-07")
+            answer = timed(f"the thinnest arm, through {rotation} degrees", lambda: console.ask(pick))
+            assert answer["checked_angles"] == angles
+            assert not answer["candidates"] and sum(answer["rejected"].values()) > 600_000
+
+
 def main():
     rng, instrument = random.Random(1), server.sample_instrument()
     check_refused([("a", 1, 95, 0, 0, 9)], instrument, "line 2")
@@ -81,6 +100,8 @@ def main():
         stranger.token = console.token
         stranger.send(picks[0])
         assert "answer" not in stranger.receive()
+
+    check_thinnest_arm(rng)
 
 
 main()

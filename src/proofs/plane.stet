@@ -61,3 +61,109 @@ proof fn nearest_point_decides(from: Point, to: Point, gap: Length) {
     prove not is_clear_at(from, to, a - b, a - 2 * b + c, gap)
   }
 }
+
+// This is the triangle inequality.
+pub proof fn lengths_add(x: Int, y: Int, length: Int, u: Int, v: Int, more: Int) {
+  require is_no_longer(x, y, length), is_no_longer(u, v, more)
+  claim is_no_longer(x + u, y + v, length + more)
+
+  dot_is_bounded(x, y, length, u, v, more)
+}
+
+proof fn dot_is_bounded(x: Int, y: Int, length: Int, u: Int, v: Int, other: Int) {
+  require is_no_longer(x, y, length), is_no_longer(u, v, other)
+  claim x * u + y * v <= length * other
+
+  dot = x * u + y * v
+  prove dot * dot + (x * v - y * u) * (x * v - y * u) == (x * x + y * y) * (u * u + v * v)
+  products_keep_order(x * x + y * y, length * length, u * u + v * v, other * other)
+  prove dot * dot <= (length * other) * (length * other)
+  roots_keep_order(dot, length * other)
+}
+
+proof fn products_keep_order(a: Int, b: Int, c: Int, d: Int) {
+  require 0 <= a <= b, 0 <= c <= d
+  claim a * c <= b * d
+}
+
+proof fn roots_keep_order(a: Int, b: Int) {
+  require b >= 0, a * a <= b * b
+  claim a.abs() <= b
+}
+
+// A vector that's at least `gap + slack` long is still `gap` long after a change of up to `slack`.
+pub proof fn stays_long(x: Int, y: Int, gap: Int, u: Int, v: Int, slack: Int) {
+  require gap >= 0,
+    x * x + y * y >= (gap + slack) * (gap + slack),
+    is_no_longer(u - x, v - y, slack)
+  claim u * u + v * v >= gap * gap
+
+  if u * u + v * v < gap * gap { dot_is_bounded(u, v, gap, x - u, y - v, slack) }
+}
+
+// Moving the end of a line by up to `slack` moves no point of it by more.
+pub proof fn line_has_slack(from: Point, to: Point, near: Point, gap: Int, slack: Int) {
+  require gap >= 0, is_clear_all_along(from, to, gap + slack), near.is_within(slack, to)
+  claim is_clear_all_along(from, near, gap)
+
+  prove every whole: Int {
+    every part in 0..=whole { is_clear_at(from, near, part, whole, gap) }
+  } by {
+    point_has_slack(from, to, near, part, whole, gap, slack)
+  }
+}
+
+proof fn point_has_slack(
+  from: Point,
+  to: Point,
+  near: Point,
+  part: Int,
+  whole: Int,
+  gap: Int,
+  slack: Int,
+) {
+  require gap >= 0, 0 <= part <= whole, near.is_within(slack, to)
+  require is_clear_at(from, to, part, whole, gap + slack)
+  claim is_clear_at(from, near, part, whole, gap)
+
+  (dx, dy) = (near.x - to.x, near.y - to.y)
+  x = from.x * whole + (to.x - from.x) * part
+  y = from.y * whole + (to.y - from.y) * part
+  products_keep_order(dx * dx + dy * dy, slack * slack, part * part, whole * whole)
+  prove is_no_longer(dx * part, dy * part, slack * whole)
+  stays_long(x, y, gap * whole, x + dx * part, y + dy * part, slack * whole)
+}
+
+proof fn moves_no_further(offset: Offset, radius: Int, a: Angle, b: Angle, chord: Int) {
+  require is_no_longer(offset.east, offset.north, radius), a.is_within(chord, b)
+  claim Point.of(offset, a).is_within(radius * chord / one + 3, Point.of(offset, b))
+
+  (east, north, sin, cos) = (offset.east, offset.north, a.sin - b.sin, a.cos - b.cos)
+  (x, y) = (east * cos - north * sin, east * sin + north * cos)
+  prove x * x + y * y == (east * east + north * north) * (sin * sin + cos * cos)
+  products_keep_order(
+    east * east + north * north,
+    radius * radius,
+    sin * sin + cos * cos,
+    chord * chord,
+  )
+  prove is_no_longer(x, y, radius * chord)
+
+  // Rounding the two positions adds less than a unit along each axis.
+  (dx, dy) =
+    (Point.of(offset, a).x - Point.of(offset, b).x, Point.of(offset, a).y - Point.of(offset, b).y)
+  prove (dx * one - x).abs() <= one and (dy * one - y).abs() <= one
+  is_short(dx * one - x, dy * one - y)
+  lengths_add(x, y, radius * chord, dx * one - x, dy * one - y, 2 * one)
+  scales_down(dx, dy, radius * chord + 2 * one, radius * chord / one + 3)
+}
+
+proof fn is_short(x: Int, y: Int) {
+  require x.abs() <= one, y.abs() <= one
+  claim is_no_longer(x, y, 2 * one)
+}
+
+proof fn scales_down(x: Int, y: Int, scaled: Int, length: Int) {
+  require is_no_longer(x * one, y * one, scaled), scaled <= length * one
+  claim is_no_longer(x, y, length)
+}
