@@ -30,18 +30,11 @@ fn count_steps(rotation: Degrees, arm: Arm, clear_radius: Radius) -> Int {
   claim are_small_steps(result, rotation, arm, clear_radius)
 
   gap = F64(arm.half_width + clear_radius) / F64(arm.field_radius)
-  prove 0.000_138 <= gap <= 7_200_001.0
   max_step = min(1.0, gap.to_degrees())
-  prove 0.0079 <= max_step <= 1.0
-  prove max_step <= gap * 57.2959
   steps = (rotation.abs() / max_step).ceil()
-  prove 0.0 <= steps <= 46_000.0
-  prove rotation.abs() <= steps * max_step * 1.000_000_1 + 1e-10
   prove rotation.abs() <= steps * 1.000_001 + 1e-9
   prove rotation.abs() <= steps * gap * 57.296 + 1e-9
   prove steps.round() == steps
-  prove 0 <= sky.nearest(steps) <= 46_001
-  prove F64(sky.nearest(steps)) >= steps
   sky.nearest(steps)
 }
 

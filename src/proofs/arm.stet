@@ -35,12 +35,12 @@ proof fn swing_has_slack(arm: Arm, tip: Point, near: Point, slack: Radius) {
   (near_ahead, near_aside) = arm.bearing(near)
   (sin, cos) = (arm.max_swing.sin, arm.max_swing.cos)
   stray = slack * (arm.pivot.x.abs() + arm.pivot.y.abs())
-  sum_is_bounded(-dx, arm.pivot.x, -dy, arm.pivot.y, slack)
   sum_is_bounded(dx, arm.pivot.y, -dy, arm.pivot.x, slack)
+
+  // Both parts of the bearing are linear in the tip, so neither changes by more than `stray`.
   prove (near_ahead - ahead).abs() <= stray and (near_aside - aside).abs() <= stray
   sum_is_bounded(near_ahead - ahead, sin, near_aside - aside, cos, stray)
   sum_is_bounded(near_ahead - ahead, sin, aside - near_aside, cos, stray)
-  prove (near_aside * cos).abs() <= near_ahead * sin
 }
 
 proof fn sum_is_bounded(a: Int, x: Int, b: Int, y: Int, limit: Int) {

@@ -30,5 +30,4 @@ proof fn run_stays_near(angles: [Angle], star: Offset, pace: Int, at: Int, middl
   steps_add_up(angles, star, pace, min(at, middle), max(at, middle))
   steps = (at - middle).abs()
   prove plane.is_no_longer(a.x - b.x, a.y - b.y, steps * pace)
-  plane.lengths_add(a.x - b.x, a.y - b.y, steps * pace, 0, 0, (span - steps) * pace)
 }

@@ -25,12 +25,6 @@ proof fn no_point_is_nearer(a: Int, b: Int, c: Int, g: Int, u: Int, v: Int) {
   }
 }
 
-proof fn as_weights(from: Point, to: Point, part: Int, whole: Int, gap: Int) {
-  claim is_clear_at(from, to, part, whole, gap)
-    == (weighted(from.dot(from), to.dot(from), to.dot(to), whole - part, part)
-      >= gap * gap * whole * whole)
-}
-
 proof fn nearest_point_is_inside(a: Int, b: Int, c: Int, g: Int) {
   require c > b, a > b, a * c - b * b < g * (a - 2 * b + c)
   claim weighted(a, b, c, c - b, a - b) < g * (a - 2 * b + c) * (a - 2 * b + c)
@@ -55,7 +49,6 @@ proof fn nearest_point_decides(from: Point, to: Point, gap: Length) {
     prove not is_clear_at(from, to, 0, 1, gap)
   } else {
     nearest_point_is_inside(a, b, c, gap * gap)
-    as_weights(from, to, a - b, a - 2 * b + c, gap)
 
     // This point is the foot of the perpendicular from the origin.
     prove not is_clear_at(from, to, a - b, a - 2 * b + c, gap)
@@ -77,7 +70,6 @@ proof fn dot_is_bounded(x: Int, y: Int, length: Int, u: Int, v: Int, other: Int)
   dot = x * u + y * v
   prove dot * dot + (x * v - y * u) * (x * v - y * u) == (x * x + y * y) * (u * u + v * v)
   products_keep_order(x * x + y * y, length * length, u * u + v * v, other * other)
-  prove dot * dot <= (length * other) * (length * other)
   roots_keep_order(dot, length * other)
 }
 
@@ -129,8 +121,6 @@ proof fn point_has_slack(
   (dx, dy) = (near.x - to.x, near.y - to.y)
   x = from.x * whole + (to.x - from.x) * part
   y = from.y * whole + (to.y - from.y) * part
-  products_keep_order(dx * dx + dy * dy, slack * slack, part * part, whole * whole)
-  prove is_no_longer(dx * part, dy * part, slack * whole)
   stays_long(x, y, gap * whole, x + dx * part, y + dy * part, slack * whole)
 }
 
@@ -140,6 +130,8 @@ proof fn moves_no_further(offset: Offset, radius: Int, a: Angle, b: Angle, chord
 
   (east, north, sin, cos) = (offset.east, offset.north, a.sin - b.sin, a.cos - b.cos)
   (x, y) = (east * cos - north * sin, east * sin + north * cos)
+
+  // Before rounding, a star moves by its distance from the target times the chord.
   prove x * x + y * y == (east * east + north * north) * (sin * sin + cos * cos)
   products_keep_order(
     east * east + north * north,
@@ -147,12 +139,10 @@ proof fn moves_no_further(offset: Offset, radius: Int, a: Angle, b: Angle, chord
     sin * sin + cos * cos,
     chord * chord,
   )
-  prove is_no_longer(x, y, radius * chord)
 
   // Rounding the two positions adds less than a unit along each axis.
   (dx, dy) =
     (Point.of(offset, a).x - Point.of(offset, b).x, Point.of(offset, a).y - Point.of(offset, b).y)
-  prove (dx * one - x).abs() <= one and (dy * one - y).abs() <= one
   is_short(dx * one - x, dy * one - y)
   lengths_add(x, y, radius * chord, dx * one - x, dy * one - y, 2 * one)
   scales_down(dx, dy, radius * chord + 2 * one, radius * chord / one + 3)
