@@ -9,6 +9,7 @@ SPEC.md is a brief, so these were decided without the observatory.
 2. **Is the target always on the rotator's axis?** It's taken to be, so there are no offsets or dithers.
 3. **What makes one candidate better than another?** Brightness alone.
 4. **Which angles are checked?** The first, the last, and even steps of at most a degree between them.
+5. **Should a slow pick be cut off?** It isn't: it runs to its end, however crowded the field.
 
 ## Rules that must always hold
 1. The arm can reach every star that I'm offered, at each checked angle of my exposure.

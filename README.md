@@ -70,8 +70,21 @@ Anything without an `id` and a `pick` gets no reply. If a reply is lost, ask aga
 
 It's a CSV file with the columns `id`, `ra`, `dec`, `pmra`, `pmdec` and `mag`, in any order. Proper
 motions are in milliarcseconds a year, and `pmra` includes the factor cos(dec), as Gaia's does.
-`--epoch` is the year that the positions are for. Ten million stars took 9 s and 1.9 GB to load, and
-then a pick took under a millisecond, or 0.2 s in a cluster of 100,000 stars with none usable.
+`--epoch` is the year that the positions are for.
+
+Ten million stars took 9 s and 1.9 GB to load, and then a pick with the sample arm took under a
+millisecond. A pick is slowest when no star is usable, so that all of them are tried. The thinnest
+arm here is 1 arcsecond wide, with no clearance and a field of 3600, and is checked at 45,240 angles.
+
+| A full turn, with no usable star | Time |
+|-|-|
+| The sample arm, in a cluster of 100,000 stars | 0.1 s |
+| The thinnest arm, with 100,000 stars across the field | 0.2 s |
+| The thinnest arm, with 600,000 | 1 to 2 s |
+| The thinnest arm, with 100,000 in a ring within 10 arcseconds of the field's edge | 9 s |
+
+A star that stays near a limit takes the most checks, which is why the ring is slow. A pick has no
+time limit, and asking again starts another, so have a console wait longer than its slowest pick.
 
 ## The instrument
 
@@ -92,25 +105,48 @@ sense that takes x toward y. Its `extension` is from the pivot to the center of 
 
 ## What's proved, and what's only tested
 
-Positions are rounded to whole milliarcseconds, and the proofs are about those. It's proved that:
+Positions are rounded to whole milliarcseconds, and the proofs are about those. A star is *near* if
+a scan of the whole catalog finds it, on the night, within the field's radius plus the neighbor
+radius of the target, and a small margin. It's proved that:
 
-- A search finds exactly the stars that a scan of the whole catalog finds, wherever it's centered and
-  on any date.
-- At each checked angle, every candidate is within the field and the arm's range of extension, and
-  passes the test of its swing. No point of the arm or its head is within the target's radius plus
-  the clearance. The same holds of the start and end positions in the answer.
-- An answer lists no star twice, lists the brightest first, and keeps to the `limit`.
-- No candidate is too faint, or has a confusing neighbor among the stars that the search found.
-- A usable star that the search found in the field is only left out of a full list of stars that are
-  at least as bright.
+- A search finds exactly the stars that such a scan finds, wherever it's centered and on any date,
+  and none is lost or added before the choice is made.
+- Every candidate is a star of the catalog, and is *usable*, which means all of these:
+  - At each checked angle it's within the field, the arm's range of extension and its swing.
+  - At each checked angle, no point of the arm or its head is within the target's radius plus the
+    clearance.
+  - It's no fainter than the camera's limit or the request's.
+  - No other near star is close and bright enough to confuse the camera.
+- A near star in the field that's usable is only left out of a full list of stars that outrank it.
+- An answer lists no star twice, keeps to the `limit`, and is in order of brightness and then of id.
+- The checked angles go from `angle` through `rotation` in even steps. Apart from rounding, no step
+  is over a degree, or moves a star at the field's edge by more than half the arm's width plus the
+  clearance and the target's radius. Runs of angles are settled together, with the same verdict as
+  trying each.
+- The `x`, `y` and `extension` of `start` and `end` are the star's at the first and last of those
+  angles.
+- Each of the instrument's settings is used as it was read, apart from rounding. The server is
+  started with that instrument, and with the catalog and the epoch that the command line gives.
+- The reply to a valid request with the right token is the answer to its own pick, and a date is only
+  refused if it's outside 1950 to 2100.
 - The reply to a request without the right token is never larger than the request.
 
-These are only tested: the trigonometry (from coordinates to positions, and the arm's swing and its
-limit), the formula for drift, which angles are checked, that the search is made around the right
-place and wide enough for the field and its neighbors, that the answer lists just the stars that were
-chosen, and the files, JSON and sockets. So is that the arm can't cross the target between two
-checked angles. test/model.py compares the built server's answers with an independent model, at both
-poles and where right ascension wraps, and test/load.py runs it on a million stars.
+The proofs use these without showing that they're right, so they're only tested:
+
+- The trigonometry: from coordinates to positions in the focal plane, turning those through an
+  angle, and the sines and cosines of the checked angles and of `max_swing`.
+- The formula for drift, and the count of days to a date.
+- That every star which appears in the field, or could confuse one that does, is near.
+
+So are a candidate's `ra`, `dec` and `swing`, the counts in `rejected`, that the arm can't cross the
+target between two checked angles, the times above, and the files, JSON and sockets. The proofs are
+about picks that finish. That a pick doesn't panic is only tested, and one that did would get no
+reply. The ranges of values in requests and files are checked as they're read.
+
+test/model.py compares the built server's answers with an independent model, at both poles and where
+right ascension wraps. It tries six instruments, from the thinnest arm in the widest field to a large
+head in a small one, and five epochs. test/load.py runs the server on a million stars, and the
+thinnest arm on 600,000.
 
 Reach isn't checked between the checked angles, where a star can stray a few hundredths of an
 arcsecond past the sample arm's limits, so set them a little inside the hard stops. Parallax, radial
@@ -120,4 +156,4 @@ velocity, refraction, aberration and optical distortion aren't modeled.
 
 A request goes from src/main.stet through protocol (datagrams) and observatory (units) to picker,
 which draws on field (neighbors), catalog (the search), exposure (angles) and arm. The geometry is in
-sky and plane.
+sky and plane, and the lemmas are in src/proofs.
