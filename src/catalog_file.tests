@@ -45,3 +45,8 @@ test "a file is refused if it lacks a column, has no stars or repeats an id" {
   expect complaint(each("", header)) == "there are no stars"
   expect complaint("{header}a,1,2,0,0,10\na,3,4,0,0,11\n") == "two stars have the id a"
 }
+
+test "two ditto marks in a column that's ignored don't hide a star's neighbor" {
+  rows = ["id,ra,dec,pmra,pmdec,mag,notes", `a,0.025,0,0,0,10,"`, `b,0.0251,0,0,0,10,"`]
+  expect complaint(rows.join("\n")).contains("line 2")
+}
