@@ -50,3 +50,12 @@ test "two ditto marks in a column that's ignored don't hide a star's neighbor" {
   rows = ["id,ra,dec,pmra,pmdec,mag,notes", `a,0.025,0,0,0,10,"`, `b,0.0251,0,0,0,10,"`]
   expect complaint(rows.join("\n")).contains("line 2")
 }
+
+fn any_note() -> Str { each("", `"`, `"wide`, `3"`, `"a, ""b"""`, "\r", "#") }
+
+test "a file that's accepted has a star for each line, whatever is in its other columns" {
+  header_line = "id,ra,dec,pmra,pmdec,mag,{any_note()}\n"
+  text = "{header_line}a,1,2,0,0,10,{any_note()}\nb,1,3,0,0,10,{any_note()}\n"
+  found = read_text(text) catch _ { return }
+  expect found.stars == [star_at("a", 1.0, 2.0), star_at("b", 1.0, 3.0)]
+}
