@@ -70,7 +70,8 @@ Anything without an `id` and a `pick` gets no reply. If a reply is lost, ask aga
 
 It's a CSV file with the columns `id`, `ra`, `dec`, `pmra`, `pmdec` and `mag`, in any order. Proper
 motions are in milliarcseconds a year, and `pmra` includes the factor cos(dec), as Gaia's does.
-`--epoch` is the year that the positions are for.
+`--epoch` is the year that the positions are for. Each star is on one line, so a quote has to be
+closed on the line where it opens.
 
 Ten million stars took 9 s and 1.9 GB to load, and then a pick with the sample arm took under a
 millisecond. A pick is slowest when no star is usable, so that all of them are tried. The thinnest

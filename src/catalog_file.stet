@@ -50,10 +50,12 @@ pub fn read(path: Path, epoch: sky.Epoch) -> Catalog {
   while file.next_line(edit lines) {
     outcome = rows.add_line(lines.line_with_ending())
     add_row(edit stars, rows, outcome)
+
+    // A row ends with its line, or a stray quote would take the next stars into its cell.
+    ending = rows.end()
+    add_row(edit stars, rows, ending)
   }
 
-  outcome = rows.end()
-  add_row(edit stars, rows, outcome)
   if stars.is_empty() { fail NoStars {} }
   Catalog(stars, sky.day_of_epoch(epoch))
 }

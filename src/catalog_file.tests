@@ -21,6 +21,10 @@ test "columns are found by name, and others are ignored" {
   expect found.epoch == 5844
 }
 
+test "a cell can be quoted" {
+  expect read_text(header + `"a, ""b""",1,2,0,0,"10"`).stars == [star_at(`a, "b"`, 1.0, 2.0)]
+}
+
 test "a star with no measured proper motion stays put" {
   expect read_text("{header}a,1,2,,,10\n").stars == [star_at("a", 1.0, 2.0)]
 }
