@@ -44,3 +44,8 @@ test "the longest answer is under 8 KB" {
     and reply.count("start") == 20
     and reply.size < 8000
 }
+
+test "a console that starts with a token of 0 is sent the real one" {
+  request = `{"id":1,"token":0,"pick":{"ra":0,"dec":0,"angle":0,"rotation":0}}`
+  expect reply_among([], request) == `{"id":1,"token":"` + token + `"}`
+}
