@@ -10,7 +10,10 @@ type RequestId = json.RawJson where it.text().size <= 100
 
 data Request is Json { id: RequestId, token: Text, pick: Pick }
 
-data Envelope is Json { id: RequestId, token: Text?, pick: json.RawJson }
+// A console that has no token yet may put anything in its place.
+data Envelope is Json { id: RequestId, token: json.RawJson?, pick: json.RawJson }
+
+fn Envelope.token_text(self) -> Text? { json.try_decode<Text>((try @token).text()) }
 
 data Challenge is Json { id: RequestId, token: Text }
 
@@ -57,16 +60,16 @@ fn answer_request(
 pub fn reply_to(datagram: [u8], token: Str, observatory: Observatory, today: time.Date) -> Text? {
   // Whoever lacks the token is never sent more than they sent.
   claim if result is some(reply) and reply.size > datagram.size {
-    open_envelope(datagram) is some(sent) and sent.token is some(given) and given == token
+    open_envelope(datagram) is some(sent) and sent.token_text() is some(given) and given == token
   }
 
   // Whoever has it always gets a reply, under their own id.
-  claim if open_envelope(datagram) is some(sent) and sent.token == token {
+  claim if open_envelope(datagram) is some(sent) and sent.token_text() == token {
     result == answer_request(sent.id, datagram, observatory, today)
   }
 
   envelope = try open_envelope(datagram)
-  if envelope.token == token {
+  if envelope.token_text() == token {
     return answer_request(envelope.id, datagram, observatory, today)
   }
 
