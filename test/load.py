@@ -4,6 +4,7 @@
 Pass a number of stars to try a larger catalog.
 """
 import random
+import select
 import subprocess
 import sys
 import time
@@ -47,6 +48,29 @@ def check_many_consoles(picks):
     for console, pick in zip(consoles, picks):
         console.send(pick)
     assert [console.receive()["answer"] for console in consoles] == alone
+
+
+def count_replies(consoles):
+    """Reads the replies that have already arrived."""
+    count = 0
+    for console in consoles:
+        while select.select([console.socket], [], [], 0)[0]:
+            console.receive()
+            count += 1
+    return count
+
+
+def check_flood():
+    """A quick pick doesn't wait in line behind another host's slow ones."""
+    with server.running():
+        console, flooder = server.Console(), server.Console("127.0.0.2")
+        for _ in range(200):
+            flooder.send(dict(CLUSTER, angle=0, rotation=360))
+            time.sleep(0.0002)  # so that the socket's buffer doesn't drop it
+        count_replies([flooder])
+        timed("a pick in a flood", lambda: console.ask(dict(ra=0, dec=0, angle=0, rotation=0)))
+        ahead = count_replies([flooder])
+        assert ahead < 50, f"it waited for {ahead} of the other host's picks"
 
 
 def check_thinnest_arm(rng):
@@ -101,6 +125,7 @@ def main():
         stranger.send(picks[0])
         assert "answer" not in stranger.receive()
 
+    check_flood()
     check_thinnest_arm(rng)
 
 
