@@ -60,16 +60,16 @@ def count_replies(consoles):
     return count
 
 
-def check_flood():
+def check_flood(requests, sockets):
     """A quick pick doesn't wait in line behind another host's slow ones."""
     with server.running():
-        console, flooder = server.Console(), server.Console("127.0.0.2")
-        for _ in range(200):
-            flooder.send(dict(CLUSTER, angle=0, rotation=360))
+        console, flooders = server.Console(), [server.Console("127.0.0.2") for _ in range(sockets)]
+        for i in range(requests):
+            flooders[i % sockets].send(dict(CLUSTER, angle=i % sockets, rotation=360), id=i)
             time.sleep(0.0002)  # so that the socket's buffer doesn't drop it
-        count_replies([flooder])
+        count_replies(flooders)
         timed("a pick in a flood", lambda: console.ask(dict(ra=0, dec=0, angle=0, rotation=0)))
-        ahead = count_replies([flooder])
+        ahead = count_replies(flooders)
         assert ahead < 50, f"it waited for {ahead} of the other host's picks"
 
 
@@ -125,7 +125,8 @@ def main():
         stranger.send(picks[0])
         assert "answer" not in stranger.receive()
 
-    check_flood()
+    for requests, sockets in [(200, 1), (200, 200), (3000, 50)]:
+        check_flood(requests, sockets)
     check_thinnest_arm(rng)
 
 
