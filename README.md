@@ -66,6 +66,9 @@ The reply repeats the `id`, and has one of these:
 
 Anything without an `id` and a `pick` gets no reply. If a reply is lost, ask again.
 
+The server works on 64 requests at once, and at most 16 from one IP address, so that one host can't
+shut out the rest. An address's further requests wait their turn, and any past 256 get no reply.
+
 ## The catalog
 
 It's a CSV file with the columns `id`, `ra`, `dec`, `pmra`, `pmdec` and `mag`, in any order. Proper
@@ -155,6 +158,6 @@ velocity, refraction, aberration and optical distortion aren't modeled.
 
 ## The source
 
-A request goes from src/main.stet through protocol (datagrams) and observatory (units) to picker,
-which draws on field (neighbors), catalog (the search), exposure (angles) and arm. The geometry is in
-sky and plane, and the lemmas are in src/proofs.
+A request goes from src/main.stet through turns (each host's share), protocol (datagrams) and
+observatory (units) to picker, which draws on field (neighbors), catalog (the search), exposure
+(angles) and arm. The geometry is in sky and plane, and the lemmas are in src/proofs.

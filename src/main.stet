@@ -16,6 +16,7 @@ import ./observatory { Observatory }
 import ./protocol
 import ./sky
 import ./tokens { Tokens }
+import ./turns
 
 // Picks guide stars for a telescope's consoles, over UDP.
 data Options is cli.Cli {
@@ -26,9 +27,6 @@ data Options is cli.Cli {
 }
 
 data Datagram { sender: net.Peer, bytes: List<u8> }
-
-// Further requests wait in the socket's buffer, and the system drops what doesn't fit there.
-const max_requests_at_once = 64
 
 fn receive(socket: net.Socket) -> tasks.Next<Datagram> {
   var bytes = List<u8>()
@@ -44,19 +42,23 @@ fn answer(socket: net.Socket, datagram: Datagram, tokens: Tokens, observatory: O
   token = tokens.for_address(sender.address)
   today = time.date(Clock.now())
 
-  // The work is done on another thread, so that a crowded field doesn't hold up other consoles.
-  computed = cores.compute(() => protocol.reply_to(datagram.bytes, token, observatory, today))
-  some(some(reply)) = computed else return
+  turns.run(sender.address, () => {
+    // The work is done on another thread, so that a crowded field doesn't hold up other consoles.
+    computed = cores.compute(() => protocol.reply_to(datagram.bytes, token, observatory, today))
+    some(some(reply)) = computed else return
 
-  // A reply that can't be sent is like one that's lost on the way.
-  _ = Udp.reply(socket, datagram.sender, reply)
+    // A reply that can't be sent is like one that's lost on the way.
+    _ = Udp.reply(socket, datagram.sender, reply)
+  })
 }
 
 // Returns true if it was told to stop, and false if the socket failed.
 fn serve(socket: net.Socket, observatory: Observatory) -> Bool {
   tokens = Tokens()
+
+  // Further requests wait in the socket's buffer, and the system drops what doesn't fit there.
   tasks.workers<Datagram>(
-    max_tasks: max_requests_at_once,
+    max_tasks: turns.max_held,
     limits: tasks.request_limits,
     () => receive(socket),
     datagram => answer(socket, datagram, tokens, observatory),
