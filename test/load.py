@@ -15,7 +15,11 @@ from support import server
 SKY_STARS = int(sys.argv[1]) if len(sys.argv) > 1 else 1_000_000
 CLUSTER_STARS = 100_000
 THIN_ARM_STARS = 770_000  # in a square, so that over 600,000 are in the field
+DOUBLES = 300_000
 CLUSTER = dict(ra=201.7, dec=-47.5)
+THINNEST_ARM = dict(server.sample_instrument(), field_radius=3600, pivot_y=-4000, min_extension=0,
+                    max_extension=8000, max_swing=90, arm_width=1, head_radius=1, clearance=0,
+                    neighbor_radius=30)
 
 
 def make_stars(rng):
@@ -75,12 +79,9 @@ def check_flood(requests, sockets):
 
 def check_thinnest_arm(rng):
     """The arm reaches every star, so each has to be followed through tens of thousands of angles."""
-    arm = dict(server.sample_instrument(), field_radius=3600, pivot_y=-4000, min_extension=0,
-               max_extension=8000, max_swing=90, arm_width=1, head_radius=1, clearance=0,
-               neighbor_radius=30)
     stars = ((i, 10 + rng.uniform(-1, 1), rng.uniform(-1, 1), 0, 0, rng.uniform(8, 9))
              for i in range(THIN_ARM_STARS))
-    server.write_files(stars, arm)
+    server.write_files(stars, THINNEST_ARM)
     with server.running():
         console = server.Console()
         for rotation, angles in [(180, 22_621), (360, 45_240)]:
@@ -89,6 +90,17 @@ def check_thinnest_arm(rng):
             answer = timed(f"the thinnest arm, through {rotation} degrees", lambda: console.ask(pick))
             assert answer["checked_angles"] == angles
             assert not answer["candidates"] and sum(answer["rejected"].values()) > 600_000
+
+
+def check_row_of_doubles(east, north):
+    """Every star has a twin, which has to be found without looking along the whole row."""
+    stars = ((i, 9.5 + east * (i // 2) / DOUBLES, -0.5 + north * (i // 2) / DOUBLES, 0, 0, 9)
+             for i in range(2 * DOUBLES))
+    server.write_files(stars, dict(THINNEST_ARM, neighbor_radius=0.05))
+    with server.running():
+        console, pick = server.Console(), dict(ra=10, dec=0, angle=0, rotation=0)
+        answer = timed("a row of doubles", lambda: console.ask(pick))
+        assert answer["rejected"]["crowded"] == 2 * DOUBLES
 
 
 def main():
@@ -128,6 +140,8 @@ def main():
     for requests, sockets in [(200, 1), (200, 200), (3000, 50)]:
         check_flood(requests, sockets)
     check_thinnest_arm(rng)
+    for east, north in [(1, 0), (0, 1)]:
+        check_row_of_doubles(east, north)
 
 
 main()
