@@ -64,11 +64,21 @@ pub fn Confusion.confuses(self, star: Sighting, other: Sighting) -> Bool {
     and other.id != star.id
 }
 
+fn Field.nearby(self, star: Sighting, radius: Radius) -> [Sighting] {
+  // Distant stars are never tried as neighbors, so a wider field doesn't make each star slower.
+  claim every other in result {
+    (other.offset.east - star.offset.east).abs() <= 2 * radius
+      and (other.offset.north - star.offset.north).abs() <= 2 * radius
+  }
+
+  from = @stars.partition_point(other => other.offset.north < star.offset.north - radius)
+  to = @stars.partition_point(other => other.offset.north <= star.offset.north + radius)
+  @stars[from..to]
+}
+
 pub fn Field.is_crowded(self, star: Sighting, confusion: Confusion) -> Bool {
   claim never panics
   claim result == @stars.any(other => confusion.can_mistake(star, other))
 
-  from = @stars.partition_point(other => other.offset.north < star.offset.north - confusion.radius)
-  to = @stars.partition_point(other => other.offset.north <= star.offset.north + confusion.radius)
-  @stars[from..to].any(other => confusion.confuses(star, other))
+  @nearby(star, confusion.radius).any(other => confusion.confuses(star, other))
 }
