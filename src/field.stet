@@ -1,4 +1,6 @@
 // The stars around a target, as they are on the night, and which of them have confusing neighbors.
+part proofs/field
+
 import ./arm { Radius }
 import ./catalog { Catalog, Cone }
 import ./sky { Day, Mas, Offset, Place, View }
@@ -11,9 +13,23 @@ fn Sighting.of(star: Star, days: sky.Days, view: View) -> Sighting {
   Sighting { id: star.id, magnitude: star.magnitude, place, offset: view.project(place) }
 }
 
-pub type Field { pub readonly stars: List<Sighting> }
+// A field is cut into strips that run from west to east, and are numbered northward.
+type Strip = Int where -20_000_000 <= it <= 20_000_000
+type StripHeight = Radius where it >= 1
+
+// This is longer than any field is wide, even with a Radius added at each end.
+const strip_length: Mas = 40_000_000
+
+// Returns how far along a point is, if the strips are laid end to end.
+fn position(offset: Offset, strip_height: StripHeight) -> Mas {
+  offset.north.floor_div(strip_height) * strip_length + offset.east
+}
+
+pub type Field { pub readonly stars: List<Sighting>, strip_height: StripHeight }
   claim @stars.all_distinct(star => star.id)
-  claim @stars.sorted((a, b) => a.offset.north < b.offset.north)
+  claim @stars.sorted(
+    (a, b) => position(a.offset, @strip_height) < position(b.offset, @strip_height)
+  )
 
 // How a scan of the catalog, star by star, sees this one, if it's near enough. Only claims call it.
 pub fn sight(star: Star, view: View, radius: Mas, days: sky.Days) -> Sighting? {
@@ -24,7 +40,14 @@ pub fn sight(star: Star, view: View, radius: Mas, days: sky.Days) -> Sighting? {
 }
 
 // Has every star that appears within `radius` of the target, and perhaps a few beyond it.
-pub fn Field.around(view: View, radius: Mas, catalog: Catalog, day: Day) -> Field {
+// `neighbor_radius` only affects how quickly neighbors are found.
+pub fn Field.around(
+  view: View,
+  radius: Mas,
+  catalog: Catalog,
+  day: Day,
+  neighbor_radius: Radius,
+) -> Field {
   // It has just the stars that a scan would see.
   claim every star in catalog.stars {
     if sight(star, view, radius, day - catalog.epoch) is some(seen) { result.stars.has(seen) }
@@ -36,8 +59,9 @@ pub fn Field.around(view: View, radius: Mas, catalog: Catalog, day: Day) -> Fiel
 
   cone = Cone { center: view.center(), radius: radius + sky.max_rise }
   var stars = catalog.search(cone, day).map(star => Sighting.of(star, day - catalog.epoch, view))
-  stars.sort_by_int(star => star.offset.north)
-  Field { stars }
+  strip_height = max(neighbor_radius, 1)
+  stars.sort_by_int(star => position(star.offset, strip_height))
+  Field { stars, strip_height }
 }
 
 pub type Contrast = Int where 0 <= it <= 70_000
@@ -64,21 +88,60 @@ pub fn Confusion.confuses(self, star: Sighting, other: Sighting) -> Bool {
     and other.id != star.id
 }
 
-fn Field.nearby(self, star: Sighting, radius: Radius) -> [Sighting] {
+// Returns the stars of one strip that are within `radius` to the east or west of this one.
+fn Field.nearby(self, star: Sighting, radius: Radius, strip: Strip) -> [Sighting] {
   // Distant stars are never tried as neighbors, so a wider field doesn't make each star slower.
-  claim every other in result {
-    (other.offset.east - star.offset.east).abs() <= 2 * radius
-      and (other.offset.north - star.offset.north).abs() <= 2 * radius
+  claim every other in result { @stars.has(other) and @is_nearby(other, star, radius, strip) }
+
+  claim every other in @stars {
+    if @is_nearby(other, star, radius, strip) { result.has(other) }
   }
 
-  from = @stars.partition_point(other => other.offset.north < star.offset.north - radius)
-  to = @stars.partition_point(other => other.offset.north <= star.offset.north + radius)
+  middle = strip * strip_length + star.offset.east
+  from = @stars.partition_point(other => position(other.offset, @strip_height) < middle - radius)
+  to = @stars.partition_point(other => position(other.offset, @strip_height) <= middle + radius)
   @stars[from..to]
+}
+
+spec fn Field.is_nearby(self, other: Sighting, star: Sighting, radius: Int, strip: Int) -> Bool {
+  (other.offset.east - star.offset.east).abs() <= radius
+    and other.offset.north.floor_div(@strip_height) == strip
 }
 
 pub fn Field.is_crowded(self, star: Sighting, confusion: Confusion) -> Bool {
   claim never panics
   claim result == @stars.any(other => confusion.can_mistake(star, other))
 
-  @nearby(star, confusion.radius).any(other => confusion.confuses(star, other))
+  // A neighbor is likeliest to be in the star's own strip.
+  own = star.offset.north.floor_div(@strip_height)
+  if @has_neighbor_in(own, star, confusion) { return true }
+
+  first = (star.offset.north - confusion.radius).floor_div(@strip_height)
+  last = (star.offset.north + confusion.radius).floor_div(@strip_height)
+  prove every other in @stars {
+    if confusion.can_mistake(star, other) {
+      first <= other.offset.north.floor_div(@strip_height) <= last
+    }
+  } by {
+    is_in_strips(star, other, confusion, @strip_height)
+  }
+
+  for strip in first..last + 1 {
+    invariant every other in @stars {
+      if confusion.can_mistake(star, other) { other.offset.north.floor_div(@strip_height) >= strip }
+    }
+
+    if strip != own and @has_neighbor_in(strip, star, confusion) { return true }
+  }
+
+  false
+}
+
+fn Field.has_neighbor_in(self, strip: Strip, star: Sighting, confusion: Confusion) -> Bool {
+  claim never panics
+  claim result == any other in @stars {
+    confusion.can_mistake(star, other) and other.offset.north.floor_div(@strip_height) == strip
+  }
+
+  @nearby(star, confusion.radius, strip).any(other => confusion.confuses(star, other))
 }

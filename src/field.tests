@@ -1,9 +1,10 @@
+import random
 import ./helpers { star_at, star_near, target }
 
 const confusion = Confusion { radius: 5000, contrast: 2000 }
 
 fn crowded_ids(stars: [Star], year: F64 = 2000.0) -> List<Text> {
-  field = Field.around(target(), 240_000, Catalog(stars, 0), sky.day_of_epoch(year))
+  field = Field.around(target(), 240_000, Catalog(stars, 0), sky.day_of_epoch(year), 5000)
   field.stars.filter(star => field.is_crowded(star, confusion)).map(star => Text(star.id)).sorted()
 }
 
@@ -27,10 +28,24 @@ test "a neighbor counts where it has drifted to" {
   expect crowded_ids(stars, 2050.0).is_empty()
 }
 
+test "the strips find the neighbors that a scan does, whatever their height" (seed: u32) {
+  var rng = random.new(seed), stars = List<Star>()
+  for i in 0..40 {
+    (east, north) = (F64(rng.below(60) - 30), F64(rng.below(60) - 30))
+    stars.push(star_near("{i}", east, north, F64(8 + rng.below(6))))
+  }
+
+  field = Field.around(target(), 240_000, Catalog(stars, 0), 0, each(700, 5000, 3_600_000))
+  for star in field.stars {
+    expect field.is_crowded(star, confusion)
+      == field.stars.any(other => confusion.confuses(star, other))
+  }
+}
+
 test "the fastest star is seen after the longest time, though it has risen off the sphere" {
   star = star_at("a", 359.4, -0.6, east: 15_000.0, north: 15_000.0)
   (ra, dec) = star.place_after(55_153).coordinates()
-  field = Field.around(View(ra, dec), 10, Catalog([star], -18_263), 36_890)
+  field = Field.around(View(ra, dec), 10, Catalog([star], -18_263), 36_890, 0)
   expect field.stars.map(seen => seen.offset) == [Offset { east: 0, north: 0 }]
 }
 
@@ -51,5 +66,5 @@ test "a star at the very edge is seen, anywhere on the sky and on any day" (
   view = View((star_ra + nudge.0).floor_mod(360.0), (star_dec + nudge.1).clamp(-90.0, 90.0))
   offset = view.project(place)
   radius = (offset.east * offset.east + offset.north * offset.north).isqrt()
-  expect Field.around(view, radius, Catalog([star], epoch), day).stars.size == 1
+  expect Field.around(view, radius, Catalog([star], epoch), day, 0).stars.size == 1
 }

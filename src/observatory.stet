@@ -241,7 +241,7 @@ pub fn Observatory.answer(self, pick: Pick, today: time.Date) -> Answer fails Da
 
   // A star at the edge of the field can have a neighbor outside it.
   radius = demands.arm.field_radius + demands.confusion.radius
-  field = Field.around(View(pick.ra, pick.dec), radius, @catalog, day)
+  field = Field.around(View(pick.ra, pick.dec), radius, @catalog, day, demands.confusion.radius)
   choice = picker.choose(field, demands, pick.limit)
   candidates = choice.candidates.map(star => Candidate.of(star, demands))
   proof chosen_are_usable(self, field, choice.candidates, candidates, pick, day, demands)

@@ -11,7 +11,7 @@ fn choose_among(stars: [Star], rotation: F64 = 0.0, limit: Size = 5) -> Choice {
     confusion: Confusion { radius: 5000, contrast: 2000 },
   }
 
-  choose(Field.around(target(), 245_000, Catalog(stars, 0), 0), demands, limit)
+  choose(Field.around(target(), 245_000, Catalog(stars, 0), 0, 5000), demands, limit)
 }
 
 fn Choice.ids(self) -> List<Text> { @candidates.map(star => Text(star.id)) }
