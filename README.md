@@ -66,7 +66,7 @@ The reply repeats the `id`, and has one of these:
 
 Anything without an `id` and a `pick` gets no reply. If a reply is lost, ask again.
 
-The server works on 64 requests at once, and at most 16 from one IP address, so that one host can't
+The server works on 64 requests at once, and at most 8 from one IP address, so that one host can't
 shut out the rest. An address's further requests wait their turn, and any past 256 get no reply.
 
 ## The catalog

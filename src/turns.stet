@@ -7,7 +7,9 @@ pub const max_held = 1024
 const max_running = 64
 
 const held_per_host = slots.Limit { name: "held", max_per_key: max_held / 4 }
-const max_running_per_host = max_running / 4
+
+// With many more than this, one host's widest picks hold up another's quick one for seconds.
+const max_running_per_host = 8
 
 // Waits for the host's turn, and then does the work. It's dropped instead if the host already has
 // its share of requests, or if the server stops first.

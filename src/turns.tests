@@ -10,9 +10,9 @@ fn minutes_taken(hosts: [Int]) -> List<Int> {
   })
 }
 
-test "a host's requests run 16 at a time, and only those past 256 are dropped" {
+test "a host's requests run 8 at a time, and only those past 256 are dropped" {
   minutes = minutes_taken(List.filled(300, 1))
-  for minute in 1..=16 { expect minutes.count(taken => taken == minute) == 16 }
+  for minute in 1..=32 { expect minutes.count(taken => taken == minute) == 8 }
   expect minutes.count(taken => taken == 0) == 44
   expect minutes_taken([1]) == [1]
 }
