@@ -50,8 +50,8 @@ test "a console that starts with a token of 0 is sent the real one" {
   expect reply_among([], request) == `{"id":1,"token":"` + token + `"}`
 }
 
-test "any JSON value in place of the token is sent the token" (value: json.Tree, n: Int) {
-  wrong = each(value.json(), "{n}", `{"token":"` + token + `"}`)
-  request = `{"id":1,"token":` + wrong + `,"pick":{"ra":0,"dec":0,"angle":0,"rotation":0}}`
-  expect value.as_text() == token or reply_among([], request) == `{"id":1,"token":"` + token + `"}`
+test "any JSON value in place of the token is sent the token" (sample: json.Sample) {
+  wrong = sample.tree()
+  request = `{"id":1,"token":` + wrong.json() + `,"pick":{"ra":0,"dec":0,"angle":0,"rotation":0}}`
+  expect wrong.as_text() == token or reply_among([], request) == `{"id":1,"token":"` + token + `"}`
 }
