@@ -135,8 +135,8 @@ fn Pick.demands(self, instrument: Instrument) -> Demands {
   }
 }
 
-// True if the arm can be sent to this pose, and there leaves `clear_radius` around the target
-// alone.
+// True if the arm can be sent to this x, y and extension, and there leaves `clear_radius` around
+// the target alone.
 pub spec fn Pose.is_safe(self, arm: Arm, clear_radius: Int) -> Bool {
   tip = Point { x: @x.units, y: @y.units }
   arm.min_extension <= @extension.units <= arm.max_extension
@@ -225,7 +225,7 @@ pub fn Observatory.answer(self, pick: Pick, today: time.Date) -> Answer fails Da
   claim if succeeds { result.candidates.all_distinct(candidate => candidate.star) }
   claim if succeeds { result.candidates.size <= pick.limit }
 
-  // The poses that the arm will be sent to are safe.
+  // Each pose's x, y and extension are safe. Its swing is only tested.
   claim if succeeds {
     clear_radius = @instrument.clearance + sky.to_mas(pick.target_radius)
     every candidate in result.candidates {

@@ -23,10 +23,26 @@ pub spec fn Demands.are_met(self, star: Sighting, field: Field) -> Bool {
     and every other in field.stars { not @confusion.can_mistake(star, other) }
 }
 
+spec fn Demands.is_flaw_of(self, reason: Flaw, star: Sighting, field: Field) -> Bool {
+  match reason {
+    :too_faint => star.magnitude > @faintest
+    :out_of_reach => any angle in @exposure.angles {
+      not @arm.can_reach(Point.of(star.offset, angle))
+    }
+    :shadows_target => any angle in @exposure.angles {
+      not @arm.casts_no_shadow(Point.of(star.offset, angle), @exposure.clear_radius)
+    }
+    :crowded => any other in field.stars { @confusion.can_mistake(star, other) }
+  }
+}
+
 // Returns the first reason not to use a star, or none if it can be used.
 fn Demands.flaw(self, star: Sighting, field: Field) -> Flaw? {
   claim never panics
   claim (result is none) == @are_met(star, field)
+
+  // The operator isn't given a reason that's untrue.
+  claim if result is some(reason) { @is_flaw_of(reason, star, field) }
 
   if star.magnitude > @faintest { return :too_faint }
   if not @exposure.stays_in_reach(@arm, star.offset) { return :out_of_reach }

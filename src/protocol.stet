@@ -5,7 +5,7 @@ import ./observatory { Answer, DateOutOfRange, Observatory, Pick }
 
 pub const max_request_size = 65_535  // No datagram is larger, so none is dropped for its size.
 
-// The console chooses this, which is any short JSON value, and the reply repeats it exactly.
+// The console chooses this, which is any short JSON value, and the reply repeats it.
 type RequestId = json.RawJson where it.text().size <= 100
 
 data Request is Json { id: RequestId, token: Text, pick: Pick }
