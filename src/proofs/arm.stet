@@ -35,7 +35,6 @@ proof fn swing_has_slack(arm: Arm, tip: Point, near: Point, slack: Radius) {
   (near_ahead, near_aside) = arm.bearing(near)
   (sin, cos) = (arm.max_swing.sin, arm.max_swing.cos)
   stray = slack * (arm.pivot.x.abs() + arm.pivot.y.abs())
-  sum_is_bounded(dx, arm.pivot.y, -dy, arm.pivot.x, slack)
 
   // Both parts of the bearing are linear in the tip, so neither changes by more than `stray`.
   prove (near_ahead - ahead).abs() <= stray and (near_aside - aside).abs() <= stray
