@@ -9,7 +9,18 @@ SPEC.md is a brief, so these were decided without the observatory.
 2. **Is the target always on the rotator's axis?** It's taken to be, so there are no offsets or dithers.
 3. **What makes one candidate better than another?** Brightness alone.
 4. **Which angles are checked?** The first, the last, and even steps of at most a degree between them.
-5. **Should a slow pick be cut off?** It isn't: it runs to its end, however crowded the field.
+   Between two of them a star can be out of reach. With a field of 3600, a pivot at 3700 and a
+   `min_extension` of 114, an arm 130 wide is offered a star that needs an extension of 110 on the way.
+   Leaving room for half a step would prevent that, and would reject some stars that are in reach.
+5. **Should a slow pick be cut off?** It isn't: it runs to its end, however crowded the field, and
+   a retry starts another. The alternative is an error after a set time.
+6. **Do the consoles share a host, and is the network trusted?** The server is shared out by IP
+   address, so consoles on one host wait behind each other's slow picks. Anyone who can reach it may
+   ask, and a few addresses together can keep it busy.
+7. **Does a catalog ever have a line break in a cell, or `null` or `NaN` for a proper motion?** Each
+   refuses the file. A line break can't be told from a stray quote that hides the stars after it.
+8. **Does the telescope correct the arm's positions for refraction and distortion?** It's taken to,
+   since the server doesn't.
 
 ## Rules that must always hold
 1. The arm can reach every star that I'm offered, at each checked angle of my exposure.
@@ -19,6 +30,7 @@ SPEC.md is a brief, so these were decided without the observatory.
 4. No star is listed twice.
 5. I'm never offered a star that's too faint, or that the camera could confuse with a neighbor.
 6. I get the brightest usable stars, in order, and none is left out while the list has room.
+7. No other host can shut my console out by asking for slow picks.
 
 ## Other rules
 - Stars of equal magnitude, to a thousandth, are ranked by id, compared as text.
@@ -27,7 +39,8 @@ SPEC.md is a brief, so these were decided without the observatory.
   plus the clearance and the target's radius.
 - An arm that just touches the edge of the clearance doesn't shadow the target.
 - A neighbor counts even if it's too faint to guide on, or outside the field.
-- A star with a blank proper motion is taken not to move, and can be offered.
+- A star with a blank proper motion is taken not to move, and can be offered. If only one part is
+  blank, that part is zero.
 - Stars are moved to noon UTC of the date, from the noon that's nearest to the catalog's epoch.
 - At a pole, north is the direction in which the declination would grow along the request's `ra`.
 - The server won't start, and exits with 2, if the catalog is empty, repeats an id or has any bad row,

@@ -84,11 +84,12 @@ arm here is 1 arcsecond wide, with no clearance and a field of 3600, and is chec
 |-|-|
 | The sample arm, in a cluster of 100,000 stars | 0.1 s |
 | The thinnest arm, with 100,000 stars across the field | 0.2 s |
-| The thinnest arm, with 600,000 | 1 to 2 s |
-| The thinnest arm, with 100,000 in a ring within 10 arcseconds of the field's edge | 9 s |
+| The thinnest arm, with 600,000, or the same with no turn | 1 to 3 s |
+| The thinnest arm, with 100,000 in a ring within 10 arcseconds of the field's edge | 9 to 14 s |
 
 A star that stays near a limit takes the most checks, which is why the ring is slow. A pick has no
 time limit, and asking again starts another, so have a console wait longer than its slowest pick.
+Each pick that's running takes about 150 bytes for each star in its field.
 
 ## The instrument
 
@@ -122,6 +123,7 @@ radius of the target, and a small margin. It's proved that:
   - It's no fainter than the camera's limit or the request's.
   - No other near star is close and bright enough to confuse the camera.
 - A near star in the field that's usable is only left out of a full list of stars that outrank it.
+- The reason for which a star is passed over is true of it.
 - An answer lists no star twice, keeps to the `limit`, and is in order of brightness and then of id.
 - The checked angles go from `angle` through `rotation` in even steps. Apart from rounding, no step
   is over a degree, or moves a star at the field's edge by more than half the arm's width plus the
@@ -139,22 +141,24 @@ The proofs use these without showing that they're right, so they're only tested:
 
 - The trigonometry: from coordinates to positions in the focal plane, turning those through an
   angle, and the sines and cosines of the checked angles and of `max_swing`.
-- The formula for drift, and the count of days to a date.
+- The formulas for drift and for the distance between two places, and the count of days to a date.
 - That every star which appears in the field, or could confuse one that does, is near.
 
 So are a candidate's `ra`, `dec` and `swing`, the counts in `rejected`, that the arm can't cross the
-target between two checked angles, the times above, and the files, JSON and sockets. The proofs are
-about picks that finish. That a pick doesn't panic is only tested, and one that did would get no
-reply. The ranges of values in requests and files are checked as they're read.
+target between two checked angles, the times above, each address's token and its share of the
+server, and the files, JSON and sockets. The proofs are about picks that finish. That a pick doesn't
+panic is only tested, and one that did would get no reply. The ranges of values in requests and
+files are checked as they're read.
 
 test/model.py compares the built server's answers with an independent model, at both poles and where
 right ascension wraps. It tries six instruments, from the thinnest arm in the widest field to a large
 head in a small one, and five epochs. test/load.py runs the server on a million stars, and the
-thinnest arm on 600,000.
+thinnest arm on 600,000. It also asks for a pick while another host floods the server.
 
-Reach isn't checked between the checked angles, where a star can stray a few hundredths of an
-arcsecond past the sample arm's limits, so set them a little inside the hard stops. Parallax, radial
-velocity, refraction, aberration and optical distortion aren't modeled.
+Reach isn't checked between the checked angles, so set the arm's limits inside its hard stops. A star
+can stray a few hundredths of an arcsecond past the sample arm's limits, and several arcseconds if
+the pivot is just outside a wide field. Parallax, radial velocity, refraction, aberration and
+optical distortion aren't modeled.
 
 ## The source
 
