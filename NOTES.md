@@ -1,42 +1,37 @@
 # Notes
 
 ## Open questions
-SPEC.md is a brief, so these were decided without the observatory.
-
-1. **What shape is the arm?** It's taken to be a straight arm that swings about a pivot outside the
-   field and slides in and out, with a round camera head at its tip. An arm with an elbow would need
-   other geometry.
-2. **Is the target always on the rotator's axis?** It's taken to be, so there are no offsets or dithers.
-3. **What makes one candidate better than another?** Brightness alone.
-4. **Which angles are checked?** The first, the last, and even steps of at most a degree between them.
-   Between two of them a star can be out of reach. With a field of 3600, a pivot at 3700 and a
-   `min_extension` of 114, an arm 130 wide is offered a star that needs an extension of 110 on the way.
-   Leaving room for half a step would prevent that, and would reject some stars that are in reach.
-5. **Should a slow pick be cut off?** It isn't: it runs to its end, however crowded the field, and
-   a retry starts another. The alternative is an error after a set time.
-6. **Do the consoles share a host, and is the network trusted?** The server is shared out by IP
-   address, so consoles on one host wait behind each other's slow picks. Anyone who can reach it may
-   ask, and a few addresses together can keep it busy.
-7. **Does a catalog ever have a line break in a cell, or `null` or `NaN` for a proper motion?** Each
-   refuses the file. A line break can't be told from a stray quote that hides the stars after it.
-8. **Does the telescope correct the arm's positions for refraction and distortion?** It's taken to,
-   since the server doesn't.
+None.
 
 ## Rules that must always hold
-1. The arm can reach every star that I'm offered, at each checked angle of my exposure.
-2. The arm never shadows my target at any of those angles.
+1. The arm can reach every star that I'm offered, at every one of my offsets and at each checked angle
+   of my exposure, and the poses that I'm sent are that star's.
+2. The arm never shadows my target at any of those offsets and angles.
 3. A search finds the same stars as a scan of the whole catalog would, where they are on the night,
-   even at a pole or where right ascension wraps.
+   however far my offsets move the field, even at a pole or where right ascension wraps.
 4. No star is listed twice.
 5. I'm never offered a star that's too faint, or that the camera could confuse with a neighbor.
 6. I get the brightest usable stars, in order, and none is left out while the list has room.
 7. No other host can shut my console out by asking for slow picks.
+8. The largest pick that's allowed still gets its whole answer, in one datagram.
 
 ## Other rules
+- The arm is straight, and candidates are ranked by brightness alone.
+- The target may be off the rotator's axis. Every offset is checked at every checked angle, and the
+  moves between offsets aren't checked. The origin is only checked as an offset if it's listed.
+- The order of the offsets changes nothing in `rejected`, nor which stars are offered or their order.
+- A pick without offsets has no `poses` or `blocked`. Otherwise its answer is that for the one offset
+  (0, 0), even for a star that's within rounding of the field's edge.
+- An offset is compared with `field_radius` as it's written, and then rounded to a milliarcsecond.
+- No margin is left for reach between the checked angles.
+- A pick has no time limit.
+- The network is trusted: anyone who can reach the server may ask, and it's shared out by IP address.
+- Refraction and distortion are left to the telescope.
 - Stars of equal magnitude, to a thousandth, are ranked by id, compared as text.
 - The steps between checked angles are less than a degree if the arm is thin enough to cross the
-  target within one. No step moves a star at the edge of the field by more than half the arm's width
-  plus the clearance and the target's radius.
+  target within one. No step moves a star by more than half the arm's width plus the clearance and
+  the target's radius, if it's as far from the target as the field's radius plus the farthest
+  offset's distance. That distance is rounded up to a milliarcsecond.
 - An arm that just touches the edge of the clearance doesn't shadow the target.
 - A neighbor counts even if it's too faint to guide on, or outside the field.
 - A star with a blank proper motion is taken not to move, and can be offered. If only one part is
@@ -45,6 +40,7 @@ SPEC.md is a brief, so these were decided without the observatory.
 - At a pole, north is the direction in which the declination would grow along the request's `ra`.
 - The server won't start, and exits with 2, if the catalog is empty, repeats an id or has any bad row,
   or if the instrument's file is incomplete or impossible. Both are read only at the start.
+- A line break in a cell refuses the catalog, and so does a proper motion of `null` or `NaN`.
 - A star's id is 1 to 40 printable ASCII characters, its magnitude is -30 to 40, and each part of its
   proper motion is at most 15,000 mas a year. Other columns are ignored.
 - An unknown field in a request is an error, so that a misspelled `target_radius` isn't ignored.
