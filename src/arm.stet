@@ -10,22 +10,22 @@ pub type Radius = Mas where 0 <= it <= 3_600_000
 
 pub data Arm {
   pivot: Point,
-  field_radius: Radius,  // how far from the target the telescope delivers starlight
+  field_radius: Radius,  // how far from the origin the telescope delivers starlight
   min_extension: plane.Length,
   max_extension: plane.Length,
-  max_swing: Angle,  // to either side of the line from the pivot to the target
+  max_swing: Angle,  // to either side of the line from the pivot to the origin
   half_width: Radius,
   head_radius: Radius,
 } where field_radius > 0, half_width >= 500
 
-// Returns where `tip` is as the pivot sees it: how far toward the target, and how far to the side,
+// Returns where `tip` is as the pivot sees it: how far toward the origin, and how far to the side,
 // both times the pivot's distance. The side is positive in the sense that takes x toward y.
 fn Arm.bearing(self, tip: Point) -> (Int, Int) {
   (@pivot.dot(@pivot) - @pivot.dot(tip), tip.cross(@pivot))
 }
 
 // True if the arm points between its stops when its head is at `tip`. Each stop is the direction
-// from the pivot to the target, turned by `max_swing`.
+// from the pivot to the origin, turned by `max_swing`.
 pub spec fn Arm.is_between_stops(self, tip: Point) -> Bool {
   (x, y) = (tip.x - @pivot.x, tip.y - @pivot.y)
   (home_x, home_y) = (-@pivot.x, -@pivot.y)
@@ -69,25 +69,32 @@ pub fn Arm.reaches(self, tip: Point, slack: Radius = 0) -> Bool {
 }
 
 // True if no part of the arm or its head is within `clear_radius` of the target.
-pub spec fn Arm.casts_no_shadow(self, tip: Point, clear_radius: Int) -> Bool {
+pub spec fn Arm.casts_no_shadow(self, tip: Point, target: Point, clear_radius: Int) -> Bool {
   head_gap = @head_radius + clear_radius
-  tip.x * tip.x + tip.y * tip.y >= head_gap * head_gap
-    and plane.is_clear_all_along(@pivot, tip, @half_width + clear_radius)
+  (x, y) = (tip.x - target.x, tip.y - target.y)
+  x * x + y * y >= head_gap * head_gap
+    and plane.is_clear_all_along(@pivot, tip, target, @half_width + clear_radius)
 }
 
 // With some `slack`, it's only false if no point that's as close as that casts a shadow either.
-pub fn Arm.shadows(self, tip: Point, clear_radius: Radius, slack: Radius = 0) -> Bool {
+pub fn Arm.shadows(
+  self,
+  tip: Point,
+  target: Point,
+  clear_radius: Radius,
+  slack: Radius = 0,
+) -> Bool {
   claim never panics
-  claim result == not @casts_no_shadow(tip, clear_radius + slack)
+  claim result == not @casts_no_shadow(tip, target, clear_radius + slack)
   claim every near: Point {
-    if not result and near.is_within(slack, tip) { @casts_no_shadow(near, clear_radius) }
+    if not result and near.is_within(slack, tip) { @casts_no_shadow(near, target, clear_radius) }
   } by {
-    shadow_has_slack(self, tip, near, clear_radius, slack)
+    shadow_has_slack(self, tip, near, target, clear_radius, slack)
   }
 
   head_gap = @head_radius + clear_radius + slack
-  tip.dot(tip) < head_gap * head_gap
-    or not plane.stays_clear(@pivot, tip, @half_width + clear_radius + slack)
+  tip.squared_distance(target) < head_gap * head_gap
+    or not plane.stays_clear(@pivot, tip, target, @half_width + clear_radius + slack)
 }
 
 // The distance from the pivot to the head's center, rounded down.
@@ -100,7 +107,7 @@ pub fn Arm.extension(self, tip: Point) -> Mas {
   @pivot.squared_distance(tip).isqrt()
 }
 
-// In degrees. It's zero when the arm points at the target.
+// In degrees. It's zero when the arm points at the origin.
 pub fn Arm.swing(self, tip: Point) -> F64 {
   (ahead, aside) = @bearing(tip)
   F64(aside).atan2(F64(ahead)).to_degrees()

@@ -1,4 +1,5 @@
 import ./helpers { arcseconds, sample_arm }
+import ./plane { origin }
 
 test "the arm slides only so far in and out" {
   arm = sample_arm()
@@ -18,14 +19,22 @@ test "a star outside the field is out of reach, even if the arm could get there"
 }
 
 test "the head shadows a target that's close to the star" {
-  expect not sample_arm().shadows(arcseconds(0, -17), 5000)
-  expect sample_arm().shadows(arcseconds(0, -17), 5001)
+  expect not sample_arm().shadows(arcseconds(0, -17), origin, 5000)
+  expect sample_arm().shadows(arcseconds(0, -17), origin, 5001)
 }
 
 test "the arm shadows the target on its way to a star behind it" {
-  expect sample_arm().shadows(arcseconds(0, 150), 0)
-  expect sample_arm().shadows(arcseconds(15, 150), 5000)
-  expect not sample_arm().shadows(arcseconds(16, 150), 5000)
+  expect sample_arm().shadows(arcseconds(0, 150), origin, 0)
+  expect sample_arm().shadows(arcseconds(15, 150), origin, 5000)
+  expect not sample_arm().shadows(arcseconds(16, 150), origin, 5000)
+}
+
+test "the head and the arm shadow the target where it is, and not at the origin" {
+  target = arcseconds(100, -100)
+  expect not sample_arm().shadows(arcseconds(0, each(0, 150)), target, 5000)
+  expect not sample_arm().shadows(arcseconds(100, -117), target, 5000)
+  expect sample_arm().shadows(arcseconds(100, -117), target, 5001)
+  expect sample_arm().shadows(arcseconds(150, 50), target, 0)
 }
 
 test "swing is positive from x toward y" {

@@ -130,8 +130,9 @@ pub fn Exposure.stays_in_reach(self, arm: Arm, star: Offset) -> Bool {
 
 pub fn Exposure.is_ever_shadowed(self, arm: Arm, star: Offset) -> Bool {
   claim never panics
-  claim result
-    == not every angle in @angles { arm.casts_no_shadow(Point.of(star, angle), @clear_radius) }
+  claim result == not every angle in @angles {
+    arm.casts_no_shadow(Point.of(star, angle), plane.origin, @clear_radius)
+  }
 
-  not @always_passes(star, (tip, slack) => not arm.shadows(tip, @clear_radius, slack))
+  not @always_passes(star, (tip, slack) => not arm.shadows(tip, plane.origin, @clear_radius, slack))
 }

@@ -141,7 +141,7 @@ pub spec fn Pose.is_safe(self, arm: Arm, clear_radius: Int) -> Bool {
   tip = Point { x: @x.units, y: @y.units }
   arm.min_extension <= @extension.units <= arm.max_extension
     and arm.can_reach(tip)
-    and arm.casts_no_shadow(tip, clear_radius)
+    and arm.casts_no_shadow(tip, plane.origin, clear_radius)
 }
 
 // Where a star of the catalog appears on that day, if it's near enough to the target to matter.

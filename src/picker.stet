@@ -13,7 +13,7 @@ pub type Flaw = too_faint | out_of_reach | shadows_target | crowded
 pub spec fn Demands.can_follow(self, star: Sighting) -> Bool {
   every angle in @exposure.angles {
     @arm.can_reach(Point.of(star.offset, angle))
-      and @arm.casts_no_shadow(Point.of(star.offset, angle), @exposure.clear_radius)
+      and @arm.casts_no_shadow(Point.of(star.offset, angle), plane.origin, @exposure.clear_radius)
   }
 }
 
@@ -30,7 +30,7 @@ spec fn Demands.is_flaw_of(self, reason: Flaw, star: Sighting, field: Field) -> 
       not @arm.can_reach(Point.of(star.offset, angle))
     }
     :shadows_target => any angle in @exposure.angles {
-      not @arm.casts_no_shadow(Point.of(star.offset, angle), @exposure.clear_radius)
+      not @arm.casts_no_shadow(Point.of(star.offset, angle), plane.origin, @exposure.clear_radius)
     }
     :crowded => any other in field.stars { @confusion.can_mistake(star, other) }
   }

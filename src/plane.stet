@@ -1,4 +1,4 @@
-// Exact geometry in the focal plane, in milliarcseconds. The target is at the origin.
+// Exact geometry in the focal plane, in milliarcseconds. The rotator's axis is at the origin.
 part proofs/plane
 
 import ./sky { Mas, Offset }
@@ -9,9 +9,20 @@ pub type Length = Mas where 0 <= it <= 20_000_000
 // In the instrument's own axes. When its angle is zero, x points east and y points north.
 pub data Point { x: Coordinate, y: Coordinate }
 
+pub const origin = Point { x: 0, y: 0 }
+
 pub fn Point.dot(self, other: Point) -> Int { @x * other.x + @y * other.y }
 
 pub fn Point.cross(self, other: Point) -> Int { @x * other.y - @y * other.x }
+
+// The dot product and the cross product of the vectors from this point to `a` and to `b`.
+fn Point.dot_to(self, a: Point, b: Point) -> Int {
+  (a.x - @x) * (b.x - @x) + (a.y - @y) * (b.y - @y)
+}
+
+fn Point.cross_to(self, a: Point, b: Point) -> Int {
+  (a.x - @x) * (b.y - @y) - (a.y - @y) * (b.x - @x)
+}
 
 pub fn Point.squared_distance(self, other: Point) -> Int {
   (@x - other.x) * (@x - other.x) + (@y - other.y) * (@y - other.y)
@@ -88,29 +99,39 @@ pub fn Point.of(offset: Offset, angle: Angle) -> Point {
 }
 
 // True if the point that's `part / whole` of the way from `from` to `to` is at least `gap` from
-// the origin.
-pub spec fn is_clear_at(from: Point, to: Point, part: Int, whole: Int, gap: Int) -> Bool {
-  x = from.x * whole + (to.x - from.x) * part
-  y = from.y * whole + (to.y - from.y) * part
+// `spot`.
+pub spec fn is_clear_at(
+  from: Point,
+  to: Point,
+  spot: Point,
+  part: Int,
+  whole: Int,
+  gap: Int,
+) -> Bool {
+  x = (from.x - spot.x) * whole + (to.x - from.x) * part
+  y = (from.y - spot.y) * whole + (to.y - from.y) * part
   x * x + y * y >= gap * gap * whole * whole
 }
 
-pub spec fn is_clear_all_along(from: Point, to: Point, gap: Int) -> Bool {
+pub spec fn is_clear_all_along(from: Point, to: Point, spot: Point, gap: Int) -> Bool {
   every whole: Int {
-    every part in 0..=whole { is_clear_at(from, to, part, whole, gap) }
+    every part in 0..=whole { is_clear_at(from, to, spot, part, whole, gap) }
   }
 }
 
-// Returns whether the line from `from` to `to` stays at least `gap` from the origin.
-pub fn stays_clear(from: Point, to: Point, gap: Length) -> Bool {
+// Returns whether the line from `from` to `to` stays at least `gap` from `spot`.
+pub fn stays_clear(from: Point, to: Point, spot: Point, gap: Length) -> Bool {
   claim never panics
-  claim result == is_clear_all_along(from, to, gap)
+  claim result == is_clear_all_along(from, to, spot, gap)
 
-  proof nearest_point_decides(from, to, gap)
+  proof nearest_point_decides(from, to, spot, gap)
 
-  // The nearest point is an end, unless the line passes the origin on its way.
-  if to.dot(to) <= to.dot(from) { return to.dot(to) >= gap * gap }
-  if from.dot(from) <= to.dot(from) { return from.dot(from) >= gap * gap }
-  area = i128(from.cross(to))
+  // The nearest point is an end, unless the line passes the spot on its way.
+  if spot.dot_to(to, to) <= spot.dot_to(to, from) { return spot.dot_to(to, to) >= gap * gap }
+  if spot.dot_to(from, from) <= spot.dot_to(to, from) {
+    return spot.dot_to(from, from) >= gap * gap
+  }
+
+  area = i128(spot.cross_to(from, to))
   area * area >= i128(gap * gap) * i128(from.squared_distance(to))
 }

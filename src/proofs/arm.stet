@@ -47,10 +47,25 @@ proof fn sum_is_bounded(a: Int, x: Int, b: Int, y: Int, limit: Int) {
   claim (a * x + b * y).abs() <= limit * (x.abs() + y.abs())
 }
 
-proof fn shadow_has_slack(arm: Arm, tip: Point, near: Point, clear_radius: Radius, slack: Radius) {
-  require arm.casts_no_shadow(tip, clear_radius + slack), near.is_within(slack, tip)
-  claim arm.casts_no_shadow(near, clear_radius)
+proof fn shadow_has_slack(
+  arm: Arm,
+  tip: Point,
+  near: Point,
+  target: Point,
+  clear_radius: Radius,
+  slack: Radius,
+) {
+  require arm.casts_no_shadow(tip, target, clear_radius + slack), near.is_within(slack, tip)
+  claim arm.casts_no_shadow(near, target, clear_radius)
 
-  plane.stays_long(tip.x, tip.y, arm.head_radius + clear_radius, near.x, near.y, slack)
-  plane.line_has_slack(arm.pivot, tip, near, arm.half_width + clear_radius, slack)
+  (x, y) = (tip.x - target.x, tip.y - target.y)
+  plane.stays_long(
+    x,
+    y,
+    arm.head_radius + clear_radius,
+    near.x - target.x,
+    near.y - target.y,
+    slack,
+  )
+  plane.line_has_slack(arm.pivot, tip, near, target, arm.half_width + clear_radius, slack)
 }

@@ -1,7 +1,7 @@
 part of plane
 
-// With a = |from|², b = from · to, c = |to|² and weights u + v = whole, the squared distance of a
-// point on the line is (a u² + 2 b u v + c v²) / whole².
+// Measure from the spot. With a = |from|², b = from · to, c = |to|² and weights u + v = whole, the
+// squared distance of a point on the line is (a u² + 2 b u v + c v²) / whole².
 spec fn weighted(a: Int, b: Int, c: Int, u: Int, v: Int) -> Int {
   a * u * u + 2 * b * u * v + c * v * v
 }
@@ -30,28 +30,34 @@ proof fn nearest_point_is_inside(a: Int, b: Int, c: Int, g: Int) {
   claim weighted(a, b, c, c - b, a - b) < g * (a - 2 * b + c) * (a - 2 * b + c)
 }
 
-proof fn nearest_point_decides(from: Point, to: Point, gap: Length) {
-  claim is_clear_all_along(from, to, gap)
-    == is_nearest_clear(from.dot(from), to.dot(from), to.dot(to), gap * gap)
-  claim from.cross(to) * from.cross(to) == from.dot(from) * to.dot(to) - to.dot(from) * to.dot(from)
-  claim from.squared_distance(to) == from.dot(from) - 2 * to.dot(from) + to.dot(to)
+proof fn nearest_point_decides(from: Point, to: Point, spot: Point, gap: Length) {
+  claim is_clear_all_along(from, to, spot, gap) == is_nearest_clear(
+    spot.dot_to(from, from),
+    spot.dot_to(to, from),
+    spot.dot_to(to, to),
+    gap * gap,
+  )
+  claim spot.cross_to(from, to) * spot.cross_to(from, to)
+    == spot.dot_to(from, from) * spot.dot_to(to, to) - spot.dot_to(to, from) * spot.dot_to(to, from)
+  claim from.squared_distance(to)
+    == spot.dot_to(from, from) - 2 * spot.dot_to(to, from) + spot.dot_to(to, to)
 
-  (a, b, c) = (from.dot(from), to.dot(from), to.dot(to))
+  (a, b, c) = (spot.dot_to(from, from), spot.dot_to(to, from), spot.dot_to(to, to))
   if is_nearest_clear(a, b, c, gap * gap) {
     prove every whole: Int {
-      every part in 0..=whole { is_clear_at(from, to, part, whole, gap) }
+      every part in 0..=whole { is_clear_at(from, to, spot, part, whole, gap) }
     } by {
       no_point_is_nearer(a, b, c, gap * gap, whole - part, part)
     }
   } else if c <= b {
-    prove not is_clear_at(from, to, 1, 1, gap)
+    prove not is_clear_at(from, to, spot, 1, 1, gap)
   } else if a <= b {
-    prove not is_clear_at(from, to, 0, 1, gap)
+    prove not is_clear_at(from, to, spot, 0, 1, gap)
   } else {
     nearest_point_is_inside(a, b, c, gap * gap)
 
-    // This point is the foot of the perpendicular from the origin.
-    prove not is_clear_at(from, to, a - b, a - 2 * b + c, gap)
+    // This point is the foot of the perpendicular from the spot.
+    prove not is_clear_at(from, to, spot, a - b, a - 2 * b + c, gap)
   }
 }
 
@@ -94,14 +100,21 @@ pub proof fn stays_long(x: Int, y: Int, gap: Int, u: Int, v: Int, slack: Int) {
 }
 
 // Moving the end of a line by up to `slack` moves no point of it by more.
-pub proof fn line_has_slack(from: Point, to: Point, near: Point, gap: Int, slack: Int) {
-  require gap >= 0, is_clear_all_along(from, to, gap + slack), near.is_within(slack, to)
-  claim is_clear_all_along(from, near, gap)
+pub proof fn line_has_slack(
+  from: Point,
+  to: Point,
+  near: Point,
+  spot: Point,
+  gap: Int,
+  slack: Int,
+) {
+  require gap >= 0, is_clear_all_along(from, to, spot, gap + slack), near.is_within(slack, to)
+  claim is_clear_all_along(from, near, spot, gap)
 
   prove every whole: Int {
-    every part in 0..=whole { is_clear_at(from, near, part, whole, gap) }
+    every part in 0..=whole { is_clear_at(from, near, spot, part, whole, gap) }
   } by {
-    point_has_slack(from, to, near, part, whole, gap, slack)
+    point_has_slack(from, to, near, spot, part, whole, gap, slack)
   }
 }
 
@@ -109,18 +122,19 @@ proof fn point_has_slack(
   from: Point,
   to: Point,
   near: Point,
+  spot: Point,
   part: Int,
   whole: Int,
   gap: Int,
   slack: Int,
 ) {
   require gap >= 0, 0 <= part <= whole, near.is_within(slack, to)
-  require is_clear_at(from, to, part, whole, gap + slack)
-  claim is_clear_at(from, near, part, whole, gap)
+  require is_clear_at(from, to, spot, part, whole, gap + slack)
+  claim is_clear_at(from, near, spot, part, whole, gap)
 
   (dx, dy) = (near.x - to.x, near.y - to.y)
-  x = from.x * whole + (to.x - from.x) * part
-  y = from.y * whole + (to.y - from.y) * part
+  x = (from.x - spot.x) * whole + (to.x - from.x) * part
+  y = (from.y - spot.y) * whole + (to.y - from.y) * part
   stays_long(x, y, gap * whole, x + dx * part, y + dy * part, slack * whole)
 }
 
