@@ -1,35 +1,65 @@
-// The angles that the instrument turns through, and whether the arm can follow a star all the way.
+// The angles that the instrument turns through and the places where the target is put, and whether
+// the arm can follow a star all the way.
 part proofs/exposure
 
 import ./arm { Arm, Radius }
-import ./plane { Angle, Point }
+import ./plane { Angle, Point, Target }
 import ./sky { Offset }
 
 pub type Degrees = F64 where -360.0 <= it <= 360.0
 
+// How far a Target can be from the origin.
+pub type Spread = sky.Mas where 0 <= it <= 5_100_000
+
 pub type Exposure {
-  pub readonly angles: List<Angle>,   // those that are checked, from the first to the last
-  pub readonly clear_radius: Radius,  // how much around the target has to stay out of shadow
-  stride: plane.Chord,                // the longest step from one angle to the next
+  pub readonly targets: List<Target>,  // where the target is at each offset of the pattern
+  pub readonly spread: Spread,         // how far the farthest of those is from the origin
+  pub readonly angles: List<Angle>,    // those that are checked, from the first to the last
+  pub readonly clear_radius: Radius,   // how much around the target has to stay out of shadow
+  stride: plane.Chord,                 // the longest step from one angle to the next
 }
-  claim 1 <= @angles.size <= 50_001
+  claim @targets.size >= 1 and is_spread_of(@spread, @targets)
+  claim 1 <= @angles.size <= 110_001
   claim every at in 1..@angles.size { @angles[at].is_within(@stride, @angles[at - 1]) }
 
-// True if no step is over a degree, or moves a star at the edge of the field by more than the arm's
-// half width and the clear radius. The constants leave room for rounding, and a radian is 57.296°.
-pub spec fn are_small_steps(steps: Int, rotation: F64, arm: Arm, clear_radius: Radius) -> Bool {
-  gap = F64(arm.half_width + clear_radius) / F64(arm.field_radius)
-  0 <= steps <= 50_000
+// True if that's the distance from the origin to the farthest target, rounded up.
+pub spec fn is_spread_of(spread: Int, targets: [Target]) -> Bool {
+  every target in targets { target.is_within(spread, plane.origin) }
+    and (spread == 0 or any target in targets { not target.is_within(spread - 1, plane.origin) })
+}
+
+fn spread_of(targets: [Target]) -> Spread {
+  claim is_spread_of(result, targets)
+
+  var square = 0
+  for target in targets { square = max(square, target.dot(target)) }
+
+  root = square.isqrt()
+  if root * root == square { root } else { root + 1 }
+}
+
+// True if no step is over a degree, or moves a star by more than the arm's half width and the clear
+// radius, even at the edge of the field that's opposite the farthest target. The constants leave
+// room for rounding, and a radian is 57.296°.
+pub spec fn are_small_steps(
+  steps: Int,
+  rotation: F64,
+  arm: Arm,
+  clear_radius: Radius,
+  spread: Spread,
+) -> Bool {
+  gap = F64(arm.half_width + clear_radius) / F64(arm.field_radius + spread)
+  0 <= steps <= 110_000
     and rotation.abs() <= F64(steps) * 1.000_001 + 1e-9
     and rotation.abs() <= F64(steps) * gap * 57.296 + 1e-9
 }
 
 // As a star passes behind the target, the arm shadows the target for over twice `max_step`. So the
 // arm can't sweep across the target unnoticed between two checks.
-fn count_steps(rotation: Degrees, arm: Arm, clear_radius: Radius) -> Int {
-  claim are_small_steps(result, rotation, arm, clear_radius)
+fn count_steps(rotation: Degrees, arm: Arm, clear_radius: Radius, spread: Spread) -> Int {
+  claim are_small_steps(result, rotation, arm, clear_radius, spread)
 
-  gap = F64(arm.half_width + clear_radius) / F64(arm.field_radius)
+  gap = F64(arm.half_width + clear_radius) / F64(arm.field_radius + spread)
   max_step = min(1.0, gap.to_degrees())
   steps = (rotation.abs() / max_step).ceil()
   prove rotation.abs() <= steps * 1.000_001 + 1e-9
@@ -55,12 +85,20 @@ fn longest_step(angles: [Angle]) -> plane.Chord {
   longest
 }
 
-pub fn Exposure.new(arm: Arm, angle: Degrees, rotation: Degrees, clear_radius: Radius) -> Exposure {
-  claim result.clear_radius == clear_radius
+pub fn Exposure.new(
+  arm: Arm,
+  angle: Degrees,
+  rotation: Degrees,
+  clear_radius: Radius,
+  targets: [Target],
+) -> Exposure {
+  require targets.size >= 1
+  claim result.clear_radius == clear_radius and result.targets == targets
   claim result.turns_through(angle, rotation)
-  claim are_small_steps(result.angles.size - 1, rotation, arm, clear_radius)
+  claim are_small_steps(result.angles.size - 1, rotation, arm, clear_radius, result.spread)
 
-  steps = count_steps(rotation, arm, clear_radius)
+  spread = spread_of(targets)
+  steps = count_steps(rotation, arm, clear_radius, spread)
   var angles: List<Angle> = [Angle.from_degrees(angle)]
   for step in 1..=steps {
     invariant angles.size == step and angles[0] == Angle.from_degrees(angle)
@@ -68,19 +106,28 @@ pub fn Exposure.new(arm: Arm, angle: Degrees, rotation: Degrees, clear_radius: R
     angles.push(Angle.from_degrees(angle + rotation * (F64(step) / F64(steps))))
   }
 
-  Exposure { stride: longest_step(angles), angles, clear_radius }
+  Exposure { stride: longest_step(angles), angles, clear_radius, targets, spread }
 }
 
-pub fn Exposure.start(self, star: Offset) -> Point { Point.of(star, @angles[0]) }
+pub fn Exposure.start(self, star: Offset, target: Target) -> Point {
+  Point.around(target, star, @angles[0])
+}
 
-pub fn Exposure.end(self, star: Offset) -> Point { Point.of(star, @angles[@angles.size - 1]) }
+pub fn Exposure.end(self, star: Offset, target: Target) -> Point {
+  Point.around(target, star, @angles[@angles.size - 1])
+}
 
 const max_slack: Radius = 3_600_000
 
 // Returns whether a star passes a test at every checked angle. A thin arm has tens of thousands, so
 // this settles a run of them at once, by testing its middle with enough slack to cover its ends.
 // The runs grow while there's room to spare, and shrink to a single angle near a limit.
-fn Exposure.always_passes(self, star: Offset, passes: fn(Point, Radius) -> Bool) -> Bool {
+fn Exposure.always_passes(
+  self,
+  star: Offset,
+  target: Target,
+  passes: fn(Point, Radius) -> Bool,
+) -> Bool {
   proved require every tip: Point {
     every near: Point {
       every slack: Radius {
@@ -91,7 +138,7 @@ fn Exposure.always_passes(self, star: Offset, passes: fn(Point, Radius) -> Bool)
 
   claim never panics
   claim terminates
-  claim result == every angle in @angles { passes(Point.of(star, angle), 0) }
+  claim result == every angle in @angles { passes(Point.around(target, star, angle), 0) }
 
   pace = plane.max_move(star, @stride)
   max_span = max_slack / pace
@@ -99,12 +146,14 @@ fn Exposure.always_passes(self, star: Offset, passes: fn(Point, Radius) -> Bool)
   while done < @angles.size {
     decreases (max(@angles.size - done, 0), span)
     invariant 0 <= done <= 4_000_000 and 0 <= span <= max_span
-    invariant every at in 0..min(done, @angles.size) { passes(Point.of(star, @angles[at]), 0) }
+    invariant every at in 0..min(done, @angles.size) {
+      passes(Point.around(target, star, @angles[at]), 0)
+    }
 
     middle = min(done + span, @angles.size - 1)
-    if passes(Point.of(star, @angles[middle]), span * pace) {
+    if passes(Point.around(target, star, @angles[middle]), span * pace) {
       prove every at in done..min(middle + span + 1, @angles.size) {
-        passes(Point.of(star, @angles[at]), 0)
+        passes(Point.around(target, star, @angles[at]), 0)
       } by {
         run_stays_near(@angles, star, pace, at, middle, span)
       }
@@ -121,18 +170,22 @@ fn Exposure.always_passes(self, star: Offset, passes: fn(Point, Radius) -> Bool)
   true
 }
 
-pub fn Exposure.stays_in_reach(self, arm: Arm, star: Offset) -> Bool {
+pub fn Exposure.stays_in_reach(self, arm: Arm, star: Offset, target: Target) -> Bool {
   claim never panics
-  claim result == every angle in @angles { arm.can_reach(Point.of(star, angle)) }
+  claim result == every angle in @angles { arm.can_reach(Point.around(target, star, angle)) }
 
-  @always_passes(star, (tip, slack) => arm.reaches(tip, slack))
+  @always_passes(star, target, (tip, slack) => arm.reaches(tip, slack))
 }
 
-pub fn Exposure.is_ever_shadowed(self, arm: Arm, star: Offset) -> Bool {
+pub fn Exposure.is_ever_shadowed(self, arm: Arm, star: Offset, target: Target) -> Bool {
   claim never panics
   claim result == not every angle in @angles {
-    arm.casts_no_shadow(Point.of(star, angle), plane.origin, @clear_radius)
+    arm.casts_no_shadow(Point.around(target, star, angle), target, @clear_radius)
   }
 
-  not @always_passes(star, (tip, slack) => not arm.shadows(tip, plane.origin, @clear_radius, slack))
+  not @always_passes(
+    star,
+    target,
+    (tip, slack) => not arm.shadows(tip, target, @clear_radius, slack),
+  )
 }

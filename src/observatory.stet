@@ -91,8 +91,8 @@ fn Candidate.of(star: Sighting, demands: Demands) -> Candidate {
     mag: Thousandths.units(star.magnitude),
     ra: exact(ra),
     dec: exact(dec),
-    start: Pose.of(demands.exposure.start(star.offset), demands.arm),
-    end: Pose.of(demands.exposure.end(star.offset), demands.arm),
+    start: Pose.of(demands.exposure.start(star.offset, plane.origin), demands.arm),
+    end: Pose.of(demands.exposure.end(star.offset, plane.origin), demands.arm),
   }
 }
 
@@ -119,6 +119,7 @@ fn Pick.demands(self, instrument: Instrument) -> Demands {
     @rotation,
     result.arm,
     result.exposure.clear_radius,
+    result.exposure.spread,
   )
   claim result.exposure.clear_radius == instrument.clearance + sky.to_mas(@target_radius)
 
@@ -129,7 +130,7 @@ fn Pick.demands(self, instrument: Instrument) -> Demands {
   faintest = @faintest.map(asked => min(star.round_magnitude(asked), instrument.faintest))
   Demands {
     arm: instrument.arm,
-    exposure: Exposure(instrument.arm, @angle, @rotation, clear_radius),
+    exposure: Exposure(instrument.arm, @angle, @rotation, clear_radius, [plane.origin]),
     faintest: faintest else instrument.faintest,
     confusion: instrument.confusion,
   }
@@ -159,7 +160,7 @@ spec fn Observatory.is_usable(
   day: Day,
   demands: Demands,
 ) -> Bool {
-  picker.is_in_view(star, demands.arm)
+  demands.is_in_view(star)
     and star.magnitude <= demands.faintest
     and demands.can_follow(star)
     and every other in @catalog.stars {

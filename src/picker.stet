@@ -2,7 +2,7 @@
 import ./arm { Arm }
 import ./exposure { Exposure }
 import ./field { Confusion, Field, Sighting }
-import ./plane { Point }
+import ./plane { Point, Target }
 import ./star { Magnitude }
 
 // All that decides whether a star can guide one exposure.
@@ -10,11 +10,18 @@ pub data Demands { arm: Arm, exposure: Exposure, faintest: Magnitude, confusion:
 
 pub type Flaw = too_faint | out_of_reach | shadows_target | crowded
 
-pub spec fn Demands.can_follow(self, star: Sighting) -> Bool {
+pub spec fn Demands.is_in_reach(self, star: Sighting, target: Target) -> Bool {
+  every angle in @exposure.angles { @arm.can_reach(Point.around(target, star.offset, angle)) }
+}
+
+pub spec fn Demands.is_clear(self, star: Sighting, target: Target) -> Bool {
   every angle in @exposure.angles {
-    @arm.can_reach(Point.of(star.offset, angle))
-      and @arm.casts_no_shadow(Point.of(star.offset, angle), plane.origin, @exposure.clear_radius)
+    @arm.casts_no_shadow(Point.around(target, star.offset, angle), target, @exposure.clear_radius)
   }
+}
+
+pub spec fn Demands.can_follow(self, star: Sighting) -> Bool {
+  every target in @exposure.targets { @is_in_reach(star, target) and @is_clear(star, target) }
 }
 
 pub spec fn Demands.are_met(self, star: Sighting, field: Field) -> Bool {
@@ -26,12 +33,8 @@ pub spec fn Demands.are_met(self, star: Sighting, field: Field) -> Bool {
 spec fn Demands.is_flaw_of(self, reason: Flaw, star: Sighting, field: Field) -> Bool {
   match reason {
     :too_faint => star.magnitude > @faintest
-    :out_of_reach => any angle in @exposure.angles {
-      not @arm.can_reach(Point.of(star.offset, angle))
-    }
-    :shadows_target => any angle in @exposure.angles {
-      not @arm.casts_no_shadow(Point.of(star.offset, angle), plane.origin, @exposure.clear_radius)
-    }
+    :out_of_reach => any target in @exposure.targets { not @is_in_reach(star, target) }
+    :shadows_target => any target in @exposure.targets { not @is_clear(star, target) }
     :crowded => any other in field.stars { @confusion.can_mistake(star, other) }
   }
 }
@@ -45,21 +48,43 @@ fn Demands.flaw(self, star: Sighting, field: Field) -> Flaw? {
   claim if result is some(reason) { @is_flaw_of(reason, star, field) }
 
   if star.magnitude > @faintest { return :too_faint }
-  if not @exposure.stays_in_reach(@arm, star.offset) { return :out_of_reach }
-  if @exposure.is_ever_shadowed(@arm, star.offset) { return :shadows_target }
+
+  var is_out_of_reach = false, is_shadowed = false
+  for target in @exposure.targets {
+    if not @exposure.stays_in_reach(@arm, star.offset, target) {
+      is_out_of_reach = true
+    } else if @exposure.is_ever_shadowed(@arm, star.offset, target) {
+      is_shadowed = true
+    }
+  }
+
+  if is_out_of_reach { return :out_of_reach }
+  if is_shadowed { return :shadows_target }
   if field.is_crowded(star, @confusion) { return :crowded }
   none
 }
 
-// The field also has stars that only matter as neighbors.
-pub fn is_in_view(star: Sighting, arm: Arm) -> Bool {
-  claim never panics
-  claim result
-    == (star.offset.east.power(2) + star.offset.north.power(2) <= arm.field_radius.power(2))
+// True if the star is in the field at the starting angle, with the target there. Turning about the
+// origin can't take a star out of the field, so there it's judged before it's turned and rounded.
+spec fn Demands.starts_in_field(self, star: Sighting, target: Target) -> Bool {
+  if target == plane.origin {
+    plane.is_no_longer(star.offset.east, star.offset.north, @arm.field_radius)
+  } else {
+    Point.around(target, star.offset, @exposure.angles[0])
+      .is_within(@arm.field_radius, plane.origin)
+  }
+}
 
-  east = star.offset.east
-  north = star.offset.north
-  east * east + north * north <= arm.field_radius * arm.field_radius
+// The field also has stars that only matter as neighbors, or that no offset brings in.
+pub fn Demands.is_in_view(self, star: Sighting) -> Bool {
+  claim never panics
+  claim result == any target in @exposure.targets { @starts_in_field(star, target) }
+
+  unturned = Point { x: star.offset.east, y: star.offset.north }
+  @exposure.targets.any(target => {
+    start = if target == plane.origin { unturned } else { @exposure.start(star.offset, target) }
+    start.dot(start) <= @arm.field_radius * @arm.field_radius
+  })
 }
 
 // Ties go by id, so that the order of the catalog's rows doesn't matter.
@@ -73,15 +98,15 @@ fn ranks_before(a: Sighting, b: Sighting) -> Bool {
   a.magnitude < b.magnitude or (a.magnitude == b.magnitude and a.id < b.id)
 }
 
-fn rank(field: Field, arm: Arm) -> List<Sighting> {
+fn rank(field: Field, demands: Demands) -> List<Sighting> {
   claim result.all_distinct(star => star.id)
   claim result.strictly_sorted(outranks)
-  claim every star in result { field.stars.has(star) and is_in_view(star, arm) }
+  claim every star in result { field.stars.has(star) and demands.is_in_view(star) }
   claim every star in field.stars {
-    if is_in_view(star, arm) { result.has(star) }
+    if demands.is_in_view(star) { result.has(star) }
   }
 
-  var stars = field.stars.filter(star => is_in_view(star, arm))
+  var stars = field.stars.filter(star => demands.is_in_view(star))
   stars.sort_with(ranks_before)
   stars
 }
@@ -92,7 +117,7 @@ pub data Choice { candidates: List<Sighting>, flaws: List<Flaw> }
 pub fn choose(field: Field, demands: Demands, limit: Size) -> Choice {
   // Each candidate is a real star that's safe to use, and is listed once.
   claim every star in result.candidates {
-    field.stars.has(star) and is_in_view(star, demands.arm) and demands.are_met(star, field)
+    field.stars.has(star) and demands.is_in_view(star) and demands.are_met(star, field)
   }
 
   claim result.candidates.all_distinct(star => star.id)
@@ -101,14 +126,14 @@ pub fn choose(field: Field, demands: Demands, limit: Size) -> Choice {
   claim result.candidates.size <= limit
   claim result.candidates.strictly_sorted(outranks)
   claim every star in field.stars {
-    if is_in_view(star, demands.arm) and demands.are_met(star, field) {
+    if demands.is_in_view(star) and demands.are_met(star, field) {
       result.candidates.has(star)
         or (result.candidates.size == limit
           and every listed in result.candidates { outranks(listed, star) })
     }
   }
 
-  ranked = rank(field, demands.arm)
+  ranked = rank(field, demands)
   var candidates = List<Sighting>(), flaws = List<Flaw>()
   for at, star in ranked {
     invariant every listed in candidates {

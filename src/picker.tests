@@ -1,17 +1,23 @@
 import ./catalog { Catalog }
-import ./helpers { sample_arm, star_near, target }
+import ./helpers { arcseconds, sample_arm, star_near, target }
 import ./star { Star }
 
 // The arm comes in from the south at first.
-fn choose_among(stars: [Star], rotation: F64 = 0.0, limit: Size = 5) -> Choice {
+fn choose_among(
+  stars: [Star],
+  rotation: F64 = 0.0,
+  limit: Size = 5,
+  targets: List<Target> = [plane.origin],
+) -> Choice {
   demands = Demands {
     arm: sample_arm(),
-    exposure: Exposure(sample_arm(), 0.0, rotation, 2000),
+    exposure: Exposure(sample_arm(), 0.0, rotation, 2000, targets),
     faintest: 15_000,
     confusion: Confusion { radius: 5000, contrast: 2000 },
   }
 
-  choose(Field.around(target(), 245_000, Catalog(stars, 0), 0, 5000), demands, limit)
+  radius = 245_000 + demands.exposure.spread
+  choose(Field.around(target(), radius, Catalog(stars, 0), 0, 5000), demands, limit)
 }
 
 fn Choice.ids(self) -> List<Text> { @candidates.map(star => Text(star.id)) }
@@ -63,4 +69,22 @@ test "a star that's only behind the target in the middle of the exposure is rule
 
 test "an empty field has no candidates" {
   expect choose_among([]) == Choice { candidates: [], flaws: [] }
+}
+
+test "a star has to be usable at every offset, and the origin only counts if it's listed" {
+  stars = [star_near("behind", 0.0, 100.0), star_near("outside", 260.0, 0.0)]
+  expect choose_among(stars, targets: [arcseconds(-60, 0)]).ids() == ["behind", "outside"]
+  expect choose_among(stars, targets: [arcseconds(-60, 0), plane.origin]).flaws
+    == [:shadows_target, :out_of_reach]
+}
+
+test "a star that no offset brings into the field at the start isn't counted" {
+  stars = [star_near("a", 200.0, 0.0)]
+  expect choose_among(stars, rotation: 180.0, targets: [arcseconds(60, 0)]).flaws.is_empty()
+}
+
+test "a star is counted under the first reason that applies at any offset, in either order" {
+  (shadowed, too_far) = (plane.origin, arcseconds(0, 120))
+  targets: List<Target> = each([shadowed, too_far], [too_far, shadowed])
+  expect choose_among([star_near("a", 0.0, 100.0)], targets: targets).flaws == [:out_of_reach]
 }

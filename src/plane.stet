@@ -3,13 +3,16 @@ part proofs/plane
 
 import ./sky { Mas, Offset }
 
-pub type Coordinate = Mas where -20_000_000 <= it <= 20_000_000
+pub type Coordinate = Mas where -30_000_000 <= it <= 30_000_000
 pub type Length = Mas where 0 <= it <= 20_000_000
 
 // In the instrument's own axes. When its angle is zero, x points east and y points north.
 pub data Point { x: Coordinate, y: Coordinate }
 
-pub const origin = Point { x: 0, y: 0 }
+// Where the target is put. The sky turns about it.
+pub type Target = Point where -3_600_000 <= it.x <= 3_600_000 and -3_600_000 <= it.y <= 3_600_000
+
+pub const origin: Target = Point { x: 0, y: 0 }
 
 pub fn Point.dot(self, other: Point) -> Int { @x * other.x + @y * other.y }
 
@@ -66,7 +69,7 @@ pub fn Angle.chord_to(self, other: Angle) -> Chord {
 // Returns the most that a star can move when the instrument turns by up to `chord`.
 pub fn max_move(offset: Offset, chord: Chord) -> Mas {
   claim never panics
-  claim 1 <= result <= 60_000_000
+  claim 1 <= result <= 70_000_000
   claim every a: Angle {
     every b: Angle {
       if a.is_within(chord, b) { Point.of(offset, a).is_within(result, Point.of(offset, b)) }
@@ -88,7 +91,8 @@ pub fn max_move(offset: Offset, chord: Chord) -> Mas {
   radius * chord / one + 3
 }
 
-// Returns where a star falls when the instrument's y axis points `angle` east of north.
+// Returns where a star falls when the target is at the origin, and the instrument's y axis points
+// `angle` east of north.
 pub fn Point.of(offset: Offset, angle: Angle) -> Point {
   claim never panics
 
@@ -96,6 +100,14 @@ pub fn Point.of(offset: Offset, angle: Angle) -> Point {
     x: (offset.east * angle.cos - offset.north * angle.sin + one / 2).floor_div(one),
     y: (offset.east * angle.sin + offset.north * angle.cos + one / 2).floor_div(one),
   }
+}
+
+// The same, with the target moved from the origin to `target`.
+pub fn Point.around(target: Target, offset: Offset, angle: Angle) -> Point {
+  claim never panics
+
+  centered = Point.of(offset, angle)
+  Point { x: centered.x + target.x, y: centered.y + target.y }
 }
 
 // True if the point that's `part / whole` of the way from `from` to `to` is at least `gap` from

@@ -85,8 +85,9 @@ pub fn drift(speed: Speed, days: Days) -> Mas { speed * days / 365_250 }
 // one rises between the first Day and the last.
 pub const max_rise: Mas = 27_000
 
-// Two and a half degrees, which is more than any instrument sees.
-type Displacement = Mas where -9_000_000 <= it <= 9_000_000
+// A little over three degrees: one each for the widest field, the farthest that the target can be
+// moved in it, and the farthest neighbor.
+type Displacement = Mas where -11_000_000 <= it <= 11_000_000
 
 // A point in a plane, measured from the target.
 pub data Offset { east: Displacement, north: Displacement }

@@ -27,9 +27,7 @@ proof fn chosen_are_usable(
 ) {
   require observatory.is_seen_as(around, pick, day), describe_each(listed, chosen, demands)
   require every star in chosen {
-    around.stars.has(star)
-      and picker.is_in_view(star, demands.arm)
-      and demands.are_met(star, around)
+    around.stars.has(star) and demands.is_in_view(star) and demands.are_met(star, around)
   }
 
   claim observatory.offers_only_usable(listed, pick, day, demands)
@@ -48,7 +46,7 @@ proof fn chosen_are_the_best(
 ) {
   require observatory.is_seen_as(around, pick, day), describe_each(listed, chosen, demands)
   require every star in around.stars {
-    if picker.is_in_view(star, demands.arm) and demands.are_met(star, around) {
+    if demands.is_in_view(star) and demands.are_met(star, around) {
       chosen.has(star)
         or (chosen.size == pick.limit and every other in chosen { picker.outranks(other, star) })
     }
