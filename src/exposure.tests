@@ -1,5 +1,5 @@
 import random
-import ./helpers { arcseconds, sample_arm }
+import ./helpers { arcseconds, sample_arm, thinnest_arm }
 import ./plane { origin }
 
 fn turning(angle: F64, rotation: F64) -> Exposure {
@@ -51,19 +51,6 @@ test "even the thinnest arm can't cross the target between two checks" (seed: u3
   // The star is right behind the target when the angle is zero.
   (before, after) = (rng.float() * 20.0, rng.float() * 20.0)
   expect Exposure(arm, -before, before + after, 0, [origin]).is_ever_shadowed(arm, star, origin)
-}
-
-// It reaches the whole field, and is checked at 45,240 angles in a turn.
-fn thinnest_arm() -> Arm {
-  Arm {
-    pivot: arcseconds(0, -4000),
-    field_radius: 3_600_000,
-    min_extension: 0,
-    max_extension: 8_000_000,
-    max_swing: Angle.from_degrees(90.0),
-    half_width: 500,
-    head_radius: 1000,
-  }
 }
 
 test "a limit that's passed by a milliarcsecond, at a few angles among thousands, is noticed" {

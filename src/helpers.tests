@@ -44,3 +44,16 @@ pub fn sample_instrument() -> Instrument {
   confusion = Confusion { radius: 5000, contrast: 2000 }
   Instrument { arm: sample_arm(), clearance: 2000, faintest: 15_000, confusion }
 }
+
+// It reaches the whole field, and is checked at 45,240 angles in a turn.
+pub fn thinnest_arm() -> Arm {
+  Arm {
+    pivot: arcseconds(0, -4000),
+    field_radius: 3_600_000,
+    min_extension: 0,
+    max_extension: 8_000_000,
+    max_swing: Angle.from_degrees(90.0),
+    half_width: 500,
+    head_radius: 1000,
+  }
+}

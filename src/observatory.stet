@@ -9,14 +9,21 @@ import ./exposure { Degrees, Exposure }
 import ./field { Field, Sighting }
 import ./instrument { Instrument, MarginInArcseconds }
 import ./picker { Demands, Flaw }
-import ./plane { Point }
+import ./plane { Point, Target }
 import ./sky { Day, Declination, RightAscension, View }
 import ./star { RawMagnitude, Star, StarId }
 
 pub data Observatory { catalog: Catalog, instrument: Instrument }
 
-// With this many candidates, a reply is under 8 KB, which any system takes as one datagram.
+// With this many candidates and offsets, a reply is under 58,000 bytes, so it fits in one datagram.
 type Limit = Int where 1 <= it <= 20
+type Pattern = List<PatternOffset> where 1 <= it.size <= 16, "must have 1 to 16 offsets"
+
+// In arcseconds. No instrument has a wider field.
+type Shift = F64 where -3600.0 <= it <= 3600.0
+
+// Where the target is put, in the instrument's axes.
+pub data PatternOffset { x: Shift, y: Shift }
 
 pub data Pick is Json {
   ra: RightAscension,
@@ -27,12 +34,15 @@ pub data Pick is Json {
   target_radius: MarginInArcseconds = 0.0,
   faintest: RawMagnitude?,
   limit: Limit = 5,
+  offsets: Pattern? = none,
 }
 
 type Thousandths = Decimal(3)
 type ExactDegrees = Decimal(7)
 
 pub data Pose { x: Thousandths, y: Thousandths, swing: ExactDegrees, extension: Thousandths }
+
+pub data Track { start: Pose, end: Pose }
 
 pub data Candidate {
   star: StarId,
@@ -41,6 +51,7 @@ pub data Candidate {
   dec: ExactDegrees,
   start: Pose,
   end: Pose,
+  poses: List<Track>?,  // one for each offset, if the pick has any
 }
 
 pub data Rejected { too_faint: Int, out_of_reach: Int, shadows_target: Int, crowded: Int }
@@ -53,6 +64,8 @@ pub data Answer is Json {
 }
 
 pub data DateOutOfRange {}
+
+pub data OffsetOutOfField { index: Int }
 
 fn exact(degrees: F64) -> ExactDegrees { ExactDegrees.units(sky.nearest(degrees * 1e7)) }
 
@@ -69,30 +82,56 @@ spec fn Pose.is_at(self, tip: Point, arm: Arm) -> Bool {
   @x.units == tip.x and @y.units == tip.y and @extension.units == arm.extension(tip)
 }
 
-// True if this is that star, with the arm's head on it at the first and the last checked angle.
-spec fn Candidate.describes(self, star: Sighting, demands: Demands) -> Bool {
+// True if the arm's head is on the star at the first and the last checked angle, at that offset.
+spec fn Track.follows(self, star: Sighting, target: Target, demands: Demands) -> Bool {
   angles = demands.exposure.angles
-  @star == star.id
-    and @mag.units == star.magnitude
-    and @start.is_at(Point.of(star.offset, angles[0]), demands.arm)
-    and @end.is_at(Point.of(star.offset, angles[angles.size - 1]), demands.arm)
+  @start.is_at(Point.around(target, star.offset, angles[0]), demands.arm)
+    and @end.is_at(Point.around(target, star.offset, angles[angles.size - 1]), demands.arm)
 }
 
-fn Candidate.of(star: Sighting, demands: Demands) -> Candidate {
-  claim result.describes(star, demands)
+fn Track.of(star: Sighting, target: Target, demands: Demands) -> Track {
+  claim result.follows(star, target, demands)
+  claim if demands.is_in_reach(star, target) and demands.is_clear(star, target) {
+    result.start.is_safe(demands.arm, target, demands.exposure.clear_radius)
+      and result.end.is_safe(demands.arm, target, demands.exposure.clear_radius)
+  }
+
+  Track {
+    start: Pose.of(demands.exposure.start(star.offset, target), demands.arm),
+    end: Pose.of(demands.exposure.end(star.offset, target), demands.arm),
+  }
+}
+
+// True if this is that star, with its own poses for the first offset, and any others in order.
+spec fn Candidate.describes(self, star: Sighting, demands: Demands) -> Bool {
+  targets = demands.exposure.targets
+  @star == star.id
+    and @mag.units == star.magnitude
+    and Track { start: @start, end: @end }.follows(star, targets[0], demands)
+    and if @poses is some(tracks) {
+      tracks.size == targets.size
+        and every at, track in tracks { track.follows(star, targets[at], demands) }
+    } else {
+      true
+    }
+}
+
+fn Candidate.of(star: Sighting, demands: Demands, lists_poses: Bool) -> Candidate {
+  claim result.describes(star, demands) and (result.poses is not none) == lists_poses
   claim if demands.can_follow(star) {
-    result.start.is_safe(demands.arm, demands.exposure.clear_radius)
-      and result.end.is_safe(demands.arm, demands.exposure.clear_radius)
+    result.is_safe(demands.arm, demands.exposure.targets, demands.exposure.clear_radius)
   }
 
   (ra, dec) = star.place.coordinates()
+  tracks = demands.exposure.targets.map(target => Track.of(star, target, demands))
   Candidate {
     star: star.id,
     mag: Thousandths.units(star.magnitude),
     ra: exact(ra),
     dec: exact(dec),
-    start: Pose.of(demands.exposure.start(star.offset, plane.origin), demands.arm),
-    end: Pose.of(demands.exposure.end(star.offset, plane.origin), demands.arm),
+    start: tracks[0].start,
+    end: tracks[0].end,
+    poses: if lists_poses { tracks } else { none },
   }
 }
 
@@ -105,6 +144,28 @@ fn Rejected.of(flaws: [Flaw]) -> Rejected {
   }
 }
 
+// The nanoarcsecond is for an offset that's exactly on the edge, but isn't exact as a float.
+fn PatternOffset.is_in_field(self, arm: Arm) -> Bool {
+  @x.hypot(@y) <= F64(arm.field_radius) / 1000.0 + 1e-9
+}
+
+fn PatternOffset.target(self) -> Target {
+  claim result.x == sky.to_mas(@x) and result.y == sky.to_mas(@y)
+
+  Point { x: sky.to_mas(@x), y: sky.to_mas(@y) }
+}
+
+fn Pick.targets(self) -> List<Target> {
+  claim match @offsets {
+    some(offsets) => result.size == offsets.size
+      and every at, offset in offsets { result[at] == offset.target() }
+    none => result == [plane.origin]
+  }
+
+  offsets = @offsets else return [plane.origin]
+  offsets.map(offset => offset.target())
+}
+
 fn Pick.demands(self, instrument: Instrument) -> Demands {
   claim result.arm == instrument.arm and result.confusion == instrument.confusion
   claim result.faintest <= instrument.faintest
@@ -113,6 +174,7 @@ fn Pick.demands(self, instrument: Instrument) -> Demands {
     none => instrument.faintest
   }
 
+  claim result.exposure.targets == @targets()
   claim result.exposure.turns_through(@angle, @rotation)
   claim exposure.are_small_steps(
     result.exposure.angles.size - 1,
@@ -130,7 +192,7 @@ fn Pick.demands(self, instrument: Instrument) -> Demands {
   faintest = @faintest.map(asked => min(star.round_magnitude(asked), instrument.faintest))
   Demands {
     arm: instrument.arm,
-    exposure: Exposure(instrument.arm, @angle, @rotation, clear_radius, [plane.origin]),
+    exposure: Exposure(instrument.arm, @angle, @rotation, clear_radius, @targets()),
     faintest: faintest else instrument.faintest,
     confusion: instrument.confusion,
   }
@@ -138,21 +200,36 @@ fn Pick.demands(self, instrument: Instrument) -> Demands {
 
 // True if the arm can be sent to this x, y and extension, and there leaves `clear_radius` around
 // the target alone.
-pub spec fn Pose.is_safe(self, arm: Arm, clear_radius: Int) -> Bool {
+pub spec fn Pose.is_safe(self, arm: Arm, target: Target, clear_radius: Int) -> Bool {
   tip = Point { x: @x.units, y: @y.units }
   arm.min_extension <= @extension.units <= arm.max_extension
     and arm.can_reach(tip)
-    and arm.casts_no_shadow(tip, plane.origin, clear_radius)
+    and arm.casts_no_shadow(tip, target, clear_radius)
+}
+
+spec fn Candidate.is_safe(self, arm: Arm, targets: [Target], clear_radius: Int) -> Bool {
+  targets.size >= 1
+    and @start.is_safe(arm, targets[0], clear_radius)
+    and @end.is_safe(arm, targets[0], clear_radius)
+    and if @poses is some(tracks) {
+      tracks.size == targets.size and every at, track in tracks {
+        track.start.is_safe(arm, targets[at], clear_radius)
+          and track.end.is_safe(arm, targets[at], clear_radius)
+      }
+    } else {
+      true
+    }
 }
 
 // Where a star of the catalog appears on that day, if it's near enough to the target to matter.
-spec fn Observatory.sight(self, star: Star, pick: Pick, day: Day) -> Sighting? {
-  radius = @instrument.arm.field_radius + @instrument.confusion.radius
+spec fn Observatory.sight(self, star: Star, pick: Pick, day: Day, demands: Demands) -> Sighting? {
+  radius = @instrument.arm.field_radius + demands.exposure.spread + @instrument.confusion.radius
   field.sight(star, View(pick.ra, pick.dec), radius, day - @catalog.epoch)
 }
 
-// True if the star is in the field and bright enough, the arm can follow it through every checked
-// angle without shadowing the target, and no other star of the catalog could be mistaken for it.
+// True if the star is in the field and bright enough, the arm can follow it through every offset
+// and checked angle without shadowing the target, and no other star of the catalog could be
+// mistaken for it.
 spec fn Observatory.is_usable(
   self,
   star: Sighting,
@@ -164,7 +241,9 @@ spec fn Observatory.is_usable(
     and star.magnitude <= demands.faintest
     and demands.can_follow(star)
     and every other in @catalog.stars {
-      if @sight(other, pick, day) is some(seen) { not demands.confusion.can_mistake(star, seen) }
+      if @sight(other, pick, day, demands) is some(seen) {
+        not demands.confusion.can_mistake(star, seen)
+      }
     }
 }
 
@@ -178,7 +257,7 @@ spec fn Observatory.offers_only_usable(
 ) -> Bool {
   every candidate in candidates {
     any star in @catalog.stars {
-      @sight(star, pick, day) is some(seen)
+      @sight(star, pick, day, demands) is some(seen)
         and candidate.describes(seen, demands)
         and @is_usable(seen, pick, day, demands)
     }
@@ -194,7 +273,7 @@ spec fn Observatory.offers_the_best(
   demands: Demands,
 ) -> Bool {
   every star in @catalog.stars {
-    if @sight(star, pick, day) is some(seen) and @is_usable(seen, pick, day, demands) {
+    if @sight(star, pick, day, demands) is some(seen) and @is_usable(seen, pick, day, demands) {
       candidates.any(listed => listed.star == star.id)
         or (candidates.size == pick.limit
           and every listed in candidates { listed.outranks(star.magnitude, star.id) })
@@ -206,9 +285,17 @@ spec fn Candidate.outranks(self, magnitude: Int, id: StarId) -> Bool {
   @mag.units < magnitude or (@mag.units == magnitude and @star < id)
 }
 
-pub fn Observatory.answer(self, pick: Pick, today: time.Date) -> Answer fails DateOutOfRange {
-  // Every request for a date in range is answered, and for that date.
-  claim succeeds == (1950 <= (pick.date else today).year <= 2100)
+pub fn Observatory.answer(self, pick: Pick, today: time.Date) -> Answer
+    fails DateOutOfRange | OffsetOutOfField {
+  // Every request with its date in range and its offsets in the field is answered, for that date.
+  claim succeeds
+    == (1950 <= (pick.date else today).year <= 2100
+      and if pick.offsets is some(offsets) {
+        offsets.all(offset => offset.is_in_field(@instrument.arm))
+      } else {
+        true
+      })
+
   claim if succeeds { result.date == (pick.date else today) }
 
   // It lists the best of the catalog's usable stars, in order, and each of them once.
@@ -226,25 +313,36 @@ pub fn Observatory.answer(self, pick: Pick, today: time.Date) -> Answer fails Da
   claim if succeeds { result.candidates.all_distinct(candidate => candidate.star) }
   claim if succeeds { result.candidates.size <= pick.limit }
 
+  // There are poses for the offsets if, and only if, the pick has offsets.
+  claim if succeeds {
+    every candidate in result.candidates { (candidate.poses is none) == (pick.offsets is none) }
+  }
+
   // Each pose's x, y and extension are safe. Its swing is only tested.
   claim if succeeds {
     clear_radius = @instrument.clearance + sky.to_mas(pick.target_radius)
     every candidate in result.candidates {
-      candidate.start.is_safe(@instrument.arm, clear_radius)
-        and candidate.end.is_safe(@instrument.arm, clear_radius)
+      candidate.is_safe(@instrument.arm, pick.targets(), clear_radius)
         and candidate.mag.units <= @instrument.faintest
     }
+  }
+
+  if pick.offsets is some(offsets)
+      and offsets.find_where(offset => not offset.is_in_field(@instrument.arm)) is some(index) {
+    fail OffsetOutOfField { index }
   }
 
   date = pick.date else today
   day = sky.day_of_date(date) else fail DateOutOfRange {}
   demands = pick.demands(@instrument)
 
-  // A star at the edge of the field can have a neighbor outside it.
-  radius = demands.arm.field_radius + demands.confusion.radius
+  // An offset brings stars into the field, and one at its edge can have a neighbor outside it.
+  radius = demands.arm.field_radius + demands.exposure.spread + demands.confusion.radius
   field = Field.around(View(pick.ra, pick.dec), radius, @catalog, day, demands.confusion.radius)
   choice = picker.choose(field, demands, pick.limit)
-  candidates = choice.candidates.map(star => Candidate.of(star, demands))
+  candidates = choice.candidates.map(
+    star => Candidate.of(star, demands, lists_poses: pick.offsets is not none)
+  )
   proof chosen_are_usable(self, field, choice.candidates, candidates, pick, day, demands)
   proof chosen_are_the_best(self, field, choice.candidates, candidates, pick, day, demands)
   proof order_is_kept(choice.candidates, candidates, demands)

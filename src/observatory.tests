@@ -1,4 +1,4 @@
-import ./helpers { sample_instrument, star_at, star_near }
+import ./helpers { sample_instrument, star_at, star_near, thinnest_arm }
 import ./star { Star }
 
 fn date(text: Str) -> time.Date { time.Date.read(text) else panic("that's a date") }
@@ -56,8 +56,153 @@ test "a neighbor is seen however far outside the field it can confuse" {
 test "any request is answered, by any instrument" (pick: Pick, instrument: Instrument) {
   stars = [star_at("a", pick.ra, pick.dec, 9000.0), star_at("b", pick.ra, pick.dec, 0.0, -4000.0)]
   answer = Observatory { catalog: Catalog(stars, 0), instrument }.answer(
-    Pick { ..pick, date: none },
+    Pick { ..pick, date: none, offsets: none },
     date("2027-01-07"),
   )
   expect answer.candidates.size <= pick.limit
+}
+
+type Fraction = F64 where -0.7 <= it <= 0.7
+
+test "any request with its offsets in the field is answered, by any instrument" (
+  pick: Pick,
+  instrument: Instrument,
+  fractions: [(Fraction, Fraction); 3],
+) {
+  radius = F64(instrument.arm.field_radius) / 1000.0
+  offsets = fractions.map(((x, y)) => PatternOffset { x: x * radius, y: y * radius })
+  stars = [star_at("a", pick.ra, pick.dec, 9000.0), star_at("b", pick.ra, pick.dec, 0.0, -4000.0)]
+  answer = Observatory { catalog: Catalog(stars, 0), instrument }.answer(
+    Pick { ..pick, date: none, offsets },
+    date("2027-01-07"),
+  )
+  expect answer.candidates.size <= pick.limit
+}
+
+fn with_offsets(offsets: [(F64, F64)]) -> Pick {
+  Pick { ..plain, ra: 10.0, offsets: offsets.map(((x, y)) => PatternOffset { x, y }) }
+}
+
+fn fixed_star(id: Str, ra: F64, dec: F64, magnitude: F64) -> Star {
+  Star { ..star_at(id, ra, dec), magnitude: star.round_magnitude(magnitude) }
+}
+
+fn sparse_field() -> List<Star> {
+  [
+    fixed_star("d", 10.08, 0.01, 8.0),
+    fixed_star("a", 10.0, 0.03, 9.0),
+    fixed_star("e", 10.06, 0.0, 9.5),
+    fixed_star("b", 10.03, 0.0, 10.0),
+    fixed_star("c", 9.97, -0.01, 11.0),
+    fixed_star("f", 9.9955, 0.03, 12.0),
+  ]
+}
+
+fn rejected(out_of_reach: Int = 0, shadows_target: Int = 0, crowded: Int = 0) -> Rejected {
+  Rejected { too_faint: 0, out_of_reach, shadows_target, crowded }
+}
+
+fn Pose.is_near(self, x: F64, y: F64, swing: F64, extension: F64) -> Bool {
+  (F64(@x.units) / 1e3).is_near(x, 0.01)
+    and (F64(@y.units) / 1e3).is_near(y, 0.01)
+    and (F64(@swing.units) / 1e7).is_near(swing, 0.01)
+    and (F64(@extension.units) / 1e3).is_near(extension, 0.01)
+}
+
+fn Candidate.tracks(self) -> List<Track> { @poses else panic("the pick has offsets") }
+
+test "the one offset (0, 0) only adds to the answer that a pick without offsets gets" {
+  without = ask(sparse_field(), Pick { ..plain, ra: 10.0 })
+  expect without.ids() == ["e", "b", "c", "f"] and without.rejected == rejected(shadows_target: 1)
+  expect without.candidates.all(found => found.poses is none)
+
+  candidates = without.candidates.map(found => {
+    Candidate { ..found, poses: [Track { start: found.start, end: found.end }] }
+  })
+
+  expect ask(sparse_field(), with_offsets([(0.0, 0.0)])) == Answer { ..without, candidates }
+}
+
+test "a star that's exactly on the field's edge is counted at any angle, however that rounds" {
+  pick = Pick { ..each(plain, with_offsets([(0.0, 0.0)])), ra: 0.0, angle: F64(each(0..45)) }
+  answer = ask([star_near("a", 144.0, 192.0, 16.0), star_near("b", -144.001, 192.0, 16.0)], pick)
+  expect answer.rejected.too_faint == 1
+}
+
+test "a nod has a pose for each offset, even those that repeat" {
+  answer = ask(sparse_field(), with_offsets([(0.0, 0.0), (30.0, 0.0), (30.0, 0.0), (0.0, 0.0)]))
+  expect answer.ids() == ["b", "c", "f"] and answer.rejected == rejected(1, 1)
+
+  [first, second, third, last] = answer.candidates[0].tracks()[..] else panic("there are four")
+  expect first.start.is_near(108.0, 0.0, -15.11, 414.32) and first.end == first.start
+  expect second.start.is_near(138.0, 0.0, -19.03, 423.14) and second.end == second.start
+  expect third == second and last == first
+}
+
+test "an offset brings a star into the field, and changes which stars shadow the target" {
+  answer = ask(sparse_field(), Pick { ..with_offsets([(-60.0, 0.0)]), limit: 20 })
+  expect answer.ids() == ["d", "a", "e", "b", "c"]
+  expect answer.rejected == rejected(shadows_target: 1)
+  expect answer.candidates[0].start.is_near(228.0, 36.0, -27.61, 492.02)
+}
+
+test "a candidate's own poses are the first offset's, and the order doesn't change the choice" {
+  forward = ask(sparse_field(), with_offsets([(-60.0, 0.0), (0.0, 0.0)]))
+  backward = ask(sparse_field(), with_offsets([(0.0, 0.0), (-60.0, 0.0)]))
+  expect forward.ids() == ["e", "b", "c"] and forward.rejected == rejected(1, 2)
+  expect backward.ids() == forward.ids() and backward.rejected == forward.rejected
+  expect forward.candidates[0].start.is_near(156.0, 0.0, -21.31, 429.34)
+  expect backward.candidates[0].start.is_near(216.0, 0.0, -28.37, 454.59)
+}
+
+test "stars that come after the list is full aren't counted" {
+  answer = ask(sparse_field(), Pick { ..with_offsets([(-60.0, 0.0), (0.0, 0.0)]), limit: 1 })
+  expect answer.ids() == ["e"] and answer.rejected == rejected(1, 1)
+}
+
+test "every offset is checked through the whole rotation" {
+  answer = ask(sparse_field(), Pick { ..with_offsets([(0.0, 0.0), (20.0, -30.0)]), rotation: 90.0 })
+  expect answer.ids() == ["c", "f"] and answer.checked_angles == 91
+  expect answer.rejected == rejected(1, 2)
+
+  track = answer.candidates[0].tracks()[1]
+  expect track.start.is_near(-88.0, -66.0, 14.76, 345.40)
+  expect track.end.is_near(56.0, -138.0, -12.06, 267.92)
+}
+
+test "a target at the field's edge is checked at more angles" {
+  answer = ask(sparse_field(), Pick { ..with_offsets([(240.0, 0.0)]), rotation: 90.0 })
+  expect answer.ids().is_empty() and answer.checked_angles == 96
+  expect answer.rejected == rejected(out_of_reach: 1)
+}
+
+test "an offset at the pole brings in a star, and its neighbor too" {
+  pick = Pick { ..with_offsets([(-150.0, 0.0)]), ra: 0.0, dec: -90.0 }
+  (p, r) = (fixed_star("p", 90.0, -89.9, 8.0), fixed_star("r", 90.0, -89.95, 12.0))
+  alone = ask([p, r], pick)
+  expect alone.ids() == ["p", "r"] and alone.rejected == rejected()
+  expect alone.candidates[0].start.is_near(210.0, 0.0, -27.70, 451.77)
+
+  crowded = ask([p, r, fixed_star("q", 90.0, -89.899, 9.9)], pick)
+  expect crowded.ids() == ["r"] and crowded.rejected == rejected(crowded: 2)
+}
+
+test "a neighbor is seen three degrees away, with the widest field, offset and neighbor radius" {
+  instrument = Instrument {
+    ..sample_instrument(),
+    arm: thinnest_arm(),
+    confusion: field.Confusion { radius: 3_600_000, contrast: 2000 },
+  }
+
+  // Each of these has the stars 1.99, 2.98 and 3.005 degrees east of the target.
+  (dec, places) = each(
+    (0.0, [(1.49, 0.0), (2.48, 0.0), (2.505, 0.0)]),
+    (-90.0, [(89.5, -88.01), (89.5, -87.02), (89.5, -86.995)]),
+  )
+  pick = Pick { ..with_offsets([(-3600.0, 0.0)]), ra: 359.5, dec }
+  neighbor = each(1, 2)
+  stars = [0, neighbor].map(at => star_at("{at}", places[at].0, places[at].1))
+  answer = Observatory { catalog: Catalog(stars, 0), instrument }.answer(pick, date("2000-01-01"))
+  expect answer.ids() == if neighbor == 1 { List<Text>() } else { ["0"] }
+  expect answer.rejected == rejected(crowded: if neighbor == 1 { 1 } else { 0 })
 }

@@ -1,7 +1,7 @@
 // The messages between a console and the server. Each is one JSON object in one datagram.
 import json { Json }
 import time
-import ./observatory { Answer, DateOutOfRange, Observatory, Pick }
+import ./observatory { Answer, DateOutOfRange, Observatory, OffsetOutOfField, Pick }
 
 pub const max_request_size = 65_535  // No datagram is larger, so none is dropped for its size.
 
@@ -49,8 +49,12 @@ fn answer_request(
     return refuse(id, "{e.path}: {e.reason}")
   }
 
-  answer = observatory.answer(request.pick, today) catch DateOutOfRange(_) {
-    return refuse(id, "pick.date: must be in the years 1950 to 2100")
+  answer = observatory.answer(request.pick, today) catch e {
+    return refuse(id, match e {
+      DateOutOfRange(_) => "pick.date: must be in the years 1950 to 2100"
+      OffsetOutOfField(offset) =>
+        "pick.offsets[{offset.index}]: must be within field_radius of the origin"
+    })
   }
 
   json.encode(Reply { id, answer })

@@ -29,7 +29,7 @@ test "an error is kept short, whatever it quotes" {
   expect reply_among([], request) is some(reply) and reply.contains("error") and reply.size < 300
 }
 
-test "the longest answer is under 8 KB" {
+test "the longest answer without offsets is under 8 KB" {
   stars = List.filled_by(20, i => {
     id = `"`.repeat(38) + i.zero_pad(2)
     Star { ..star_at(id, 359.97, -10.03 + F64(i) * 0.002), magnitude: -20_000 }
@@ -54,4 +54,53 @@ test "any JSON value in place of the token is sent the token" (sample: json.Samp
   wrong = sample.tree()
   request = `{"id":1,"token":` + wrong.json() + `,"pick":{"ra":0,"dec":0,"angle":0,"rotation":0}}`
   expect wrong.as_text() == token or reply_among([], request) == `{"id":1,"token":"` + token + `"}`
+}
+
+fn reply_to_offsets(offsets: Str) -> Text {
+  pick = `{"ra":0,"dec":0,"angle":0,"rotation":0,"offsets":` + offsets + "}"
+  request = `{"id":1,"token":"` + token + `","pick":` + pick + "}"
+  reply_among([star_at("a", 0.02, 0.0)], request) else panic("it has the token")
+}
+
+fn copies(offset: Str, count: Int) -> Text {
+  "[" + List.filled(count, Text(offset)).join(",") + "]"
+}
+
+test "null means no offsets" {
+  request = `{"id":1,"token":"` + token + `","pick":{"ra":0,"dec":0,"angle":0,"rotation":0}}`
+  expect reply_among([star_at("a", 0.02, 0.0)], request) == reply_to_offsets("null")
+}
+
+test "offsets that aren't 1 to 16 places in the field are refused" {
+  offsets = each(
+    "[]",
+    copies(`{"x":0,"y":0}`, 17),
+    `[{"x":170,"y":170}]`,
+    `[{"x":0,"y":0},{"x":0,"y":-240.0001}]`,
+    `[{"x":1}]`,
+    `[{"x":1,"y":2,"z":3}]`,
+    `[{"x":1,"y":2,"x":3}]`,
+    `[{"x":"1","y":2}]`,
+    `[{"x":null,"y":2}]`,
+    `[{"x":1e300,"y":2}]`,
+    `[{"x":1e999,"y":2}]`,
+    `[[1,2]]`,
+    `[null]`,
+    `{"x":1,"y":2}`,
+    "false",
+    "[".repeat(100) + "]".repeat(100),
+  )
+  expect reply_to_offsets(offsets).starts_with(`{"id":1,"error":"pick.offsets`)
+}
+
+test "any JSON value in place of the offsets is answered, or refused by that name" (
+  sample: json.Sample,
+) {
+  reply = reply_to_offsets(sample.tree().json())
+  expect reply.starts_with(`{"id":1,"error":"pick.offsets`) or reply.starts_with(`{"id":1,"answer"`)
+}
+
+test "an offset may be exactly on the field's edge, or inside it by less than rounding" {
+  offset = each(`{"x":0,"y":-240}`, `{"x":67.2,"y":230.4}`, `{"x":169.7056,"y":169.7056}`)
+  expect reply_to_offsets(copies(offset, each(1, 16))).starts_with(`{"id":1,"answer"`)
 }

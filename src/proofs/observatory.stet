@@ -3,12 +3,18 @@ part of observatory
 // These carry what `picker.choose` claims of a field over to the catalog and the answer.
 
 // True if the field has just the catalog's stars that are near the target.
-spec fn Observatory.is_seen_as(self, around: Field, pick: Pick, day: Day) -> Bool {
+spec fn Observatory.is_seen_as(
+  self,
+  around: Field,
+  pick: Pick,
+  day: Day,
+  demands: Demands,
+) -> Bool {
   every star in @catalog.stars {
-    if @sight(star, pick, day) is some(seen) { around.stars.has(seen) }
+    if @sight(star, pick, day, demands) is some(seen) { around.stars.has(seen) }
   }
     and every seen in around.stars {
-      any star in @catalog.stars { @sight(star, pick, day) == seen }
+      any star in @catalog.stars { @sight(star, pick, day, demands) == seen }
     }
 }
 
@@ -25,7 +31,7 @@ proof fn chosen_are_usable(
   day: Day,
   demands: Demands,
 ) {
-  require observatory.is_seen_as(around, pick, day), describe_each(listed, chosen, demands)
+  require observatory.is_seen_as(around, pick, day, demands), describe_each(listed, chosen, demands)
   require every star in chosen {
     around.stars.has(star) and demands.is_in_view(star) and demands.are_met(star, around)
   }
@@ -44,7 +50,7 @@ proof fn chosen_are_the_best(
   day: Day,
   demands: Demands,
 ) {
-  require observatory.is_seen_as(around, pick, day), describe_each(listed, chosen, demands)
+  require observatory.is_seen_as(around, pick, day, demands), describe_each(listed, chosen, demands)
   require every star in around.stars {
     if demands.is_in_view(star) and demands.are_met(star, around) {
       chosen.has(star)
@@ -59,7 +65,7 @@ proof fn chosen_are_the_best(
   }
 
   prove every star in observatory.catalog.stars {
-    if observatory.sight(star, pick, day) is some(seen) {
+    if observatory.sight(star, pick, day, demands) is some(seen) {
       seen.id == star.id and seen.magnitude == star.magnitude
     }
   }
