@@ -127,3 +127,16 @@ test "the server stops at once when it's told to" {
     expect since.exit_codes() == [0] and checkpoint().at - since.at < 1000
   })
 }
+
+test "a pick with offsets is sent the poses for each, and how many stars each one blocked" {
+  with_server(
+    stars: "id,ra,dec,pmra,pmdec,mag\na,10,0.03,0,0,9\nb,10.03,0,0,0,10\n",
+    scenario: () => {
+      fields = `"ra":10,"dec":0,"angle":0,"rotation":0,"offsets":[{"x":0,"y":0},{"x":-60,"y":0}]`
+      reply = ask("console", pick("a1", fields))
+      expect reply.ends_with(`"blocked":[1,0]}}`)
+      expect reply.contains(`"poses":[{"start":{"x":108.000,"y":0.000,`)
+      expect reply.contains(`}},{"start":{"x":48.000,"y":0.000,`)
+    },
+  )
+}

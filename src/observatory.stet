@@ -61,6 +61,7 @@ pub data Answer is Json {
   checked_angles: Int,
   candidates: List<Candidate>,
   rejected: Rejected,
+  blocked: List<Int>?,  // one for each offset, if the pick has any
 }
 
 pub data DateOutOfRange {}
@@ -313,9 +314,11 @@ pub fn Observatory.answer(self, pick: Pick, today: time.Date) -> Answer
   claim if succeeds { result.candidates.all_distinct(candidate => candidate.star) }
   claim if succeeds { result.candidates.size <= pick.limit }
 
-  // There are poses for the offsets if, and only if, the pick has offsets.
+  // It has `poses` and `blocked` if, and only if, the pick has offsets.
   claim if succeeds {
-    every candidate in result.candidates { (candidate.poses is none) == (pick.offsets is none) }
+    (result.blocked is none) == (pick.offsets is none) and every candidate in result.candidates {
+      (candidate.poses is none) == (pick.offsets is none)
+    }
   }
 
   // Each pose's x, y and extension are safe. Its swing is only tested.
@@ -340,9 +343,8 @@ pub fn Observatory.answer(self, pick: Pick, today: time.Date) -> Answer
   radius = demands.arm.field_radius + demands.exposure.spread + demands.confusion.radius
   field = Field.around(View(pick.ra, pick.dec), radius, @catalog, day, demands.confusion.radius)
   choice = picker.choose(field, demands, pick.limit)
-  candidates = choice.candidates.map(
-    star => Candidate.of(star, demands, lists_poses: pick.offsets is not none)
-  )
+  has_offsets = pick.offsets is not none
+  candidates = choice.candidates.map(star => Candidate.of(star, demands, lists_poses: has_offsets))
   proof chosen_are_usable(self, field, choice.candidates, candidates, pick, day, demands)
   proof chosen_are_the_best(self, field, choice.candidates, candidates, pick, day, demands)
   proof order_is_kept(choice.candidates, candidates, demands)
@@ -351,5 +353,6 @@ pub fn Observatory.answer(self, pick: Pick, today: time.Date) -> Answer
     checked_angles: demands.exposure.angles.size,
     candidates,
     rejected: Rejected.of(choice.flaws),
+    blocked: if has_offsets { choice.blocked } else { none },
   }
 }

@@ -114,13 +114,14 @@ fn Candidate.tracks(self) -> List<Track> { @poses else panic("the pick has offse
 test "the one offset (0, 0) only adds to the answer that a pick without offsets gets" {
   without = ask(sparse_field(), Pick { ..plain, ra: 10.0 })
   expect without.ids() == ["e", "b", "c", "f"] and without.rejected == rejected(shadows_target: 1)
-  expect without.candidates.all(found => found.poses is none)
+  expect without.blocked is none and without.candidates.all(found => found.poses is none)
 
   candidates = without.candidates.map(found => {
     Candidate { ..found, poses: [Track { start: found.start, end: found.end }] }
   })
 
-  expect ask(sparse_field(), with_offsets([(0.0, 0.0)])) == Answer { ..without, candidates }
+  expect ask(sparse_field(), with_offsets([(0.0, 0.0)]))
+    == Answer { ..without, candidates, blocked: [1] }
 }
 
 test "a star that's exactly on the field's edge is counted at any angle, however that rounds" {
@@ -132,6 +133,7 @@ test "a star that's exactly on the field's edge is counted at any angle, however
 test "a nod has a pose for each offset, even those that repeat" {
   answer = ask(sparse_field(), with_offsets([(0.0, 0.0), (30.0, 0.0), (30.0, 0.0), (0.0, 0.0)]))
   expect answer.ids() == ["b", "c", "f"] and answer.rejected == rejected(1, 1)
+  expect answer.blocked == [1, 2, 2, 1]
 
   [first, second, third, last] = answer.candidates[0].tracks()[..] else panic("there are four")
   expect first.start.is_near(108.0, 0.0, -15.11, 414.32) and first.end == first.start
@@ -142,7 +144,7 @@ test "a nod has a pose for each offset, even those that repeat" {
 test "an offset brings a star into the field, and changes which stars shadow the target" {
   answer = ask(sparse_field(), Pick { ..with_offsets([(-60.0, 0.0)]), limit: 20 })
   expect answer.ids() == ["d", "a", "e", "b", "c"]
-  expect answer.rejected == rejected(shadows_target: 1)
+  expect answer.rejected == rejected(shadows_target: 1) and answer.blocked == [1]
   expect answer.candidates[0].start.is_near(228.0, 36.0, -27.61, 492.02)
 }
 
@@ -151,19 +153,20 @@ test "a candidate's own poses are the first offset's, and the order doesn't chan
   backward = ask(sparse_field(), with_offsets([(0.0, 0.0), (-60.0, 0.0)]))
   expect forward.ids() == ["e", "b", "c"] and forward.rejected == rejected(1, 2)
   expect backward.ids() == forward.ids() and backward.rejected == forward.rejected
+  expect forward.blocked == [1, 2] and backward.blocked == [2, 1]
   expect forward.candidates[0].start.is_near(156.0, 0.0, -21.31, 429.34)
   expect backward.candidates[0].start.is_near(216.0, 0.0, -28.37, 454.59)
 }
 
 test "stars that come after the list is full aren't counted" {
   answer = ask(sparse_field(), Pick { ..with_offsets([(-60.0, 0.0), (0.0, 0.0)]), limit: 1 })
-  expect answer.ids() == ["e"] and answer.rejected == rejected(1, 1)
+  expect answer.ids() == ["e"] and answer.rejected == rejected(1, 1) and answer.blocked == [0, 2]
 }
 
 test "every offset is checked through the whole rotation" {
   answer = ask(sparse_field(), Pick { ..with_offsets([(0.0, 0.0), (20.0, -30.0)]), rotation: 90.0 })
   expect answer.ids() == ["c", "f"] and answer.checked_angles == 91
-  expect answer.rejected == rejected(1, 2)
+  expect answer.rejected == rejected(1, 2) and answer.blocked == [3, 3]
 
   track = answer.candidates[0].tracks()[1]
   expect track.start.is_near(-88.0, -66.0, 14.76, 345.40)
@@ -173,7 +176,7 @@ test "every offset is checked through the whole rotation" {
 test "a target at the field's edge is checked at more angles" {
   answer = ask(sparse_field(), Pick { ..with_offsets([(240.0, 0.0)]), rotation: 90.0 })
   expect answer.ids().is_empty() and answer.checked_angles == 96
-  expect answer.rejected == rejected(out_of_reach: 1)
+  expect answer.rejected == rejected(out_of_reach: 1) and answer.blocked == [1]
 }
 
 test "an offset at the pole brings in a star, and its neighbor too" {
@@ -184,7 +187,9 @@ test "an offset at the pole brings in a star, and its neighbor too" {
   expect alone.candidates[0].start.is_near(210.0, 0.0, -27.70, 451.77)
 
   crowded = ask([p, r, fixed_star("q", 90.0, -89.899, 9.9)], pick)
-  expect crowded.ids() == ["r"] and crowded.rejected == rejected(crowded: 2)
+  expect crowded.ids() == ["r"]
+    and crowded.rejected == rejected(crowded: 2)
+    and crowded.blocked == [0]
 }
 
 test "a neighbor is seen three degrees away, with the widest field, offset and neighbor radius" {

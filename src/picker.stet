@@ -39,22 +39,36 @@ spec fn Demands.is_flaw_of(self, reason: Flaw, star: Sighting, field: Field) -> 
   }
 }
 
-// Returns the first reason not to use a star, or none if it can be used.
-fn Demands.flaw(self, star: Sighting, field: Field) -> Flaw? {
+// True if the star is bright enough, but out of reach or in the way with the target there.
+spec fn Demands.is_blocked(self, star: Sighting, target: Target) -> Bool {
+  star.magnitude <= @faintest and not (@is_in_reach(star, target) and @is_clear(star, target))
+}
+
+// Returns the first reason not to use a star, or none if it can be used. It also counts the star in
+// `blocked`, at each offset where the arm can't follow it.
+fn Demands.judge(self, star: Sighting, field: Field, edit blocked: List<Int>) -> Flaw? {
+  proved require blocked.size == @exposure.targets.size
+  proved require every count in blocked { count < Int.max_value() }
   claim never panics
   claim (result is none) == @are_met(star, field)
 
   // The operator isn't given a reason that's untrue.
   claim if result is some(reason) { @is_flaw_of(reason, star, field) }
 
+  claim blocked.size == @exposure.targets.size and every at, target in @exposure.targets {
+    blocked[at] == (old blocked)[at] + if @is_blocked(star, target) { 1 } else { 0 }
+  }
+
   if star.magnitude > @faintest { return :too_faint }
 
   var is_out_of_reach = false, is_shadowed = false
-  for target in @exposure.targets {
+  for at, target in @exposure.targets {
     if not @exposure.stays_in_reach(@arm, star.offset, target) {
       is_out_of_reach = true
+      blocked[at] += 1
     } else if @exposure.is_ever_shadowed(@arm, star.offset, target) {
       is_shadowed = true
+      blocked[at] += 1
     }
   }
 
@@ -111,8 +125,9 @@ fn rank(field: Field, demands: Demands) -> List<Sighting> {
   stars
 }
 
-// `flaws` has one for each star that was passed over before the list was full.
-pub data Choice { candidates: List<Sighting>, flaws: List<Flaw> }
+// `flaws` has one for each star that was passed over before the list was full. `blocked` has, for
+// each offset, how many of those were bright enough, but out of reach or in the way there.
+pub data Choice { candidates: List<Sighting>, flaws: List<Flaw>, blocked: List<Int> }
 
 pub fn choose(field: Field, demands: Demands, limit: Size) -> Choice {
   // Each candidate is a real star that's safe to use, and is listed once.
@@ -135,6 +150,7 @@ pub fn choose(field: Field, demands: Demands, limit: Size) -> Choice {
 
   ranked = rank(field, demands)
   var candidates = List<Sighting>(), flaws = List<Flaw>()
+  var blocked = List.filled(demands.exposure.targets.size, 0)
   for at, star in ranked {
     invariant every listed in candidates {
       ranked[..at].has(listed) and demands.are_met(listed, field)
@@ -145,8 +161,12 @@ pub fn choose(field: Field, demands: Demands, limit: Size) -> Choice {
     }
 
     if candidates.size == limit { break }
-    if demands.flaw(star, field) is some(flaw) { flaws.push(flaw) } else { candidates.push(star) }
+    if demands.judge(star, field, edit blocked) is some(flaw) {
+      flaws.push(flaw)
+    } else {
+      candidates.push(star)
+    }
   }
 
-  Choice { candidates, flaws }
+  Choice { candidates, flaws, blocked }
 }

@@ -68,7 +68,7 @@ test "a star that's only behind the target in the middle of the exposure is rule
 }
 
 test "an empty field has no candidates" {
-  expect choose_among([]) == Choice { candidates: [], flaws: [] }
+  expect choose_among([]) == Choice { candidates: [], flaws: [], blocked: [0] }
 }
 
 test "a star has to be usable at every offset, and the origin only counts if it's listed" {
@@ -87,4 +87,10 @@ test "a star is counted under the first reason that applies at any offset, in ei
   (shadowed, too_far) = (plane.origin, arcseconds(0, 120))
   targets: List<Target> = each([shadowed, too_far], [too_far, shadowed])
   expect choose_among([star_near("a", 0.0, 100.0)], targets: targets).flaws == [:out_of_reach]
+}
+
+test "a star is blocked at each offset where it fails either way, unless it's too faint" {
+  targets: List<Target> = [plane.origin, arcseconds(0, 120), arcseconds(-60, 0)]
+  expect choose_among([star_near("a", 0.0, 100.0)], targets: targets).blocked == [1, 1, 0]
+  expect choose_among([star_near("a", 0.0, 100.0, 16.0)], targets: targets).blocked == [0, 0, 0]
 }
