@@ -7,13 +7,14 @@ in floats, where the server uses vectors of integers.
 import collections
 import datetime
 import random
-from math import atan, atan2, ceil, cos, degrees, hypot, radians, sin, tan
+from math import atan, atan2, ceil, cos, degrees, dist, hypot, radians, sin, tan
 
 from support import server
 
 TARGETS = [(0, -30), (360, 0), (359.99, 55), (0.02, -72), (266.4, -29),
            (0, -90), (123, -90), (200, -89.97), (77, 90), (310, 89.99)]
 TOLERANCE = 0.004  # arcseconds
+OFFSET_FLAWS = ["too_faint", "out_of_reach", "shadows_target"]
 
 # `arm` is what differs from the sample instrument, and `rounds` is the picks for each target.
 Setup = collections.namedtuple("Setup", "name epoch rotations rounds arm")
@@ -58,11 +59,11 @@ def separation(start, end):
     return degrees(course(start, end)[1]) * 3600
 
 
-def make_stars(rng, arm):
+def make_stars(rng, arm, count, radius):
     stars, scale = [], arm["field_radius"] / 240
     for ra, dec in TARGETS:
-        for _ in range(120):
-            place = travel(ra, dec, rng.uniform(0, 7), 400 * scale * rng.random() ** 0.5)
+        for _ in range(count):
+            place = travel(ra, dec, rng.uniform(0, 7), radius * scale * rng.random() ** 0.5)
             speed = rng.choice([20, 20, 500, 10000])
             motion = rng.uniform(-speed, speed), rng.uniform(-speed, speed)
             stars.append((f"s{len(stars)}", *place, *motion, rng.randrange(80, 170) / 10))
@@ -89,8 +90,13 @@ def polar(pick, place):
     return bearing, degrees(tan(distance)) * 3600 if distance < 1 else float("inf")
 
 
-def tip_at(bearing, radius, angle):
-    return radius * sin(bearing - radians(angle)), radius * cos(bearing - radians(angle))
+def offsets(pick):
+    return [(offset["x"], offset["y"]) for offset in pick.get("offsets", [dict(x=0, y=0)])]
+
+
+def tip_at(bearing, radius, angle, offset=(0, 0)):
+    turned = bearing - radians(angle)
+    return radius * sin(turned) + offset[0], radius * cos(turned) + offset[1]
 
 
 def home_heading(arm):
@@ -104,27 +110,30 @@ def pose_at(arm, tip):
 
 def reaches(arm, tip):
     swing, extension = pose_at(arm, tip)
-    return abs(swing) <= arm["max_swing"] and arm["min_extension"] <= extension <= arm["max_extension"]
+    return (hypot(*tip) <= arm["field_radius"] and abs(swing) <= arm["max_swing"]
+            and arm["min_extension"] <= extension <= arm["max_extension"])
 
 
-def room(arm, tip):
+def room(arm, tip, offset):
     """Returns how far the nearest edge of the arm or its head is from the target's center."""
     swing, extension = pose_at(arm, tip)
-    pivot = hypot(arm["pivot_x"], arm["pivot_y"])
-    passes = extension > pivot * cos(radians(swing))
-    shaft = pivot * abs(sin(radians(swing))) if passes else hypot(*tip)
-    return min(shaft - arm["arm_width"] / 2, hypot(*tip) - arm["head_radius"])
+    target_swing, pivot = pose_at(arm, offset)
+    apart, head = radians(swing - target_swing), dist(tip, offset)
+    along = pivot * cos(apart)
+    shaft = pivot if along < 0 else pivot * abs(sin(apart)) if along < extension else head
+    return min(shaft - arm["arm_width"] / 2, head - arm["head_radius"])
 
 
 def count_steps(arm, pick):
-    path = radians(abs(pick["rotation"])) * arm["field_radius"]
+    farthest = ceil(max(hypot(*offset) for offset in offsets(pick)) * 1000 - 1e-6) / 1000
+    path = radians(abs(pick["rotation"])) * (arm["field_radius"] + farthest)
     gap = arm["arm_width"] / 2 + arm["clearance"] + pick["target_radius"]
     return ceil(max(abs(pick["rotation"]), path / gap))
 
 
-def tips_along(pick, place, steps):
+def tips_along(pick, place, steps, offset):
     bearing, radius = polar(pick, place)
-    return (tip_at(bearing, radius, pick["angle"] + pick["rotation"] * i / max(steps, 1))
+    return (tip_at(bearing, radius, pick["angle"] + pick["rotation"] * i / max(steps, 1), offset)
             for i in range(steps + 1))
 
 
@@ -133,43 +142,61 @@ def focal_distance(pick, a, b):
     return hypot(ax - bx, ay - by)
 
 
-def flaw(arm, pick, star, sky):
-    mag, id, place = star
+def flaw_at(arm, pick, star, offset):
+    mag, _, place = star
     steps, clear_radius = count_steps(arm, pick), arm["clearance"] + pick["target_radius"]
     if mag > min(pick["faintest"], arm["faintest"]):
         return "too_faint"
-    if not all(reaches(arm, tip) for tip in tips_along(pick, place, steps)):
+    if not all(reaches(arm, tip) for tip in tips_along(pick, place, steps, offset)):
         return "out_of_reach"
-    if any(room(arm, tip) < clear_radius for tip in tips_along(pick, place, steps)):
+    if any(room(arm, tip, offset) < clear_radius for tip in tips_along(pick, place, steps, offset)):
         return "shadows_target"
-    if any(other_id != id and round(other_mag - mag, 3) < arm["neighbor_contrast"]
-           and focal_distance(pick, place, other_place) <= arm["neighbor_radius"]
-           for other_mag, other_id, other_place in sky):
-        return "crowded"
+
+
+def is_crowded(arm, pick, star, sky):
+    mag, id, place = star
+    return any(other_id != id and round(other_mag - mag, 3) < arm["neighbor_contrast"]
+               and focal_distance(pick, place, other_place) <= arm["neighbor_radius"]
+               for other_mag, other_id, other_place in sky)
 
 
 def expected(arm, pick, sky):
     chosen, rejected = [], collections.Counter()
+    blocked = [0] * len(offsets(pick))
     sky = [star for star in sky if polar(pick, star[2])[1] < 3 * arm["field_radius"]]
     for star in sorted(sky):
-        if polar(pick, star[2])[1] > arm["field_radius"]:
+        starts = [tip_at(*polar(pick, star[2]), pick["angle"], offset) for offset in offsets(pick)]
+        if all(hypot(*tip) > arm["field_radius"] for tip in starts):
             continue
         if len(chosen) == pick["limit"]:
             break
-        if reason := flaw(arm, pick, star, sky):
+        flaws = [flaw_at(arm, pick, star, offset) for offset in offsets(pick)]
+        if reason := next((reason for reason in OFFSET_FLAWS if reason in flaws), None):
             rejected[reason] += 1
+        elif is_crowded(arm, pick, star, sky):
+            rejected["crowded"] += 1
         else:
             chosen.append(star)
-    return chosen, rejected
+        for i, found in enumerate(flaws):
+            blocked[i] += found in ["out_of_reach", "shadows_target"]
+    return chosen, rejected, blocked
 
 
 def check_candidate(arm, pick, candidate, star):
     mag, _, place = star
     assert candidate["mag"] == mag
     assert separation((candidate["ra"], candidate["dec"]), place) < TOLERANCE
+    assert ("poses" in candidate) == ("offsets" in pick)
+    own = dict(start=candidate["start"], end=candidate["end"])
+    poses = candidate.get("poses", [own])
+    assert poses[0] == own and len(poses) == len(offsets(pick))
+    for track, offset in zip(poses, offsets(pick)):
+        check_track(arm, pick, track, place, offset)
 
+
+def check_track(arm, pick, track, place, offset):
     # Drive the arm to each pose, and see that its head is on the star.
-    for pose, tip in zip([candidate["start"], candidate["end"]], tips_along(pick, place, 1)):
+    for pose, tip in zip([track["start"], track["end"]], tips_along(pick, place, 1, offset)):
         heading = home_heading(arm) + radians(pose["swing"])
         x = arm["pivot_x"] + pose["extension"] * cos(heading)
         y = arm["pivot_y"] + pose["extension"] * sin(heading)
@@ -177,8 +204,8 @@ def check_candidate(arm, pick, candidate, star):
         assert hypot(pose["x"] - tip[0], pose["y"] - tip[1]) < TOLERANCE
 
     # The target is clear between the checked angles too.
-    for tip in tips_along(pick, place, 3 * count_steps(arm, pick) + 1):
-        assert room(arm, tip) > arm["clearance"] + pick["target_radius"] - TOLERANCE
+    for tip in tips_along(pick, place, 3 * count_steps(arm, pick) + 1, offset):
+        assert room(arm, tip, offset) > arm["clearance"] + pick["target_radius"] - TOLERANCE
 
 
 def random_pick(rng, rotations, ra, dec):
@@ -188,35 +215,61 @@ def random_pick(rng, rotations, ra, dec):
                 faintest=rng.choice([11, 15, 20]), limit=rng.choice([1, 5, 20, 20]))
 
 
-def check_setup(setup):
+def random_offsets(rng, arm):
+    """Returns a pattern of any size, anywhere in the field, whose offsets may repeat."""
+    size = arm["field_radius"] * rng.choice([0.02, 0.1, 0.1, 0.5])
+    center = tip_at(rng.uniform(0, 7), rng.choice([0, 0.5, 0.999]) * (arm["field_radius"] - size), 0)
+    places = [tip_at(rng.uniform(0, 7), rng.uniform(0, size), 0, center) for _ in range(16)]
+    return [dict(x=round(x, 3), y=round(y, 3))
+            for x, y in rng.choices(places, k=rng.choice([1, 2, 2, 3, 4, 16]))]
+
+
+def check_reversed(console, pick, answer):
+    other = console.ask(dict(pick, offsets=pick["offsets"][::-1]))
+    assert other["rejected"] == answer["rejected"] and other["blocked"] == answer["blocked"][::-1]
+    assert ([(c["star"], c["poses"]) for c in other["candidates"]]
+            == [(c["star"], c["poses"][::-1]) for c in answer["candidates"]])
+
+
+def check_setup(setup, has_offsets):
     """Returns how often each outcome was seen."""
     rng, arm = random.Random(1), server.sample_instrument() | setup.arm
-    stars, seen = make_stars(rng, arm), collections.Counter()
+    stars = make_stars(rng, arm, 160, 520) if has_offsets else make_stars(rng, arm, 120, 400)
+    seen = collections.Counter()
     server.write_files(stars, arm)
     with server.running(setup.epoch):
         console = server.Console()
         for target in TARGETS * setup.rounds:
             pick = random_pick(rng, setup.rotations, *target)
+            if has_offsets:
+                pick["offsets"] = random_offsets(rng, arm)
+                # The model tries every angle at every offset, so it can't afford the most of both.
+                while count_steps(arm, pick) * len(pick["offsets"]) > 4000:
+                    pick["rotation"] /= 2
             answer = console.ask(pick)
             sky = drifted(stars, setup.epoch, datetime.date.fromisoformat(pick["date"]))
-            chosen, rejected = expected(arm, pick, sky)
+            chosen, rejected, blocked = expected(arm, pick, sky)
             assert answer["checked_angles"] == count_steps(arm, pick) + 1, pick
             assert [c["star"] for c in answer["candidates"]] == [s[1] for s in chosen], pick
             assert +collections.Counter(answer["rejected"]) == rejected, pick
+            assert answer.get("blocked") == (blocked if has_offsets else None), pick
+            if has_offsets:
+                check_reversed(console, pick, answer)
             for candidate, star in zip(answer["candidates"], chosen):
                 check_candidate(arm, pick, candidate, star)
             seen.update(rejected, chosen=len(chosen))
     return seen
 
 
-def main():
+def check_setups(has_offsets):
     total = collections.Counter()
     for setup in SETUPS:
-        seen = check_setup(setup)
-        print(setup.name, dict(seen))
+        seen = check_setup(setup, has_offsets)
+        print(setup.name, "with offsets" if has_offsets else "without", dict(seen))
         assert len(seen) == 5 and min(seen.values()) >= 10, "some outcome was hardly tried"
         total += seen
     assert min(total.values()) > 300, f"some outcome was hardly tried: {total}"
 
 
-main()
+check_setups(has_offsets=False)
+check_setups(has_offsets=True)
