@@ -104,3 +104,17 @@ test "an offset may be exactly on the field's edge, or inside it by less than ro
   offset = each(`{"x":0,"y":-240}`, `{"x":67.2,"y":230.4}`, `{"x":169.7056,"y":169.7056}`)
   expect reply_to_offsets(copies(offset, each(1, 16))).starts_with(`{"id":1,"answer"`)
 }
+
+test "an answer with 20 candidates and 16 offsets is whole, whatever is in their ids" {
+  filler = Char(u8(each(33..127)))
+  stars = List.filled_by(20, i => {
+    star_at("{filler}".repeat(38) + i.zero_pad(2), 359.97, -0.03 + F64(i) * 0.002)
+  })
+
+  offsets = copies(`{"x":-10,"y":-10}`, 16)
+  pick = `{"ra":0,"dec":0,"angle":0,"rotation":1,"limit":20,"offsets":` + offsets + "}"
+  request = `{"id":1,"token":"` + token + `","pick":` + pick + "}"
+  expect reply_among(stars, request) is some(reply)
+    and reply.count("start") == 20 * 17
+    and reply.size < 58_000
+}

@@ -3,12 +3,13 @@
 
 Pass a number of stars to try a larger catalog.
 """
+import json
 import random
 import select
 import subprocess
 import sys
 import time
-from math import asin, degrees
+from math import asin, cos, degrees, pi, sin
 
 from support import server
 
@@ -31,6 +32,11 @@ def make_stars(rng):
     for i in range(CLUSTER_STARS):
         ra, dec = CLUSTER["ra"] + rng.uniform(-0.1, 0.1), CLUSTER["dec"] + rng.uniform(-0.07, 0.07)
         yield f"cluster-{i}", ra, dec, -3, -7, rng.uniform(13, 15)
+
+
+def circle(radius):
+    """Returns as many offsets as a pick can have."""
+    return [dict(x=radius * cos(i * pi / 8), y=radius * sin(i * pi / 8)) for i in range(16)]
 
 
 def timed(what, work):
@@ -64,12 +70,13 @@ def count_replies(consoles):
     return count
 
 
-def check_flood(requests, sockets):
+def check_flood(requests, sockets, offsets=None):
     """A quick pick doesn't wait in line behind another host's slow ones."""
     with server.running():
         console, flooders = server.Console(), [server.Console("127.0.0.2") for _ in range(sockets)]
         for i in range(requests):
-            flooders[i % sockets].send(dict(CLUSTER, angle=i % sockets, rotation=360), id=i)
+            pick = dict(CLUSTER, angle=i % sockets, rotation=360, offsets=offsets)
+            flooders[i % sockets].send(pick, id=i)
             time.sleep(0.0002)  # so that the socket's buffer doesn't drop it
         count_replies(flooders)
         timed("a pick in a flood", lambda: console.ask(dict(ra=0, dec=0, angle=0, rotation=0)))
@@ -90,6 +97,27 @@ def check_thinnest_arm(rng):
             answer = timed(f"the thinnest arm, through {rotation} degrees", lambda: console.ask(pick))
             assert answer["checked_angles"] == angles
             assert not answer["candidates"] and sum(answer["rejected"].values()) > 600_000
+
+        # This is the most offsets at the most angles. No star is in the field at all of them.
+        pick = dict(ra=10, dec=0, angle=0, rotation=360, offsets=circle(3599.9999))
+        answer = timed("the thinnest arm, at 16 offsets", lambda: console.ask(pick))
+        assert answer["checked_angles"] == 90_479
+        assert answer["rejected"]["out_of_reach"] == THIN_ARM_STARS
+        assert answer["blocked"] == [THIN_ARM_STARS] * 16
+
+
+def check_largest_reply():
+    """Every number has as many digits as it can, and nearly all of each id has to be escaped."""
+    stars = (("\\" * 38 + f"{i:02}", 199.15, -10.35 - i / 2000, 0, 0, -20) for i in range(20))
+    server.write_files(stars, dict(THINNEST_ARM, pivot_y=9000, max_extension=20_000, neighbor_radius=1))
+    with server.running():
+        console = server.Console()
+        pick = dict(ra=200, dec=-10, angle=0, rotation=1, limit=20, offsets=circle(20))
+        console.send(pick, id="a" * 98)
+        reply = console.socket.recv(65535)
+        print(f"the largest reply: {len(reply)} bytes")
+        assert 57_500 < len(reply) < 58_000
+        assert [len(c["poses"]) for c in json.loads(reply)["answer"]["candidates"]] == [16] * 20
 
 
 def check_row_of_doubles(east, north):
@@ -139,7 +167,9 @@ def main():
 
     for requests, sockets in [(200, 1), (200, 200), (3000, 50)]:
         check_flood(requests, sockets)
+    check_flood(200, 1, circle(20))
     check_thinnest_arm(rng)
+    check_largest_reply()
     for east, north in [(1, 0), (0, 1)]:
         check_row_of_doubles(east, north)
 
