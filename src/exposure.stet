@@ -32,7 +32,12 @@ fn spread_of(targets: [Target]) -> Spread {
   claim is_spread_of(result, targets)
 
   var square = 0
-  for target in targets { square = max(square, target.dot(target)) }
+  for at, target in targets {
+    invariant every seen in targets[..at] { seen.dot(seen) <= square }
+    invariant square == 0 or any seen in targets { seen.dot(seen) == square }
+
+    square = max(square, target.dot(target))
+  }
 
   root = square.isqrt()
   if root * root == square { root } else { root + 1 }

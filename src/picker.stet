@@ -152,6 +152,8 @@ pub fn choose(field: Field, demands: Demands, limit: Size) -> Choice {
   var candidates = List<Sighting>(), flaws = List<Flaw>()
   var blocked = List.filled(demands.exposure.targets.size, 0)
   for at, star in ranked {
+    invariant blocked.size == demands.exposure.targets.size
+      and every count in blocked { count <= at }
     invariant every listed in candidates {
       ranked[..at].has(listed) and demands.are_met(listed, field)
     }

@@ -30,6 +30,14 @@ proof fn nearest_point_is_inside(a: Int, b: Int, c: Int, g: Int) {
   claim weighted(a, b, c, c - b, a - b) < g * (a - 2 * b + c) * (a - 2 * b + c)
 }
 
+proof fn distance_is_weighted(from: Point, to: Point, spot: Point, u: Int, v: Int) {
+  claim every gap: Int {
+    is_clear_at(from, to, spot, v, u + v, gap)
+      == (weighted(spot.dot_to(from, from), spot.dot_to(to, from), spot.dot_to(to, to), u, v)
+        >= gap * gap * (u + v) * (u + v))
+  }
+}
+
 proof fn nearest_point_decides(from: Point, to: Point, spot: Point, gap: Length) {
   claim is_clear_all_along(from, to, spot, gap) == is_nearest_clear(
     spot.dot_to(from, from),
@@ -57,6 +65,7 @@ proof fn nearest_point_decides(from: Point, to: Point, spot: Point, gap: Length)
     nearest_point_is_inside(a, b, c, gap * gap)
 
     // This point is the foot of the perpendicular from the spot.
+    distance_is_weighted(from, to, spot, c - b, a - b)
     prove not is_clear_at(from, to, spot, a - b, a - 2 * b + c, gap)
   }
 }
