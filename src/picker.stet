@@ -39,6 +39,17 @@ spec fn Demands.is_flaw_of(self, reason: Flaw, star: Sighting, field: Field) -> 
   }
 }
 
+// True if none of the reasons that come before this one applies, at any offset.
+spec fn Demands.has_none_before(self, reason: Flaw, star: Sighting) -> Bool {
+  match reason {
+    :too_faint => true
+    :out_of_reach => star.magnitude <= @faintest
+    :shadows_target => star.magnitude <= @faintest
+      and every target in @exposure.targets { @is_in_reach(star, target) }
+    :crowded => star.magnitude <= @faintest and @can_follow(star)
+  }
+}
+
 // True if the star is bright enough, but out of reach or in the way with the target there.
 spec fn Demands.is_blocked(self, star: Sighting, target: Target) -> Bool {
   star.magnitude <= @faintest and not (@is_in_reach(star, target) and @is_clear(star, target))
@@ -54,6 +65,7 @@ fn Demands.judge(self, star: Sighting, field: Field, edit blocked: List<Int>) ->
 
   // The operator isn't given a reason that's untrue.
   claim if result is some(reason) { @is_flaw_of(reason, star, field) }
+  claim if result is some(reason) { @has_none_before(reason, star) }
 
   claim blocked.size == @exposure.targets.size and every at, target in @exposure.targets {
     blocked[at] == (old blocked)[at] + if @is_blocked(star, target) { 1 } else { 0 }
@@ -93,6 +105,11 @@ spec fn Demands.starts_in_field(self, star: Sighting, target: Target) -> Bool {
 pub fn Demands.is_in_view(self, star: Sighting) -> Bool {
   claim never panics
   claim result == any target in @exposure.targets { @starts_in_field(star, target) }
+
+  // This never rules out a star that an offset brings within the arm's reach.
+  claim every target in @exposure.targets {
+    if target != plane.origin and @is_in_reach(star, target) { result }
+  }
 
   unturned = Point { x: star.offset.east, y: star.offset.north }
   @exposure.targets.any(target => {
@@ -148,12 +165,24 @@ pub fn choose(field: Field, demands: Demands, limit: Size) -> Choice {
     }
   }
 
+  // Each offset's count is of the stars that were tried, and that it blocked.
+  claim result.blocked.size == demands.exposure.targets.size
+  claim every at, target in demands.exposure.targets {
+    tried = rank(field, demands)[..result.candidates.size + result.flaws.size]
+    result.blocked[at] == tried.count(star => demands.is_blocked(star, target))
+  }
+
   ranked = rank(field, demands)
   var candidates = List<Sighting>(), flaws = List<Flaw>()
   var blocked = List.filled(demands.exposure.targets.size, 0)
   for at, star in ranked {
     invariant blocked.size == demands.exposure.targets.size
       and every count in blocked { count <= at }
+    invariant candidates.size + flaws.size == at
+    invariant every index, target in demands.exposure.targets {
+      blocked[index] == ranked[..at].count(seen => demands.is_blocked(seen, target))
+    }
+
     invariant every listed in candidates {
       ranked[..at].has(listed) and demands.are_met(listed, field)
     }
