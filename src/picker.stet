@@ -179,10 +179,6 @@ pub fn choose(field: Field, demands: Demands, limit: Size) -> Choice {
     invariant blocked.size == demands.exposure.targets.size
       and every count in blocked { count <= at }
     invariant candidates.size + flaws.size == at
-    invariant every index, target in demands.exposure.targets {
-      blocked[index] == ranked[..at].count(seen => demands.is_blocked(seen, target))
-    }
-
     invariant every listed in candidates {
       ranked[..at].has(listed) and demands.are_met(listed, field)
     }

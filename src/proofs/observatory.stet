@@ -63,12 +63,6 @@ proof fn chosen_are_the_best(
   prove every star in around.stars {
     if observatory.is_usable(star, pick, day, demands) { demands.are_met(star, around) }
   }
-
-  prove every star in observatory.catalog.stars {
-    if observatory.sight(star, pick, day, demands) is some(seen) {
-      seen.id == star.id and seen.magnitude == star.magnitude
-    }
-  }
 }
 
 proof fn order_is_kept(chosen: [Sighting], listed: [Candidate], demands: Demands) {

@@ -1,7 +1,7 @@
 part of plane
 
-// Measure from the spot. With a = |from|², b = from · to, c = |to|² and weights u + v = whole, the
-// squared distance of a point on the line is (a u² + 2 b u v + c v²) / whole².
+// Measure from the spot. With a = |from|², b = from · to, c = |to|² and weights u + v = whole,
+// the squared distance of a point on the line is (a u² + 2 b u v + c v²) / whole².
 spec fn weighted(a: Int, b: Int, c: Int, u: Int, v: Int) -> Int {
   a * u * u + 2 * b * u * v + c * v * v
 }
