@@ -3,7 +3,8 @@
 A UDP server that picks stars which a telescope's guiding arm can reach throughout an exposure,
 without shadowing the object being studied. It searches your catalog, moves each star to where it is
 on the night, rejects those that are too faint or have a confusing neighbor, and returns the
-brightest of the rest with positions for the arm.
+brightest of the rest with positions for the arm. If you nod or dither the target, it finds stars
+that serve for the whole pattern.
 
 ## Running it
 
@@ -22,7 +23,7 @@ server.connect(("127.0.0.1", 7400))
 
 def send(request):
     server.send(json.dumps(request).encode())
-    return json.loads(server.recv(8192))
+    return json.loads(server.recv(65535))
 
 request = {"id": 1, "pick": {"ra": 0, "dec": -30, "angle": 0, "rotation": 10,
                              "date": "2027-01-07", "limit": 1}}
@@ -54,6 +55,7 @@ sky. A request has an `id`, which is any JSON value of up to 100 bytes, a `token
 | `target_radius` | Optional: the target's size, up to 1800. The default is 0 |
 | `faintest` | Optional: a magnitude limit, if it's to be stricter than the camera's |
 | `limit` | Optional: the most candidates to list, 1 to 20. The default is 5 |
+| `offsets` | Optional: 1 to 16 places to put the target, such as `[{"x": 0, "y": 0}, {"x": 30, "y": 0}]` |
 
 The reply repeats the `id`, and has one of these:
 
@@ -69,6 +71,29 @@ Anything without an `id` and a `pick` gets no reply. If a reply is lost, ask aga
 The server works on 64 requests at once, and at most 8 from one IP address, so that one host can't
 shut out the rest. An address's further requests wait their turn, and any past 256 get no reply.
 
+## Offsets
+
+Each offset says where the target is put in the instrument's axes, no farther from the origin than
+`field_radius`. The sky then turns about the target, while the field and the pivot stay where they
+are. Offsets may repeat, and `null` means none. Anything else gets an error that begins
+`pick.offsets`.
+
+A star is only offered if it's usable at every offset, at every checked angle. The origin is only
+checked if you list it, and the moves between offsets aren't checked. With offsets, the answer
+changes in these ways:
+
+- Each candidate has `poses`, with a `start` and an `end` for each offset, in your order. Its own
+  `start` and `end` are the first offset's.
+- `rejected` counts the stars that are in the field at the starting angle at any offset. Each is
+  counted once, under the first reason that applies at any offset.
+- `blocked` has a count for each offset, which shows the one to move. Of the stars counted under
+  `out_of_reach` or `shadows_target`, it's how many fail in either way at that offset.
+
+A reply is always one datagram. It's under 8 KB without offsets, and the largest, with 20 candidates
+and 16 offsets, is under 58,000 bytes. So give your console a buffer that large, as the one above
+has. The network has to pass fragmented datagrams, and the server's system has to allow sending one
+of that size, as Linux does.
+
 ## The catalog
 
 It's a CSV file with the columns `id`, `ra`, `dec`, `pmra`, `pmdec` and `mag`, in any order. Proper
@@ -78,7 +103,8 @@ closed on the line where it opens.
 
 Ten million stars took 9 s and 1.9 GB to load, and then a pick with the sample arm took under a
 millisecond. A pick is slowest when no star is usable, so that all of them are tried. The thinnest
-arm here is 1 arcsecond wide, with no clearance and a field of 3600, and is checked at 45,240 angles.
+arm here is 1 arcsecond wide, with no clearance and a field of 3600, and is checked at 45,240 angles,
+or 90,479 with an offset at the field's edge.
 
 | A full turn, with no usable star | Time |
 |-|-|
@@ -86,21 +112,26 @@ arm here is 1 arcsecond wide, with no clearance and a field of 3600, and is chec
 | The thinnest arm, with 100,000 stars across the field | 0.2 s |
 | The thinnest arm, with 600,000, or the same with no turn | 1 to 3 s |
 | The thinnest arm, with 100,000 in a ring within 10 arcseconds of the field's edge | 9 to 14 s |
+| The sample arm's cluster, with 16 offsets | 0.5 s |
+| The thinnest arm's 600,000, with 16 offsets | 2 to 14 s |
+| The thinnest arm's ring, with 16 offsets that keep it in the field | 3 minutes |
 
 A star that stays near a limit takes the most checks, which is why the ring is slow. A pick has no
 time limit, and asking again starts another, so have a console wait longer than its slowest pick.
-Each pick that's running takes about 150 bytes for each star in its field.
+Each pick that's running takes about 150 bytes for each star in its field, which is widened by
+its farthest offset.
 
 ## The instrument
 
-The target is at the origin of the instrument's axes, which turn about it. At an `angle` of zero, x
-points east and y north. A straight arm swings about a pivot outside the field, and slides in and out
-to put its round head on a star. Its `swing` is zero when it points at the target, and grows in the
-sense that takes x toward y. Its `extension` is from the pivot to the center of the head.
+The origin of the instrument's axes is on the rotator's axis, and so is the target unless a pick has
+offsets. At an `angle` of zero, x points east and y north. A straight arm swings about a pivot outside
+the field, and slides in and out to put its round head on a star. Its `swing` is zero when it points
+at the origin, and grows in the sense that takes x toward y. Its `extension` is from the pivot to the
+center of the head.
 
 | In the file | |
 |-|-|
-| `field_radius` | How far from the target a star can be used, up to 3600 |
+| `field_radius` | How far from the origin a star can be used, up to 3600 |
 | `pivot_x`, `pivot_y` | Where the pivot is |
 | `min_extension`, `max_extension`, `max_swing` | The arm's travel, with the swing to either side |
 | `arm_width`, `head_radius` | The size of its shadow, including any blur |
@@ -111,57 +142,65 @@ sense that takes x toward y. Its `extension` is from the pivot to the center of 
 ## What's proved, and what's only tested
 
 Positions are rounded to whole milliarcseconds, and the proofs are about those. A star is *near* if
-a scan of the whole catalog finds it, on the night, within the field's radius plus the neighbor
-radius of the target, and a small margin. It's proved that:
+a scan of the whole catalog finds it, on the night, no farther from the target than the field's
+radius, the farthest offset's distance, the neighbor radius and a small margin together. A pick
+without offsets counts as having the one offset (0, 0). It's proved that:
 
 - A search finds exactly the stars that such a scan finds, wherever it's centered and on any date,
   and none is lost or added before the choice is made.
 - Every candidate is a star of the catalog, and is *usable*, which means all of these:
-  - At each checked angle it's within the field, the arm's range of extension and its swing.
-  - At each checked angle, no point of the arm or its head is within the target's radius plus the
-    clearance.
+  - At each offset and checked angle it's within the field, the arm's range of extension and its
+    swing.
+  - At each of those, no point of the arm or its head is within the target's radius plus the
+    clearance of where the target then is.
   - It's no fainter than the camera's limit or the request's.
   - No other near star is close and bright enough to confuse the camera.
 - A near star in the field that's usable is only left out of a full list of stars that outrank it.
-- The reason for which a star is passed over is true of it.
+- The reason for which a star is passed over is true of it, and is the first that applies at any
+  offset.
+- The picker's count for each offset is of the stars that it tried which are bright enough, but out of
+  reach or shadow the target there. Copying those counts to `blocked` is only tested.
 - An answer lists no star twice, keeps to the `limit`, and is in order of brightness and then of id.
 - The checked angles go from `angle` through `rotation` in even steps. Apart from rounding, no step
-  is over a degree, or moves a star at the field's edge by more than half the arm's width plus the
-  clearance and the target's radius. Runs of angles are settled together, with the same verdict as
-  trying each.
+  is over a degree, or moves a star by more than half the arm's width plus the clearance and the
+  target's radius, if it's as far from the target as the field's radius plus the farthest offset's
+  distance. Runs of angles are settled together, with the same verdict as trying each.
 - The `x`, `y` and `extension` of `start` and `end` are the star's at the first and last of those
-  angles.
+  angles, at the first offset. So are those in `poses`, at each offset in the request's order.
+- An answer has `poses` and `blocked` if, and only if, its pick has offsets.
 - Each of the instrument's settings is used as it was read, apart from rounding. The server is
   started with that instrument, and with the catalog and the epoch that the command line gives.
 - The reply to a valid request with the right token is the answer to its own pick, and a date is only
-  refused if it's outside 1950 to 2100.
+  refused if it's outside 1950 to 2100. Which offsets are refused is only tested.
 - The reply to a request without the right token is never larger than the request.
 
 The proofs use these without showing that they're right, so they're only tested:
 
 - The trigonometry: from coordinates to positions in the focal plane, turning those through an
-  angle, and the sines and cosines of the checked angles and of `max_swing`.
+  angle and adding an offset, and the sines and cosines of the checked angles and of `max_swing`.
 - The formulas for drift and for the distance between two places, and the count of days to a date.
 - That every star which appears in the field, or could confuse one that does, is near.
 
-So are a candidate's `ra`, `dec` and `swing`, the counts in `rejected`, that the arm can't cross the
-target between two checked angles, the times above, each address's token and its share of the
-server, and the files, JSON and sockets. The proofs are about picks that finish. That a pick doesn't
-panic is only tested, and one that did would get no reply. The ranges of values in requests and
-files are checked as they're read.
+So are a candidate's `ra`, `dec` and `swing`, the counts in `rejected`, that the order of the offsets
+doesn't change the choice, that the arm can't cross the target between two checked angles, the times
+and the size of a reply above, each address's token and its share of the server, and the files, JSON
+and sockets. The proofs are about picks that finish. That a pick doesn't panic is only tested, and
+one that did would get no reply. The ranges of values in requests and files are checked as they're
+read.
 
 test/model.py compares the built server's answers with an independent model, at both poles and where
 right ascension wraps. It tries six instruments, from the thinnest arm in the widest field to a large
-head in a small one, and five epochs. test/load.py runs the server on a million stars, and the
-thinnest arm on 600,000. It also asks for a pick while another host floods the server.
+head in a small one, and five epochs, with and without offsets. test/load.py runs the server on a
+million stars, and the thinnest arm on 600,000. It also asks for the largest reply, and for a pick
+while another host floods the server.
 
 Reach isn't checked between the checked angles, so set the arm's limits inside its hard stops. A star
 can stray a few hundredths of an arcsecond past the sample arm's limits, and several arcseconds if
-the pivot is just outside a wide field. Parallax, radial velocity, refraction, aberration and
-optical distortion aren't modeled.
+the pivot is just outside a wide field. With an offset, it can also stray past the field's edge.
+Parallax, radial velocity, refraction, aberration and optical distortion aren't modeled.
 
 ## The source
 
 A request goes from src/main.stet through turns (each host's share), protocol (datagrams) and
 observatory (units) to picker, which draws on field (neighbors), catalog (the search), exposure
-(angles) and arm. The geometry is in sky and plane, and the lemmas are in src/proofs.
+(offsets and angles) and arm. The geometry is in sky and plane, and the lemmas are in src/proofs.
