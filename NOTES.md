@@ -1,7 +1,9 @@
 # Notes
 
 ## Open questions
-None.
+- Should a current star that's no longer usable still be listed? The ticket lists it first, and doesn't
+  mention one that's now out of reach, in the target's way, too faint or crowded. Listing it would break
+  rules 1, 2 or 5, so it isn't listed, and `kept` is false.
 
 ## Rules that must always hold
 1. The arm can reach every star that I'm offered, at every one of my offsets and at each checked angle
@@ -11,12 +13,18 @@ None.
    however far my offsets move the field, even at a pole or where right ascension wraps.
 4. No star is listed twice.
 5. I'm never offered a star that's too faint, or that the camera could confuse with a neighbor.
-6. I get the brightest usable stars, in order, and none is left out while the list has room.
+6. After my current star, if it's kept, I get the brightest of the other usable stars, in order. None is
+   left out while the list has room, and I get no more than `limit` in all.
 7. No other host can shut my console out by asking for slow picks.
 8. The largest pick that's allowed still gets its whole answer, in one datagram.
+9. I'm never moved off my current star just because another is brighter.
 
 ## Other rules
-- The arm is straight, and candidates are ranked by brightness alone.
+- The arm is straight, and apart from the current star, candidates are ranked by brightness alone.
+- The current star has to pass every check that another candidate does, including the pick's own
+  `faintest`. If it fails one, it's only counted in `rejected` and `blocked` if it would be without
+  `current`.
+- A `current` with a space at either end is refused, and not trimmed, since no id has one.
 - The target may be off the rotator's axis. Every offset is checked at every checked angle, and the
   moves between offsets aren't checked. The origin is only checked as an offset if it's listed.
 - The order of the offsets changes nothing in `rejected`, nor which stars are offered or their order.
