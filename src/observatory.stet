@@ -342,7 +342,7 @@ pub fn Observatory.answer(self, pick: Pick, today: time.Date) -> Answer
   // An offset brings stars into the field, and one at its edge can have a neighbor outside it.
   radius = demands.arm.field_radius + demands.exposure.spread + demands.confusion.radius
   field = Field.around(View(pick.ra, pick.dec), radius, @catalog, day, demands.confusion.radius)
-  choice = picker.choose(field, demands, pick.limit)
+  choice = picker.choose(field, demands, pick.limit, current: none)
   has_offsets = pick.offsets is not none
   candidates = choice.candidates.map(star => Candidate.of(star, demands, lists_poses: has_offsets))
   proof chosen_are_usable(self, field, choice.candidates, candidates, pick, day, demands)

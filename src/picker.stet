@@ -3,7 +3,7 @@ import ./arm { Arm }
 import ./exposure { Exposure }
 import ./field { Confusion, Field, Sighting }
 import ./plane { Point, Target }
-import ./star { Magnitude }
+import ./star { Magnitude, StarId }
 
 // All that decides whether a star can guide one exposure.
 pub data Demands { arm: Arm, exposure: Exposure, faintest: Magnitude, confusion: Confusion }
@@ -129,7 +129,8 @@ fn ranks_before(a: Sighting, b: Sighting) -> Bool {
   a.magnitude < b.magnitude or (a.magnitude == b.magnitude and a.id < b.id)
 }
 
-fn rank(field: Field, demands: Demands) -> List<Sighting> {
+// Returns the stars in view, best first, apart from the one that's kept.
+fn rank(field: Field, demands: Demands, kept: Sighting?) -> List<Sighting> {
   claim result.all_distinct(star => star.id)
   claim result.strictly_sorted(outranks)
   claim every star in result { field.stars.has(star) and demands.is_in_view(star) }
@@ -137,16 +138,34 @@ fn rank(field: Field, demands: Demands) -> List<Sighting> {
     if demands.is_in_view(star) { result.has(star) }
   }
 
-  var stars = field.stars.filter(star => demands.is_in_view(star))
+  var stars = field.stars.filter(star => demands.is_in_view(star) and kept != star)
   stars.sort_with(ranks_before)
   stars
 }
 
+// Returns the current star, if it passes every check that another candidate has to.
+fn star_to_keep(field: Field, demands: Demands, current: StarId?) -> Sighting? {
+  id = try current
+  found = try field.stars.first_where(star => star.id == id)
+  if not demands.is_in_view(found) { return none }
+
+  // If it fails, it's counted when its turn comes by brightness, and not here.
+  var uncounted = List.filled(demands.exposure.targets.size, 0)
+  if demands.judge(found, field, edit uncounted) is none { found } else { none }
+}
+
 // `flaws` has one for each star that was passed over before the list was full. `blocked` has, for
 // each offset, how many of those were bright enough, but out of reach or in the way there.
-pub data Choice { candidates: List<Sighting>, flaws: List<Flaw>, blocked: List<Int> }
+pub data Choice {
+  candidates: List<Sighting>,
+  flaws: List<Flaw>,
+  blocked: List<Int>,
+  keeps_current: Bool,
+}
 
-pub fn choose(field: Field, demands: Demands, limit: Size) -> Choice {
+pub fn choose(field: Field, demands: Demands, limit: Size, current: StarId?) -> Choice {
+  require limit >= 1
+
   // Each candidate is a real star that's safe to use, and is listed once.
   claim every star in result.candidates {
     field.stars.has(star) and demands.is_in_view(star) and demands.are_met(star, field)
@@ -168,13 +187,17 @@ pub fn choose(field: Field, demands: Demands, limit: Size) -> Choice {
   // Each offset's count is of the stars that were tried, and that it blocked.
   claim result.blocked.size == demands.exposure.targets.size
   claim every at, target in demands.exposure.targets {
-    tried = rank(field, demands)[..result.candidates.size + result.flaws.size]
+    others = result.candidates.size - if result.keeps_current { 1 } else { 0 }
+    tried =
+      rank(field, demands, star_to_keep(field, demands, current))[..others + result.flaws.size]
     result.blocked[at] == tried.count(star => demands.is_blocked(star, target))
   }
 
-  ranked = rank(field, demands)
+  kept = star_to_keep(field, demands, current)
+  ranked = rank(field, demands, kept)
   var candidates = List<Sighting>(), flaws = List<Flaw>()
   var blocked = List.filled(demands.exposure.targets.size, 0)
+  if kept is some(star) { candidates.push(star) }
   for at, star in ranked {
     invariant blocked.size == demands.exposure.targets.size
       and every count in blocked { count <= at }
@@ -195,5 +218,5 @@ pub fn choose(field: Field, demands: Demands, limit: Size) -> Choice {
     }
   }
 
-  Choice { candidates, flaws, blocked }
+  Choice { candidates, flaws, blocked, keeps_current: kept is not none }
 }

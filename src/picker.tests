@@ -8,6 +8,7 @@ fn choose_among(
   rotation: F64 = 0.0,
   limit: Size = 5,
   targets: List<Target> = [plane.origin],
+  current: StarId? = none,
 ) -> Choice {
   demands = Demands {
     arm: sample_arm(),
@@ -17,7 +18,7 @@ fn choose_among(
   }
 
   radius = 245_000 + demands.exposure.spread
-  choose(Field.around(target(), radius, Catalog(stars, 0), 0, 5000), demands, limit)
+  choose(Field.around(target(), radius, Catalog(stars, 0), 0, 5000), demands, limit, current)
 }
 
 fn Choice.ids(self) -> List<Text> { @candidates.map(star => Text(star.id)) }
@@ -68,7 +69,8 @@ test "a star that's only behind the target in the middle of the exposure is rule
 }
 
 test "an empty field has no candidates" {
-  expect choose_among([]) == Choice { candidates: [], flaws: [], blocked: [0] }
+  expect choose_among([])
+    == Choice { candidates: [], flaws: [], blocked: [0], keeps_current: false }
 }
 
 test "a star has to be usable at every offset, and the origin only counts if it's listed" {
@@ -93,4 +95,43 @@ test "a star is blocked at each offset where it fails either way, unless it's to
   targets: List<Target> = [plane.origin, arcseconds(0, 120), arcseconds(-60, 0)]
   expect choose_among([star_near("a", 0.0, 100.0)], targets: targets).blocked == [1, 1, 0]
   expect choose_among([star_near("a", 0.0, 100.0, 16.0)], targets: targets).blocked == [0, 0, 0]
+}
+
+test "the current star comes first and only once, wherever it ranks and even in a tie" {
+  ids: List<Text> = ["a", "b", "c", "d"]
+  stars = List.filled_by(4, i => star_near(ids[i], 90.0, -20.0 * F64(i), F64(10 + i / 2)))
+  (current, limit) = (ids[each(0..4)], each(1..6))
+  choice = choose_among(stars, limit: limit, current: current)
+  expect choice.keeps_current and choice.ids()[0] == current
+  expect choice.ids()[1..] == ids.filter(id => id != current).first_items(limit - 1)
+}
+
+test "a current star that isn't usable changes nothing, whether or not its turn comes" {
+  stars = [
+    star_near("brightest", -100.0, -50.0, 5.0),
+    star_near("behind in mid-exposure", 20.0, 100.0),
+    star_near("behind at one offset", 93.0, 117.0),
+    star_near("outside at one offset", 200.0, 0.0),
+    star_near("outside at both", 250.0, 0.0),
+    star_near("too near the pivot", 0.0, -220.0),
+    star_near("double A", 100.0, 0.0),
+    star_near("double B", 102.0, 0.0),
+    star_near("at the limit", -100.0, 0.0, 15.0),
+    star_near("past the limit", -150.0, 0.0, 15.001),
+  ]
+
+  targets: List<Target> = [plane.origin, arcseconds(60, 0)]
+  expect choose_among(stars, 30.0, 5, targets).flaws == [
+    :shadows_target,
+    :shadows_target,
+    :crowded,
+    :crowded,
+    :out_of_reach,
+    :out_of_reach,
+    :too_faint,
+  ]
+
+  (current, limit) = (stars[each(1, 2, 3, 4, 5, 6, 7, 9)].id, each(1..4))
+  choice = choose_among(stars, 30.0, limit, targets, current)
+  expect not choice.keeps_current and choice == choose_among(stars, 30.0, limit, targets)
 }
