@@ -35,6 +35,7 @@ pub data Pick is Json {
   faintest: RawMagnitude?,
   limit: Limit = 5,
   offsets: Pattern? = none,
+  current: StarId? = none,  // the star that the camera is locked on
 }
 
 type Thousandths = Decimal(3)
@@ -62,6 +63,7 @@ pub data Answer is Json {
   candidates: List<Candidate>,
   rejected: Rejected,
   blocked: List<Int>?,  // one for each offset, if the pick has any
+  kept: Bool?,          // whether the first candidate is the current star, if the pick has one
 }
 
 pub data DateOutOfRange {}
@@ -342,7 +344,7 @@ pub fn Observatory.answer(self, pick: Pick, today: time.Date) -> Answer
   // An offset brings stars into the field, and one at its edge can have a neighbor outside it.
   radius = demands.arm.field_radius + demands.exposure.spread + demands.confusion.radius
   field = Field.around(View(pick.ra, pick.dec), radius, @catalog, day, demands.confusion.radius)
-  choice = picker.choose(field, demands, pick.limit, current: none)
+  choice = picker.choose(field, demands, pick.limit, pick.current)
   has_offsets = pick.offsets is not none
   candidates = choice.candidates.map(star => Candidate.of(star, demands, lists_poses: has_offsets))
   proof chosen_are_usable(self, field, choice.candidates, candidates, pick, day, demands)
@@ -354,5 +356,6 @@ pub fn Observatory.answer(self, pick: Pick, today: time.Date) -> Answer
     candidates,
     rejected: Rejected.of(choice.flaws),
     blocked: if has_offsets { choice.blocked } else { none },
+    kept: if pick.current is not none { choice.keeps_current } else { none },
   }
 }

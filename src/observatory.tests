@@ -211,3 +211,75 @@ test "a neighbor is seen three degrees away, with the widest field, offset and n
   expect answer.ids() == if neighbor == 1 { List<Text>() } else { ["0"] }
   expect answer.rejected == rejected(crowded: if neighbor == 1 { 1 } else { 0 })
 }
+
+const sparse_pick = Pick { ..plain, ra: 10.0 }
+
+test "the current star is listed first, even from beyond the limit" {
+  answer = ask(sparse_field(), Pick { ..sparse_pick, current: "f", limit: 2 })
+  expect answer.ids() == ["f", "e"] and answer.kept == true
+  expect answer.rejected == rejected(shadows_target: 1)
+
+  kept = answer.candidates[0]
+  expect kept.start.is_near(-16.2, 108.0, 1.83, 508.26) and kept.end == kept.start
+}
+
+test "no star is passed over if the current one fills the list" {
+  current: StarId = each("f", "e")
+  answer = ask(sparse_field(), Pick { ..sparse_pick, current, limit: 1 })
+  expect answer.ids() == [current] and answer.kept == true and answer.rejected == rejected()
+}
+
+test "the current star's poses are for this pick's angles" {
+  pick = Pick { ..sparse_pick, angle: 10.0, rotation: 10.0, limit: 2 }
+  without = ask(sparse_field(), pick)
+  expect without.ids() == ["a", "e"] and without.kept is none
+
+  answer = ask(sparse_field(), Pick { ..pick, current: "c" })
+  expect answer.ids() == ["c", "a"] and answer.kept == true
+  expect answer.checked_angles == 11 and answer.rejected == rejected()
+  expect answer.candidates[0].start.is_near(-100.11, -54.21, 16.15, 359.99)
+  expect answer.candidates[0].end.is_near(-89.17, -70.77, 15.16, 341.10)
+}
+
+test "the current star has a pose for each offset" {
+  pick = Pick { ..with_offsets([(0.0, 0.0), (30.0, 0.0)]), current: "f", limit: 2 }
+  answer = ask(sparse_field(), pick)
+  expect answer.ids() == ["f", "b"] and answer.kept == true
+  expect answer.rejected == rejected(1, 1) and answer.blocked == [1, 2]
+
+  track = answer.candidates[0].tracks()[1]
+  expect track.start.is_near(13.8, 108.0, -1.56, 508.19) and track.end == track.start
+
+  alone = ask(sparse_field(), Pick { ..pick, limit: 1 })
+  expect alone.ids() == ["f"] and alone.blocked == [0, 0]
+}
+
+test "an id that isn't in the catalog, even by its case, isn't kept and changes nothing" {
+  expect ask(sparse_field(), Pick { ..sparse_pick, current: each("zz", "C") })
+    == Answer { ..ask(sparse_field(), sparse_pick), kept: false }
+}
+
+test "the current star isn't kept after a slew" {
+  answer = ask(sparse_field(), Pick { ..sparse_pick, ra: 20.0, current: "c" })
+  expect answer.ids().is_empty() and answer.kept == false and answer.rejected == rejected()
+}
+
+test "the current star isn't kept if this pick can't use it" {
+  (pick, current) = each(
+    (sparse_pick, "a"),  // It's behind the target.
+    (sparse_pick, "d"),  // It's outside the field.
+    (Pick { ..sparse_pick, faintest: 11.999 }, "f"),
+    (Pick { ..sparse_pick, target_radius: 10.0 }, "f"),
+    (with_offsets([(0.0, 0.0), (30.0, 0.0)]), "e"),
+  )
+
+  limit = each(1, 5)
+  expect ask(sparse_field(), Pick { ..pick, limit, current })
+    == Answer { ..ask(sparse_field(), Pick { ..pick, limit }), kept: false }
+}
+
+test "the current star still confuses the camera about a fainter neighbor" {
+  stars = [star_near("a", 90.0, 0.0, 9.0), star_near("b", 92.0, 0.0, 12.0)]
+  answer = ask(stars, Pick { ..plain, current: "a" })
+  expect answer.ids() == ["a"] and answer.kept == true and answer.rejected == rejected(crowded: 1)
+}

@@ -1,6 +1,6 @@
 import ./catalog { Catalog }
 import ./helpers { sample_instrument, star_at }
-import ./star { Star }
+import ./star { Star, StarId }
 
 const token = "0123456789abcdef"
 
@@ -56,11 +56,14 @@ test "any JSON value in place of the token is sent the token" (sample: json.Samp
   expect wrong.as_text() == token or reply_among([], request) == `{"id":1,"token":"` + token + `"}`
 }
 
-fn reply_to_offsets(offsets: Str) -> Text {
-  pick = `{"ra":0,"dec":0,"angle":0,"rotation":0,"offsets":` + offsets + "}"
+// Each of the pick's further fields begins with a comma.
+fn reply_with(fields: Str) -> Text {
+  pick = `{"ra":0,"dec":0,"angle":0,"rotation":0` + fields + "}"
   request = `{"id":1,"token":"` + token + `","pick":` + pick + "}"
   reply_among([star_at("a", 0.02, 0.0)], request) else panic("it has the token")
 }
+
+fn reply_to_offsets(offsets: Str) -> Text { reply_with(`,"offsets":` + offsets) }
 
 fn copies(offset: Str, count: Int) -> Text {
   "[" + List.filled(count, Text(offset)).join(",") + "]"
@@ -117,4 +120,46 @@ test "an answer with 20 candidates and 16 offsets is whole, whatever is in their
   expect reply_among(stars, request) is some(reply)
     and reply.count("start") == 20 * 17
     and reply.size < 58_000
+}
+
+fn reply_to_current(current: Str) -> Text { reply_with(`,"current":` + current) }
+
+test "an answer only has `kept` if its pick has a current star" {
+  without = reply_with("")
+  expect not without.contains("kept") and reply_to_current("null") == without
+
+  fields = without.trim_suffix("}}")
+  expect reply_to_current(each(`"a"`, `"\u0061"`)) == fields + `,"kept":true}}`
+
+  unknown = each("A", "7", "null", "a b", "a".repeat(40))
+  expect reply_to_current(json.quote(unknown)) == fields + `,"kept":false}}`
+}
+
+test "a current star that isn't in the form of an id is refused" {
+  current = each(
+    "7",
+    `""`,
+    json.quote("a".repeat(41)),
+    `["c"]`,
+    "false",
+    `{"star":"a"}`,
+    "1e999",
+    `" a"`,
+    `"a "`,
+    `"a\n"`,
+    `"a\u0000"`,
+    `"é"`,
+    `"\ud800"`,
+  )
+  expect reply_to_current(current).starts_with(`{"id":1,"error":"pick.current`)
+}
+
+test "any JSON value but an id or null is refused as the current star, by that name" (
+  sample: json.Sample,
+) {
+  value = sample.tree()
+  is_valid =
+    value.json() == "null" or (value.as_text() is some(text) and StarId.of(text) is not none)
+  expect reply_to_current(value.json())
+    .starts_with(if is_valid { `{"id":1,"answer"` } else { `{"id":1,"error":"pick.current` })
 }
