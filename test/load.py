@@ -113,11 +113,14 @@ def check_largest_reply():
     with server.running():
         console = server.Console()
         pick = dict(ra=200, dec=-10, angle=0, rotation=1, limit=20, offsets=circle(20))
-        console.send(pick, id="a" * 98)
-        reply = console.socket.recv(65535)
-        print(f"the largest reply: {len(reply)} bytes")
-        assert 57_500 < len(reply) < 58_000
-        assert [len(c["poses"]) for c in json.loads(reply)["answer"]["candidates"]] == [16] * 20
+        for current, kept in [(None, None), ("\\" * 38 + "19", True), ("unknown", False)]:
+            console.send(dict(pick, current=current), id="a" * 98)
+            reply = console.socket.recv(65535)
+            print(f"the largest reply: {len(reply)} bytes")
+            assert 57_500 < len(reply) < 58_000
+            answer = json.loads(reply)["answer"]
+            assert [len(c["poses"]) for c in answer["candidates"]] == [16] * 20
+            assert answer.get("kept") == kept
 
 
 def check_row_of_doubles(east, north):

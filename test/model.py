@@ -160,11 +160,16 @@ def is_crowded(arm, pick, star, sky):
                for other_mag, other_id, other_place in sky)
 
 
+def is_usable(arm, pick, star, sky):
+    return not (any(flaw_at(arm, pick, star, offset) for offset in offsets(pick))
+                or is_crowded(arm, pick, star, sky))
+
+
 def expected(arm, pick, sky):
-    chosen, rejected = [], collections.Counter()
-    blocked = [0] * len(offsets(pick))
+    rejected, blocked = collections.Counter(), [0] * len(offsets(pick))
     sky = [star for star in sky if polar(pick, star[2])[1] < 3 * arm["field_radius"]]
-    for star in sorted(sky):
+    chosen = [star for star in sky if star[1] == pick.get("current") and is_usable(arm, pick, star, sky)]
+    for star in sorted(set(sky) - set(chosen)):
         starts = [tip_at(*polar(pick, star[2]), pick["angle"], offset) for offset in offsets(pick)]
         if all(hypot(*tip) > arm["field_radius"] for tip in starts):
             continue
@@ -231,11 +236,39 @@ def check_reversed(console, pick, answer):
             == [(c["star"], c["poses"][::-1]) for c in answer["candidates"]])
 
 
+def check_pick(console, arm, pick, sky):
+    """Returns the stars that were chosen, and the counts of those that were rejected."""
+    answer, has_offsets = console.ask(pick), "offsets" in pick
+    chosen, rejected, blocked = expected(arm, pick, sky)
+    ids = [star[1] for star in chosen]
+    assert answer["checked_angles"] == count_steps(arm, pick) + 1, pick
+    assert [c["star"] for c in answer["candidates"]] == ids, pick
+    assert +collections.Counter(answer["rejected"]) == rejected, pick
+    assert answer.get("blocked") == (blocked if has_offsets else None), pick
+    assert answer.get("kept") == (ids[:1] == [pick["current"]] if "current" in pick else None), pick
+    if has_offsets:
+        check_reversed(console, pick, answer)
+    for candidate, star in zip(answer["candidates"], chosen):
+        check_candidate(arm, pick, candidate, star)
+    return chosen, rejected
+
+
+def check_current(console, rng, arm, pick, sky, offered):
+    """Asks again with a current star, and returns what became of it."""
+    near = [star for star in sky if polar(pick, star[2])[1] < 1.1 * arm["field_radius"]]
+    current = rng.choice(rng.choices([offered or near, near, sky], weights=[3, 6, 1])[0])
+    limit = rng.choice([1, 1, 2, 2, 3, 3, 5, 20])
+    chosen, _ = check_pick(console, arm, dict(pick, current=current[1], limit=limit), sky)
+    if current not in chosen:
+        return "not kept"
+    return "listed anyway" if current in offered[:limit] else "brought in"
+
+
 def check_setup(setup, has_offsets):
-    """Returns how often each outcome was seen."""
+    """Returns how often each outcome was seen, and what became of the current stars."""
     rng, arm = random.Random(1), server.sample_instrument() | setup.arm
     stars = make_stars(rng, arm, 160, 520) if has_offsets else make_stars(rng, arm, 120, 400)
-    seen = collections.Counter()
+    seen, fates, current_rng = collections.Counter(), collections.Counter(), random.Random(2)
     server.write_files(stars, arm)
     with server.running(setup.epoch):
         console = server.Console()
@@ -246,29 +279,23 @@ def check_setup(setup, has_offsets):
                 # The model tries every angle at every offset, so it can't afford the most of both.
                 while count_steps(arm, pick) * len(pick["offsets"]) > 4000:
                     pick["rotation"] /= 2
-            answer = console.ask(pick)
             sky = drifted(stars, setup.epoch, datetime.date.fromisoformat(pick["date"]))
-            chosen, rejected, blocked = expected(arm, pick, sky)
-            assert answer["checked_angles"] == count_steps(arm, pick) + 1, pick
-            assert [c["star"] for c in answer["candidates"]] == [s[1] for s in chosen], pick
-            assert +collections.Counter(answer["rejected"]) == rejected, pick
-            assert answer.get("blocked") == (blocked if has_offsets else None), pick
-            if has_offsets:
-                check_reversed(console, pick, answer)
-            for candidate, star in zip(answer["candidates"], chosen):
-                check_candidate(arm, pick, candidate, star)
+            chosen, rejected = check_pick(console, arm, pick, sky)
             seen.update(rejected, chosen=len(chosen))
-    return seen
+            fates[check_current(console, current_rng, arm, pick, sky, chosen)] += 1
+    return seen, fates
 
 
 def check_setups(has_offsets):
-    total = collections.Counter()
+    total, all_fates = collections.Counter(), collections.Counter()
     for setup in SETUPS:
-        seen = check_setup(setup, has_offsets)
-        print(setup.name, "with offsets" if has_offsets else "without", dict(seen))
+        seen, fates = check_setup(setup, has_offsets)
+        print(setup.name, "with offsets" if has_offsets else "without", dict(seen), dict(fates))
         assert len(seen) == 5 and min(seen.values()) >= 10, "some outcome was hardly tried"
         total += seen
+        all_fates += fates
     assert min(total.values()) > 300, f"some outcome was hardly tried: {total}"
+    assert len(all_fates) == 3 and min(all_fates.values()) >= 30, f"hardly tried: {all_fates}"
 
 
 check_setups(has_offsets=False)
