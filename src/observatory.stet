@@ -267,7 +267,7 @@ spec fn Observatory.offers_only_usable(
   }
 }
 
-// True if a usable star of the catalog is only left out of a full list of stars that outrank it.
+// True if a usable star of the catalog is only left out of a full list of stars that precede it.
 spec fn Observatory.offers_the_best(
   self,
   candidates: [Candidate],
@@ -279,13 +279,22 @@ spec fn Observatory.offers_the_best(
     if @sight(star, pick, day, demands) is some(seen) and @is_usable(seen, pick, day, demands) {
       candidates.any(listed => listed.star == star.id)
         or (candidates.size == pick.limit
-          and every listed in candidates { listed.outranks(star.magnitude, star.id) })
+          and every listed in candidates { listed.precedes(star.magnitude, star.id, pick.current) })
     }
   }
 }
 
 spec fn Candidate.outranks(self, magnitude: Int, id: StarId) -> Bool {
   @mag.units < magnitude or (@mag.units == magnitude and @star < id)
+}
+
+// The order of an answer: the current star, and then the others by rank.
+spec fn Candidate.precedes(self, magnitude: Int, id: StarId, current: StarId?) -> Bool {
+  current != id and (current == @star or @outranks(magnitude, id))
+}
+
+spec fn Answer.starts_with(self, id: StarId) -> Bool {
+  @candidates.size >= 1 and @candidates[0].star == id
 }
 
 pub fn Observatory.answer(self, pick: Pick, today: time.Date) -> Answer
@@ -301,7 +310,8 @@ pub fn Observatory.answer(self, pick: Pick, today: time.Date) -> Answer
 
   claim if succeeds { result.date == (pick.date else today) }
 
-  // It lists the best of the catalog's usable stars, in order, and each of them once.
+  // Of the catalog's usable stars, it lists the current one and the best of the rest, in order, and
+  // each of them once.
   claim if succeeds and sky.day_of_date(result.date) is some(night) {
     asked = pick.demands(@instrument)
     @offers_only_usable(result.candidates, pick, night, asked)
@@ -310,11 +320,31 @@ pub fn Observatory.answer(self, pick: Pick, today: time.Date) -> Answer
   }
 
   claim if succeeds {
-    result.candidates.strictly_sorted((a, b) => a.outranks(b.mag.units, b.star))
+    result.candidates.strictly_sorted((a, b) => a.precedes(b.mag.units, b.star, pick.current))
   }
 
   claim if succeeds { result.candidates.all_distinct(candidate => candidate.star) }
   claim if succeeds { result.candidates.size <= pick.limit }
+
+  // The operator is never moved off a star that's still usable.
+  claim if succeeds and sky.day_of_date(result.date) is some(night) {
+    asked = pick.demands(@instrument)
+    every star in @catalog.stars {
+      if pick.current == star.id
+          and @sight(star, pick, night, asked) is some(seen)
+          and @is_usable(seen, pick, night, asked) {
+        result.starts_with(star.id)
+      }
+    }
+  }
+
+  claim if succeeds {
+    if pick.current is some(id) {
+      result.kept == result.starts_with(id)
+    } else {
+      result.kept is none
+    }
+  }
 
   // It has `poses` and `blocked` if, and only if, the pick has offsets.
   claim if succeeds {
@@ -349,7 +379,7 @@ pub fn Observatory.answer(self, pick: Pick, today: time.Date) -> Answer
   candidates = choice.candidates.map(star => Candidate.of(star, demands, lists_poses: has_offsets))
   proof chosen_are_usable(self, field, choice.candidates, candidates, pick, day, demands)
   proof chosen_are_the_best(self, field, choice.candidates, candidates, pick, day, demands)
-  proof order_is_kept(choice.candidates, candidates, demands)
+  proof order_is_kept(choice.candidates, candidates, demands, pick.current)
   Answer {
     date,
     checked_angles: demands.exposure.angles.size,

@@ -123,6 +123,11 @@ pub spec fn outranks(a: Sighting, b: Sighting) -> Bool {
   if a.magnitude == b.magnitude { a.id < b.id } else { a.magnitude < b.magnitude }
 }
 
+// The order of a list: the current star, and then the others by rank.
+pub spec fn precedes(a: Sighting, b: Sighting, current: StarId?) -> Bool {
+  current != b.id and (current == a.id or outranks(a, b))
+}
+
 fn ranks_before(a: Sighting, b: Sighting) -> Bool {
   claim result == outranks(a, b)
 
@@ -133,9 +138,12 @@ fn ranks_before(a: Sighting, b: Sighting) -> Bool {
 fn rank(field: Field, demands: Demands, kept: Sighting?) -> List<Sighting> {
   claim result.all_distinct(star => star.id)
   claim result.strictly_sorted(outranks)
-  claim every star in result { field.stars.has(star) and demands.is_in_view(star) }
+  claim every star in result {
+    field.stars.has(star) and demands.is_in_view(star) and kept != star
+  }
+
   claim every star in field.stars {
-    if demands.is_in_view(star) { result.has(star) }
+    if demands.is_in_view(star) and kept != star { result.has(star) }
   }
 
   var stars = field.stars.filter(star => demands.is_in_view(star) and kept != star)
@@ -145,6 +153,19 @@ fn rank(field: Field, demands: Demands, kept: Sighting?) -> List<Sighting> {
 
 // Returns the current star, if it passes every check that another candidate has to.
 fn star_to_keep(field: Field, demands: Demands, current: StarId?) -> Sighting? {
+  claim if result is some(star) {
+    current == star.id
+      and field.stars.has(star)
+      and demands.is_in_view(star)
+      and demands.are_met(star, field)
+  }
+
+  claim every star in field.stars {
+    if current == star.id and demands.is_in_view(star) and demands.are_met(star, field) {
+      result == star
+    }
+  }
+
   id = try current
   found = try field.stars.first_where(star => star.id == id)
   if not demands.is_in_view(found) { return none }
@@ -173,16 +194,18 @@ pub fn choose(field: Field, demands: Demands, limit: Size, current: StarId?) -> 
 
   claim result.candidates.all_distinct(star => star.id)
 
-  // The best comes first. A usable star is only left out of a full list of stars that outrank it.
+  // They're in order. A usable star is only left out of a full list of stars that precede it.
   claim result.candidates.size <= limit
-  claim result.candidates.strictly_sorted(outranks)
+  claim result.candidates.strictly_sorted((a, b) => precedes(a, b, current))
   claim every star in field.stars {
     if demands.is_in_view(star) and demands.are_met(star, field) {
       result.candidates.has(star)
         or (result.candidates.size == limit
-          and every listed in result.candidates { outranks(listed, star) })
+          and every listed in result.candidates { precedes(listed, star, current) })
     }
   }
+
+  claim result.keeps_current == (result.candidates.first() is some(first) and current == first.id)
 
   // Each offset's count is of the stars that were tried, and that it blocked.
   claim result.blocked.size == demands.exposure.targets.size
@@ -201,9 +224,11 @@ pub fn choose(field: Field, demands: Demands, limit: Size, current: StarId?) -> 
   for at, star in ranked {
     invariant blocked.size == demands.exposure.targets.size
       and every count in blocked { count <= at }
-    invariant candidates.size + flaws.size == at
+    invariant candidates.size + flaws.size == at + if kept is none { 0 } else { 1 }
+    invariant if kept is some(first) { candidates.size >= 1 and candidates[0] == first }
+    invariant candidates.strictly_sorted((a, b) => precedes(a, b, current))
     invariant every listed in candidates {
-      ranked[..at].has(listed) and demands.are_met(listed, field)
+      (kept == listed or ranked[..at].has(listed)) and demands.are_met(listed, field)
     }
 
     invariant every seen in ranked[..at] {

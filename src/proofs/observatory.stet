@@ -54,7 +54,8 @@ proof fn chosen_are_the_best(
   require every star in around.stars {
     if demands.is_in_view(star) and demands.are_met(star, around) {
       chosen.has(star)
-        or (chosen.size == pick.limit and every other in chosen { picker.outranks(other, star) })
+        or (chosen.size == pick.limit
+          and every other in chosen { picker.precedes(other, star, pick.current) })
     }
   }
 
@@ -65,9 +66,15 @@ proof fn chosen_are_the_best(
   }
 }
 
-proof fn order_is_kept(chosen: [Sighting], listed: [Candidate], demands: Demands) {
+proof fn order_is_kept(
+  chosen: [Sighting],
+  listed: [Candidate],
+  demands: Demands,
+  current: StarId?,
+) {
   require describe_each(listed, chosen, demands)
-  require chosen.strictly_sorted(picker.outranks), chosen.all_distinct(star => star.id)
-  claim listed.strictly_sorted((a, b) => a.outranks(b.mag.units, b.star))
+  require chosen.strictly_sorted((a, b) => picker.precedes(a, b, current)),
+    chosen.all_distinct(star => star.id)
+  claim listed.strictly_sorted((a, b) => a.precedes(b.mag.units, b.star, current))
   claim listed.all_distinct(candidate => candidate.star)
 }
