@@ -389,3 +389,11 @@ pub fn Observatory.answer(self, pick: Pick, today: time.Date) -> Answer
     kept: if pick.current is not none { choice.keeps_current } else { none },
   }
 }
+
+// A current star that isn't kept leaves no trace in the rest of the answer.
+pub proof fn unkept_star_changes_nothing(observatory: Observatory, pick: Pick, today: time.Date) {
+  claim if observatory.answer(pick, today) returns answer and answer.kept == false {
+    observatory.answer(Pick { ..pick, current: none }, today) returns without
+      and without == Answer { ..answer, kept: none }
+  }
+}

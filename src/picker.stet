@@ -216,7 +216,13 @@ pub fn choose(field: Field, demands: Demands, limit: Size, current: StarId?) -> 
     result.blocked[at] == tried.count(star => demands.is_blocked(star, target))
   }
 
-  kept = star_to_keep(field, demands, current)
+  claim if not result.keeps_current { result == fill_list(field, demands, limit, none) }
+
+  fill_list(field, demands, limit, star_to_keep(field, demands, current))
+}
+
+// `kept` takes the first place, before any other star is tried.
+fn fill_list(field: Field, demands: Demands, limit: Size, kept: Sighting?) -> Choice {
   ranked = rank(field, demands, kept)
   var candidates = List<Sighting>(), flaws = List<Flaw>()
   var blocked = List.filled(demands.exposure.targets.size, 0)
@@ -226,9 +232,9 @@ pub fn choose(field: Field, demands: Demands, limit: Size, current: StarId?) -> 
       and every count in blocked { count <= at }
     invariant candidates.size + flaws.size == at + if kept is none { 0 } else { 1 }
     invariant if kept is some(first) { candidates.size >= 1 and candidates[0] == first }
-    invariant candidates.strictly_sorted((a, b) => precedes(a, b, current))
+    invariant candidates.strictly_sorted((a, b) => kept != b and (kept == a or outranks(a, b)))
     invariant every listed in candidates {
-      (kept == listed or ranked[..at].has(listed)) and demands.are_met(listed, field)
+      kept == listed or (ranked[..at].has(listed) and demands.are_met(listed, field))
     }
 
     invariant every seen in ranked[..at] {
