@@ -4,7 +4,8 @@ A UDP server that picks stars which a telescope's guiding arm can reach througho
 without shadowing the object being studied. It searches your catalog, moves each star to where it is
 on the night, rejects those that are too faint or have a confusing neighbor, and returns the
 brightest of the rest with positions for the arm. If you nod or dither the target, it finds stars
-that serve for the whole pattern.
+that serve for the whole pattern. If you're already guiding, it keeps you on your star while that's
+still usable.
 
 ## Running it
 
@@ -56,15 +57,17 @@ sky. A request has an `id`, which is any JSON value of up to 100 bytes, a `token
 | `faintest` | Optional: a magnitude limit, if it's to be stricter than the camera's |
 | `limit` | Optional: the most candidates to list, 1 to 20. The default is 5 |
 | `offsets` | Optional: 1 to 16 places to put the target, such as `[{"x": 0, "y": 0}, {"x": 30, "y": 0}]` |
+| `current` | Optional: the id of the star that the camera is locked on |
 
 The reply repeats the `id`, and has one of these:
 
 - **`token`:** send the request again with this in it. It's good for your IP address until the server
   restarts. It stops a forged sender from aiming answers at someone else, and isn't a password.
 - **`error`:** what's wrong with the request.
-- **`answer`:** the `candidates`, brightest first, each with its place on that date and the arm's pose
-  at the `start` and `end` of the exposure. `rejected` counts the stars in the field that were passed
-  over before the list was full, each under the first of those four reasons that applied.
+- **`answer`:** the `candidates`, brightest first after any current star, each with its place on that
+  date and the arm's pose at the `start` and `end` of the exposure. `rejected` counts the stars in the
+  field that were passed over before the list was full, each under the first of those four reasons
+  that applied.
 
 Anything without an `id` and a `pick` gets no reply. If a reply is lost, ask again.
 
@@ -93,6 +96,26 @@ A reply is always one datagram. It's under 8 KB without offsets, and the largest
 and 16 offsets, is under 58,000 bytes. So give your console a buffer that large, as the one above
 has. The network has to pass fragmented datagrams, and the server's system has to allow sending one
 of that size, as Linux does.
+
+## Staying on a star
+
+Send `current` so that you aren't moved off your star just because another is brighter. It's an id as
+the catalog allows them: a string of 1 to 40 printable ASCII characters, with no space at either end.
+It's matched exactly, so case matters, and `null` means none. Anything else gets an error that begins
+`pick.current`, so send an id that's all digits as a string too.
+
+The answer then has `kept`:
+
+- **`true`:** your star is the first candidate, with its place and poses worked out for this pick. It
+  takes one of the `limit` places before any other star is tried, and the brightest of the rest fill
+  the others. `rejected` and `blocked` still count the stars passed over before the list was full, so
+  with a `limit` of 1 they're all zero.
+- **`false`:** your star isn't listed, and the rest of the answer is just what it would be without
+  `current`. The id isn't in the catalog, the star is elsewhere in the sky, or it fails one of the
+  checks that every candidate has to pass. So a star isn't kept if, for this pick, it's out of reach,
+  shadows the target, is too faint or has a confusing neighbor.
+
+The server remembers nothing between picks, so send `current` each time. Without it there's no `kept`.
 
 ## The catalog
 
@@ -155,12 +178,16 @@ without offsets counts as having the one offset (0, 0). It's proved that:
     clearance of where the target then is.
   - It's no fainter than the camera's limit or the request's.
   - No other near star is close and bright enough to confuse the camera.
-- A near star in the field that's usable is only left out of a full list of stars that outrank it.
+- A near star in the field that's usable is only left out of a full list, in which every star but the
+  current one outranks it. If it's the current star, it's always listed, and first.
+- An answer has `kept` if, and only if, its pick has `current`, and it's true just when the first
+  candidate is that star. If it's false, the rest of the answer is the same as without `current`.
 - The reason for which a star is passed over is true of it, and is the first that applies at any
   offset.
-- The picker's count for each offset is of the stars that it tried which are bright enough, but out of
-  reach or shadow the target there. Copying those counts to `blocked` is only tested.
-- An answer lists no star twice, keeps to the `limit`, and is in order of brightness and then of id.
+- The picker's count for each offset is of the stars that it tried in their turn which are bright
+  enough, but out of reach or shadow the target there. Copying those counts to `blocked` is only tested.
+- An answer lists no star twice, and keeps to the `limit`. After the current star, it's in order of
+  brightness and then of id.
 - The checked angles go from `angle` through `rotation` in even steps. Apart from rounding, no step
   is over a degree, or moves a star by more than half the arm's width plus the clearance and the
   target's radius, if it's as far from the target as the field's radius plus the farthest offset's
@@ -171,7 +198,8 @@ without offsets counts as having the one offset (0, 0). It's proved that:
 - Each of the instrument's settings is used as it was read, apart from rounding. The server is
   started with that instrument, and with the catalog and the epoch that the command line gives.
 - The reply to a valid request with the right token is the answer to its own pick, and a date is only
-  refused if it's outside 1950 to 2100. Which offsets are refused is only tested.
+  refused if it's outside 1950 to 2100. Which values of `offsets` and `current` are refused is only
+  tested.
 - The reply to a request without the right token is never larger than the request.
 
 The proofs use these without showing that they're right, so they're only tested:
@@ -190,9 +218,9 @@ read.
 
 test/model.py compares the built server's answers with an independent model, at both poles and where
 right ascension wraps. It tries six instruments, from the thinnest arm in the widest field to a large
-head in a small one, and five epochs, with and without offsets. test/load.py runs the server on a
-million stars, and the thinnest arm on 600,000. It also asks for the largest reply, and for a pick
-while another host floods the server.
+head in a small one, and five epochs, with and without offsets and a current star. test/load.py runs
+the server on a million stars, and the thinnest arm on 600,000. It also asks for the largest reply,
+and for a pick while another host floods the server.
 
 Reach isn't checked between the checked angles, so set the arm's limits inside its hard stops. A star
 can stray a few hundredths of an arcsecond past the sample arm's limits, and several arcseconds if
