@@ -164,13 +164,13 @@ center of the head.
 
 ## What's proved, and what's only tested
 
-Positions are rounded to whole milliarcseconds, and the proofs are about those. A star is *near* if
-a scan of the whole catalog finds it, on the night, no farther from the target than the field's
-radius, the farthest offset's distance, the neighbor radius and a small margin together. A pick
-without offsets counts as having the one offset (0, 0). It's proved that:
+The proofs are about positions in whole milliarcseconds, and magnitudes in thousandths. A star is
+*near* if, on the night, its distance from the target is at most the field's radius, plus the farthest
+offset's distance, the neighbor radius and a small margin. A pick without offsets counts as having the
+one offset (0, 0). It's proved that:
 
-- A search finds exactly the stars that such a scan finds, wherever it's centered and on any date,
-  and none is lost or added before the choice is made.
+- A search finds exactly the near stars that a scan of the whole catalog would, wherever it's centered
+  and on any date, and none is lost or added before the choice is made.
 - Every candidate is a star of the catalog, and is *usable*, which means all of these:
   - At each offset and checked angle it's within the field, the arm's range of extension and its
     swing.
@@ -178,43 +178,42 @@ without offsets counts as having the one offset (0, 0). It's proved that:
     clearance of where the target then is.
   - It's no fainter than the camera's limit or the request's.
   - No other near star is close and bright enough to confuse the camera.
-- A near star in the field that's usable is only left out of a full list, in which every star but the
-  current one outranks it. If it's the current star, it's always listed, and first.
+- If your current star is near and usable, it's listed first. After it come the best of the other
+  near, usable stars, in order of brightness and then of id. None is left out while there's room.
+- An answer lists no star twice, and keeps to the `limit`.
 - An answer has `kept` if, and only if, its pick has `current`, and it's true just when the first
   candidate is that star. If it's false, the rest of the answer is the same as without `current`.
-- The reason for which a star is passed over is true of it, and is the first that applies at any
-  offset.
-- The picker's count for each offset is of the stars that it tried in their turn which are bright
-  enough, but out of reach or shadow the target there. Copying those counts to `blocked` is only tested.
-- An answer lists no star twice, and keeps to the `limit`. After the current star, it's in order of
-  brightness and then of id.
+- When a star is tried and fails, the reason is true of it, and is the first that applies. If it's
+  bright enough, it's counted against just the offsets where it's out of reach or shadows the target.
+  The totals that you're sent in `rejected` and `blocked` are only tested.
 - The checked angles go from `angle` through `rotation` in even steps. Apart from rounding, no step
-  is over a degree, or moves a star by more than half the arm's width plus the clearance and the
-  target's radius, if it's as far from the target as the field's radius plus the farthest offset's
-  distance. Runs of angles are settled together, with the same verdict as trying each.
-- The `x`, `y` and `extension` of `start` and `end` are the star's at the first and last of those
-  angles, at the first offset. So are those in `poses`, at each offset in the request's order.
+  is over a degree, or moves a star in the field by more than half the arm's width plus the clearance
+  and the target's radius.
+- A candidate's `x`, `y` and `extension` are its star's at the first and last of those angles. That
+  holds for its own `start` and `end` at the first offset, and for its `poses` at each offset in turn.
 - An answer has `poses` and `blocked` if, and only if, its pick has offsets.
-- Each of the instrument's settings is used as it was read, apart from rounding. The server is
-  started with that instrument, and with the catalog and the epoch that the command line gives.
+- The server is started with the catalog, the epoch and the instrument that the command line gives.
+  Each of the instrument's settings is used as it was read, apart from rounding.
 - The reply to a valid request with the right token is the answer to its own pick, and a date is only
-  refused if it's outside 1950 to 2100. Which values of `offsets` and `current` are refused is only
-  tested.
+  refused if it's outside 1950 to 2100.
 - The reply to a request without the right token is never larger than the request.
 
-The proofs use these without showing that they're right, so they're only tested:
+The proofs rely on these, which are only tested:
 
 - The trigonometry: from coordinates to positions in the focal plane, turning those through an
   angle and adding an offset, and the sines and cosines of the checked angles and of `max_swing`.
 - The formulas for drift and for the distance between two places, and the count of days to a date.
 - That every star which appears in the field, or could confuse one that does, is near.
+- Reading the files and the requests, including which values are refused, and taking today's date.
 
-So are a candidate's `ra`, `dec` and `swing`, the counts in `rejected`, that the order of the offsets
-doesn't change the choice, that the arm can't cross the target between two checked angles, the times
-and the size of a reply above, each address's token and its share of the server, and the files, JSON
-and sockets. The proofs are about picks that finish. That a pick doesn't panic is only tested, and
-one that did would get no reply. The ranges of values in requests and files are checked as they're
-read.
+These are only tested too:
+
+- A candidate's `ra` and `dec`, and the `swing` that you send the arm to.
+- That the arm can't cross the target between two checked angles.
+- That the order of the offsets doesn't change the choice.
+- The times and the size of a reply above.
+- Writing and sending a reply, and each address's token and its share of the server.
+- That a pick finishes without a panic. One that panicked would get no reply.
 
 test/model.py compares the built server's answers with an independent model, at both poles and where
 right ascension wraps. It tries six instruments, from the thinnest arm in the widest field to a large
@@ -223,8 +222,9 @@ the server on a million stars, and the thinnest arm on 600,000. It also asks for
 and for a pick while another host floods the server.
 
 Reach isn't checked between the checked angles, so set the arm's limits inside its hard stops. A star
-can stray a few hundredths of an arcsecond past the sample arm's limits, and several arcseconds if
-the pivot is just outside a wide field. With an offset, it can also stray past the field's edge.
+can stray a few hundredths of an arcsecond past the sample arm's limits. It's far more if the pivot is
+just outside a wide field: with a field of 3600, a star strayed 13 arcseconds with the pivot at 3700,
+and 58 with it at 3601. With an offset, a star can also stray past the field's edge.
 Parallax, radial velocity, refraction, aberration and optical distortion aren't modeled.
 
 ## The source
