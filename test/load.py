@@ -9,18 +9,16 @@ import select
 import subprocess
 import sys
 import time
-from math import asin, cos, degrees, pi, sin
+from math import asin, degrees
 
-from support import server
+from support import busy, server
+from support.server import THINNEST_ARM, circle
 
 SKY_STARS = int(sys.argv[1]) if len(sys.argv) > 1 else 1_000_000
 CLUSTER_STARS = 100_000
 THIN_ARM_STARS = 770_000  # in a square, so that over 600,000 are in the field
 DOUBLES = 300_000
 CLUSTER = dict(ra=201.7, dec=-47.5)
-THINNEST_ARM = dict(server.sample_instrument(), field_radius=3600, pivot_y=-4000, min_extension=0,
-                    max_extension=8000, max_swing=90, arm_width=1, head_radius=1, clearance=0,
-                    neighbor_radius=30)
 
 
 def make_stars(rng):
@@ -32,11 +30,6 @@ def make_stars(rng):
     for i in range(CLUSTER_STARS):
         ra, dec = CLUSTER["ra"] + rng.uniform(-0.1, 0.1), CLUSTER["dec"] + rng.uniform(-0.07, 0.07)
         yield f"cluster-{i}", ra, dec, -3, -7, rng.uniform(13, 15)
-
-
-def circle(radius):
-    """Returns as many offsets as a pick can have."""
-    return [dict(x=radius * cos(i * pi / 8), y=radius * sin(i * pi / 8)) for i in range(16)]
 
 
 def timed(what, work):
@@ -134,6 +127,17 @@ def check_row_of_doubles(east, north):
         assert answer["rejected"]["crowded"] == 2 * DOUBLES
 
 
+def check_busy_hosts(rng):
+    """A token and a quick pick come in time, though slow picks want all the memory or the cores."""
+    server.write_files(busy.stars_around(rng, 10, 600_000), THINNEST_ARM)
+    busy.check_not_shut_out(busy.Load(hosts=1, picks=100, megabytes=1024))
+
+    server.write_files([*busy.ring(rng, 100_000), *busy.stars_around(rng, 200, 100_000)], THINNEST_ARM)
+    for load in [busy.Load(hosts=0, own=1), busy.Load(hosts=2), busy.Load(hosts=3),
+                 busy.Load(hosts=1, cores=2)]:
+        busy.check_not_shut_out(load)
+
+
 def main():
     rng, instrument = random.Random(1), server.sample_instrument()
     check_refused([("a", 1, 95, 0, 0, 9)], instrument, "line 2")
@@ -175,6 +179,7 @@ def main():
     check_largest_reply()
     for east, north in [(1, 0), (0, 1)]:
         check_row_of_doubles(east, north)
+    check_busy_hosts(rng)
 
 
 main()

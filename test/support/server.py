@@ -4,6 +4,7 @@ import json
 import os
 import socket
 import subprocess
+from math import cos, pi, sin
 
 PORT = int(os.environ["PORT"])
 
@@ -26,9 +27,22 @@ def sample_instrument():
         return json.load(file)
 
 
+THINNEST_ARM = dict(sample_instrument(), field_radius=3600, pivot_y=-4000, min_extension=0,
+                    max_extension=8000, max_swing=90, arm_width=1, head_radius=1, clearance=0,
+                    neighbor_radius=30)
+
+
+def circle(radius):
+    """Returns as many offsets as a pick can have."""
+    return [dict(x=radius * cos(i * pi / 8), y=radius * sin(i * pi / 8)) for i in range(16)]
+
+
 @contextlib.contextmanager
-def running(epoch=2016):
-    server = subprocess.Popen(command(epoch), stdout=subprocess.PIPE)
+def running(epoch=2016, cores=None, megabytes=None):
+    cpus = sorted(os.sched_getaffinity(0))[:cores]
+    limit = dict(STET_MEMORY=f"{megabytes}M") if megabytes else {}
+    server = subprocess.Popen(command(epoch), stdout=subprocess.PIPE, env=os.environ | limit,
+                              preexec_fn=lambda: os.sched_setaffinity(0, cpus))
     try:
         assert server.stdout.readline().startswith(b"listening"), "the server didn't start"
         yield server
@@ -39,9 +53,9 @@ def running(epoch=2016):
 
 
 class Console:
-    def __init__(self, address="127.0.0.1"):
+    def __init__(self, address="127.0.0.1", timeout=30):
         self.socket = socket.socket(socket.AF_INET, socket.SOCK_DGRAM)
-        self.socket.settimeout(30)
+        self.socket.settimeout(timeout)
         self.socket.bind((address, 0))
         self.socket.connect(("127.0.0.1", PORT))
         self.token = None
