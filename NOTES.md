@@ -15,7 +15,8 @@
 5. I'm never offered a star that's too faint, or that the camera could confuse with a neighbor.
 6. After my current star, if it's kept, I get the brightest of the other usable stars, in order. None is
    left out while the list has room, and I get no more than `limit` in all.
-7. No other host can shut my console out by asking for slow picks.
+7. Within the limits that README.md gives, other hosts' slow picks never shut my console out, however
+   many they send, and one slow pick of my own doesn't hold up my quick one.
 8. The largest pick that's allowed still gets its whole answer, in one datagram.
 9. I'm never moved off my current star just because another is brighter.
 
@@ -55,3 +56,4 @@
 - Until a request has the right token, it gets no error message, and no reply at all if it's shorter
   than the token's would be.
 - Requests that are in progress when the server stops get no reply.
+- If the system refuses a thread for a request, that's logged, and the request gets no reply.

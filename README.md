@@ -71,8 +71,39 @@ The reply repeats the `id`, and has one of these:
 
 Anything without an `id` and a `pick` gets no reply. If a reply is lost, ask again.
 
-The server works on 64 requests at once, and at most 8 from one IP address, so that one host can't
-shut out the rest. An address's further requests wait their turn, and any past 256 get no reply.
+## Sharing the server
+
+The server stands three busy hosts, however many slow picks they send, if it has two cores and the
+memory below. Your token and your pick then start at once, even beside one slow pick of your own. A
+host is an IP address, so consoles on one address share its part.
+
+- **Places.** It works on 64 requests at once, and at most 8 from one host. A host's further requests
+  wait their turn, and any past 256 get no reply. It holds 1,024 in all, so four hosts can fill it.
+- **Cores.** Each running pick has a thread, and the system shares the cores evenly among them. So
+  three busy hosts make your pick about 7 times slower on four cores, and 13 times on two. One of
+  0.06 s took 0.4 s and 0.8 s.
+- **Memory.** The limit is `STET_MEMORY`, as in `STET_MEMORY=2G`, or else the container's or the
+  machine's. Picks share two thirds of it, less the catalog. Each waits until it can set aside the most
+  that it could need, which is 8 MB plus 350 bytes for each star in its field, however faint. The field
+  is widened by the farthest offset. A host's picks keep to a quarter of that room, except that none
+  counts as more than an eighth. Picks that are larger than an eighth leave an eighth between them for
+  smaller ones, unless one of them needs more than the rest by itself.
+
+For three busy hosts, allow 250 bytes for each star in the catalog, add 8 of the largest pick, and give
+the server one and a half times that, and at least 1 GB:
+
+| Stars in the catalog | In the fullest field | Memory |
+|-|-|-|
+| 1 million | 100,000 | 1 GB |
+| 1 million | 600,000 | 3 GB |
+| 10 million | 100,000 | 4.3 GB |
+
+With less, picks wait longer for memory, and get the same answers. 1 GB still stands one host's picks
+of a catalog of 600,000 stars in one field: two of them run at a time, and a pick of up to 100,000
+stars starts at once.
+
+A flood that's faster than the server can read loses anyone's datagrams before it sees them. Three
+hosts that each sent 20,000 picks a second didn't do that, but one that sent without a pause did.
 
 ## Offsets
 
@@ -141,8 +172,6 @@ or 90,479 with an offset at the field's edge.
 
 A star that stays near a limit takes the most checks, which is why the ring is slow. A pick has no
 time limit, and asking again starts another, so have a console wait longer than its slowest pick.
-Each pick that's running takes about 150 bytes for each star in its field, which is widened by
-its farthest offset.
 
 ## The instrument
 
@@ -211,7 +240,7 @@ These are only tested too:
 - A candidate's `ra` and `dec`, and the `swing` that you send the arm to.
 - That the arm can't cross the target between two checked angles.
 - That the order of the offsets doesn't change the choice.
-- The times and the size of a reply above.
+- The times and the size of a reply above. The memory for a pick was only measured.
 - Writing and sending a reply, and each address's token and its share of the server.
 - That a pick finishes without a panic. One that panicked would get no reply.
 
@@ -219,7 +248,8 @@ test/model.py compares the built server's answers with an independent model, at 
 right ascension wraps. It tries six instruments, from the thinnest arm in the widest field to a large
 head in a small one, and five epochs, with and without offsets and a current star. test/load.py runs
 the server on a million stars, and the thinnest arm on 600,000. It also asks for the largest reply,
-and for a pick while another host floods the server.
+and for a pick while other hosts flood the server or keep it busy. slow/sharing.py, which is run by
+hand, does so with drawn catalogs, hosts, cores and memory.
 
 Reach isn't checked between the checked angles, so set the arm's limits inside its hard stops. A star
 can stray a few hundredths of an arcsecond past the sample arm's limits. It's far more if the pivot is
@@ -229,6 +259,6 @@ Parallax, radial velocity, refraction, aberration and optical distortion aren't 
 
 ## The source
 
-A request goes from src/main.stet through turns (each host's share), protocol (datagrams) and
-observatory (units) to picker, which draws on field (neighbors), catalog (the search), exposure
+A request goes from src/main.stet through turns (each host's share), threads, protocol (datagrams)
+and observatory (units) to picker, which draws on field (neighbors), catalog (the search), exposure
 (offsets and angles) and arm. The geometry is in sky and plane, and the lemmas are in src/proofs.

@@ -1,7 +1,7 @@
 #!/usr/bin/env python3
 """Draws catalogs, machines and busy hosts, and checks that the server is shared as README.md says.
 
-It takes about ten minutes. Run `stet build` first, and pass a seed to draw other cases.
+It takes about five minutes. Run `stet build` first, and pass a seed to draw other cases.
 """
 import os
 import random
@@ -27,7 +27,7 @@ def write_catalog(rng, disc, ring):
 
 def megabytes_needed(catalog_stars, field_stars):
     """README.md's rule for three busy hosts."""
-    return max(1024, round(1.5 * (catalog_stars * 200e-6 + 8 * (4 + field_stars * 250e-6))))
+    return max(1024, round(1.5 * (catalog_stars * 250e-6 + 8 * (8 + field_stars * 350e-6))))
 
 
 def check_within_limits(rng):

@@ -53,6 +53,26 @@ pub data Cone { center: Place, radius: Mas } where 0 <= radius <= sky.mas_per_ra
 
 pub fn Cone.has(self, place: Place) -> Bool { place.squared_distance(@center) <= @radius * @radius }
 
+// Returns a band of declination that has every star which is in the cone after that many days.
+fn Catalog.band(self, cone: Cone, days: sky.Days) -> [Star] {
+  claim result.filter(star => cone.has(star.place_after(days)))
+    == @stars.filter(star => cone.has(star.place_after(days)))
+
+  // The band is widened by as far as any star can have drifted into it.
+  reach = cone.radius + sky.drift(@top_speed, days.abs())
+  from = @stars.partition_point(star => star.place.z < cone.center.z - reach)
+  to = @stars.partition_point(star => star.place.z <= cone.center.z + reach)
+  prove every star in @stars {
+    if cone.has(star.place_after(days)) { (star.place.z - cone.center.z).abs() <= reach }
+  } by {
+    is_in_band(star, cone, days, @top_speed)
+  }
+
+  proof filter_none(@stars[..from], star => cone.has(star.place_after(days)))
+  proof filter_none(@stars[to..], star => cone.has(star.place_after(days)))
+  @stars[from..to]
+}
+
 // Returns the stars that are inside the cone on that day.
 pub fn Catalog.search(self, cone: Cone, day: Day) -> List<Star> {
   // It finds just what a scan of the whole catalog does.
@@ -71,19 +91,12 @@ pub fn Catalog.search(self, cone: Cone, day: Day) -> List<Star> {
     filter_keeps_distinct(@stars, star => star.id, star => cone.has(star.place_after(day - @epoch)))
   }
 
-  days = day - @epoch
+  @band(cone, day - @epoch).filter(star => cone.has(star.place_after(day - @epoch)))
+}
 
-  // The band is widened by as far as any star can have drifted into it.
-  reach = cone.radius + sky.drift(@top_speed, days.abs())
-  from = @stars.partition_point(star => star.place.z < cone.center.z - reach)
-  to = @stars.partition_point(star => star.place.z <= cone.center.z + reach)
-  prove every star in @stars {
-    if cone.has(star.place_after(days)) { (star.place.z - cone.center.z).abs() <= reach }
-  } by {
-    is_in_band(star, cone, days, @top_speed)
-  }
+// Returns how many stars a search would find, without taking the memory for them.
+pub fn Catalog.count(self, cone: Cone, day: Day) -> Size {
+  claim result == @search(cone, day).size
 
-  proof filter_none(@stars[..from], star => cone.has(star.place_after(days)))
-  proof filter_none(@stars[to..], star => cone.has(star.place_after(days)))
-  @stars[from..to].filter(star => cone.has(star.place_after(days)))
+  @band(cone, day - @epoch).count(star => cone.has(star.place_after(day - @epoch)))
 }

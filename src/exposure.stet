@@ -28,7 +28,7 @@ pub spec fn is_spread_of(spread: Int, targets: [Target]) -> Bool {
     and (spread == 0 or any target in targets { not target.is_within(spread - 1, plane.origin) })
 }
 
-fn spread_of(targets: [Target]) -> Spread {
+pub fn spread_of(targets: [Target]) -> Spread {
   claim is_spread_of(result, targets)
 
   var square = 0

@@ -10,11 +10,14 @@ import net
 import serving
 import tasks
 import time
+import server/mailbox
+import server/slots
 import ./catalog_file
 import ./instrument
 import ./observatory { Observatory }
 import ./protocol
 import ./sky
+import ./threads
 import ./tokens { Tokens }
 import ./turns
 
@@ -37,15 +40,14 @@ fn receive(socket: net.Socket) -> tasks.Next<Datagram> {
   }
 }
 
-fn answer(socket: net.Socket, datagram: Datagram, tokens: Tokens, observatory: Observatory) {
+fn answer(socket: net.Socket, datagram: Datagram, tokens: Tokens) {
   sender = datagram.sender.endpoint() else panic("a sender over UDP has an address")
   token = tokens.for_address(sender.address)
   today = time.date(Clock.now())
 
   turns.run(sender.address, () => {
-    // The work is done on another thread, so that a crowded field doesn't hold up other consoles.
-    computed = cores.compute(() => protocol.reply_to(datagram.bytes, token, observatory, today))
-    some(some(reply)) = computed else return
+    job = threads.Job { host: sender.address, datagram: datagram.bytes, token, today }
+    reply = threads.reply_to(job) else return
 
     // A reply that can't be sent is like one that's lost on the way.
     _ = Udp.reply(socket, datagram.sender, reply)
@@ -53,7 +55,7 @@ fn answer(socket: net.Socket, datagram: Datagram, tokens: Tokens, observatory: O
 }
 
 // Returns true if it was told to stop, and false if the socket failed.
-fn serve(socket: net.Socket, observatory: Observatory) -> Bool {
+fn answer_requests(socket: net.Socket) -> Bool {
   tokens = Tokens()
 
   // Further requests wait in the socket's buffer, and the system drops what doesn't fit there.
@@ -61,9 +63,33 @@ fn serve(socket: net.Socket, observatory: Observatory) -> Bool {
     max_tasks: turns.max_held,
     limits: tasks.request_limits,
     () => receive(socket),
-    datagram => answer(socket, datagram, tokens, observatory),
+    datagram => answer(socket, datagram, tokens),
   )
   tasks.is_canceled()
+}
+
+fn listen(address: net.Address, star_count: Size) -> never {
+  socket = net.listen_udp(address.host, address.port)
+  Console.line("listening on {address} with {star_count} stars")
+  was_told_to_stop =
+    tasks.cancel_when(() => answer_requests(socket), () => { _ = Signal.wait_for_term() })
+
+  // Returning would wait for the picks that are running, and they have nothing to save.
+  tasks.quit(if was_told_to_stop { 0 } else { io.report(1, "the socket failed") })
+}
+
+fn serve(address: net.Address, observatory: Observatory) -> u8 {
+  _serving = serving.begin()
+  room = turns.memory_for_picks()
+  with threads.Crew = cores.Crew.new(),
+      threads.Jobs = mailbox.new(),
+      slots.Slots = slots.SlotTable.new() {
+    cores.with_threads(
+      threads.Crew,
+      () => listen(address, observatory.catalog.stars.size),
+      _ => threads.do_next_job(observatory, room),
+    )
+  }
 }
 
 fn main() -> u8 {
@@ -82,11 +108,5 @@ fn main() -> u8 {
     return io.report(2, "can't use the catalog {options.catalog}: {e}")
   }
 
-  observatory = Observatory { catalog, instrument }
-  _serving = serving.begin()
-  socket = net.listen_udp(options.listen.host, options.listen.port)
-  Console.line("listening on {options.listen} with {observatory.catalog.stars.size} stars")
-  was_told_to_stop =
-    tasks.cancel_when(() => serve(socket, observatory), () => { _ = Signal.wait_for_term() })
-  if was_told_to_stop { 0 } else { io.report(1, "the socket failed") }
+  serve(options.listen, Observatory { catalog, instrument })
 }

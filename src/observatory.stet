@@ -297,6 +297,23 @@ spec fn Answer.starts_with(self, id: StarId) -> Bool {
   @candidates.size >= 1 and @candidates[0].star == id
 }
 
+// An offset brings stars into the field, and one at its edge can have a neighbor outside it.
+fn Observatory.search_radius(self, spread: exposure.Spread) -> sky.Mas {
+  @instrument.arm.field_radius + spread + @instrument.confusion.radius
+}
+
+// These were measured with the most checked angles, the longest ids and lists that had just grown.
+const bytes_per_pick = 8_000_000
+const bytes_per_star = 350
+
+// Returns the most memory that `answer` takes for this pick, in bytes.
+pub fn Observatory.memory_needed(self, pick: Pick, today: time.Date) -> Size {
+  day = sky.day_of_date(pick.date else today) else return 0  // It's refused before the search.
+  radius = @search_radius(exposure.spread_of(pick.targets()))
+  stars = field.size_around(View(pick.ra, pick.dec), radius, @catalog, day)
+  bytes_per_pick + stars * bytes_per_star
+}
+
 pub fn Observatory.answer(self, pick: Pick, today: time.Date) -> Answer
     fails DateOutOfRange | OffsetOutOfField {
   // Every request with its date in range and its offsets in the field is answered, for that date.
@@ -370,9 +387,7 @@ pub fn Observatory.answer(self, pick: Pick, today: time.Date) -> Answer
   date = pick.date else today
   day = sky.day_of_date(date) else fail DateOutOfRange {}
   demands = pick.demands(@instrument)
-
-  // An offset brings stars into the field, and one at its edge can have a neighbor outside it.
-  radius = demands.arm.field_radius + demands.exposure.spread + demands.confusion.radius
+  radius = @search_radius(demands.exposure.spread)
   field = Field.around(View(pick.ra, pick.dec), radius, @catalog, day, demands.confusion.radius)
   choice = picker.choose(field, demands, pick.limit, pick.current)
   has_offsets = pick.offsets is not none

@@ -80,3 +80,14 @@ pub fn reply_to(datagram: [u8], token: Str, observatory: Observatory, today: tim
   challenge = json.encode(Challenge { id: envelope.id, token })
   if challenge.size <= datagram.size { challenge } else { none }
 }
+
+// Returns the memory for the datagram's pick, in bytes, or 0 if `reply_to` won't work one out.
+pub fn memory_needed(
+  datagram: [u8],
+  token: Str,
+  observatory: Observatory,
+  today: time.Date,
+) -> Size {
+  request = json.decode_strict<Request>(datagram, accepts_non_finite: false) catch _ { return 0 }
+  if request.token == token { observatory.memory_needed(request.pick, today) } else { 0 }
+}

@@ -163,3 +163,21 @@ test "any JSON value but an id or null is refused as the current star, by that n
   expect reply_to_current(value.json())
     .starts_with(if is_valid { `{"id":1,"answer"` } else { `{"id":1,"error":"pick.current` })
 }
+
+fn memory_for(fields: Str, given_token: Str = token) -> Size {
+  stars = [star_at("near", 0.02, 0.0), star_at("outside", 0.1, 0.0), star_at("far", 200.0, 0.0)]
+  observatory = Observatory { catalog: Catalog(stars, 0), instrument: sample_instrument() }
+  pick = `{"ra":0,"dec":0,"angle":0,"rotation":0` + fields + "}"
+  request = `{"id":1,"token":"` + given_token + `","pick":` + pick + "}"
+  memory_needed(request, token, observatory, time.date(Moment.epoch()))
+}
+
+test "a pick needs memory for each star in its field, which its offsets widen" {
+  expect memory_for("") == 8_000_350
+  expect memory_for(`,"offsets":[{"x":0,"y":200}]`) == 8_000_700
+}
+
+test "a request that lacks the token, or can't be read, needs no memory" {
+  expect memory_for("", given_token: "a guess") == 0
+  expect memory_for(each(`,"limit":0`, `,"date":"2200-01-01"`, "}")) == 0
+}
