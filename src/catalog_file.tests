@@ -63,3 +63,18 @@ test "a file that's accepted has a star for each line, whatever is in its other 
   found = read_text(text) catch _ { return }
   expect found.stars == [star_at("a", 1.0, 2.0), star_at("b", 1.0, 3.0)]
 }
+
+const sample: Str = embed "../sample/stars.csv"
+
+fn cut_short(line: Int) -> Text {
+  "line {line}: the file may be cut short, and needs a line ending"
+}
+
+test "the sample is refused without its last four bytes, or its last one" {
+  expect complaint(sample[..sample.size - each(4, 1)]) == cut_short(9)
+}
+
+test "the whole sample loads, with either line ending and with empty lines after it" {
+  text = (sample + each("", "\n", "\n\n")).replace("\n", each("\n", "\r\n"))
+  expect read_text(text).stars.size == 8
+}
