@@ -78,3 +78,15 @@ test "the whole sample loads, with either line ending and with empty lines after
   text = (sample + each("", "\n", "\n\n")).replace("\n", each("\n", "\r\n"))
   expect read_text(text).stars.size == 8
 }
+
+test "wherever a file is cut, it's refused at that line, or has only true stars" {
+  whole = sample.replace("\n", each("\n", "\r\n", ",ignored\n", ",\"quoted\"\n"))
+  text = whole[..each(1..whole.size)]
+  whole_lines = text.count("\n")
+  if not text.ends_with("\n") {
+    expect complaint(text) == cut_short(whole_lines + 1)
+  } else if whole_lines > 1 {
+    (found, real) = (read_text(text).stars, read_text(whole).stars)
+    expect found.size == whole_lines - 1 and found.all(star => real.has(star))
+  }
+}
