@@ -155,6 +155,10 @@ motions are in milliarcseconds a year, and `pmra` includes the factor cos(dec), 
 `--epoch` is the year that the positions are for. Each star is on one line, so a quote has to be
 closed on the line where it opens.
 
+Every line needs a line ending, LF or CRLF. If the last one has none, the file may have been cut short,
+so the server names that line and won't start. A cut exactly at a line's end can't be noticed, so check
+the count of stars that the server prints.
+
 Ten million stars took 9 s and 1.9 GB to load, and then a pick with the sample arm took under a
 millisecond. A pick is slowest when no star is usable, so that all of them are tried. The thinnest
 arm here is 1 arcsecond wide, with no clearance and a field of 3600, and is checked at 45,240 angles,

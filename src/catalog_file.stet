@@ -33,6 +33,14 @@ NoStars is Shown {
   fn text(self) -> LogLine { "there are no stars" }
 }
 
+pub data CutShort { line: Int }
+
+CutShort is Shown {
+  fn text(self) -> LogLine {
+    "line {@line}: the file may be cut short, and needs a line ending"
+  }
+}
+
 fn add_row(edit stars: List<Star>, rows: csv.LineReader, outcome: csv.LineResult) {
   match outcome {
     :row => stars.push(rows.decode<Row>(csv.RecordOptions { trim_cells: true }).star())
@@ -48,6 +56,9 @@ pub fn read(path: Path, epoch: sky.Epoch) -> Catalog {
   var lines = streams.LineReader.new(max_line_bytes: 1 << 20), rows = csv.named_line_reader(',')
   var stars = List<Star>()
   while file.next_line(edit lines) {
+    // What's left of a line that was cut can still be a good row, as when 16.4 becomes 1.
+    if not lines.line_with_ending().ends_with("\n") { fail CutShort { line: lines.number } }
+
     outcome = rows.add_line(lines.line_with_ending())
     add_row(edit stars, rows, outcome)
 

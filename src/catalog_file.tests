@@ -16,13 +16,13 @@ fn complaint(text: Str) -> Text {
 }
 
 test "columns are found by name, and others are ignored" {
-  found = read_text("mag,color,dec,ra,id,pmdec,pmra\r\n10.0002,red,-30,12.5, HD 1 ,-4,3")
+  found = read_text("mag,color,dec,ra,id,pmdec,pmra\r\n10.0002,red,-30,12.5, HD 1 ,-4,3\n")
   expect found.stars == [star_at("HD 1", 12.5, -30.0, east: 3.0, north: -4.0)]
   expect found.epoch == 5844
 }
 
 test "a cell can be quoted" {
-  expect read_text(header + `"a, ""b""",1,2,0,0,"10"`).stars == [star_at(`a, "b"`, 1.0, 2.0)]
+  expect read_text(header + `"a, ""b""",1,2,0,0,"10"` + "\n").stars == [star_at(`a, "b"`, 1.0, 2.0)]
 }
 
 test "a star with no measured proper motion stays put" {
