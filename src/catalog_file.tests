@@ -90,3 +90,14 @@ test "wherever a file is cut, it's refused at that line, or has only true stars"
     expect found.size == whole_lines - 1 and found.all(star => real.has(star))
   }
 }
+
+fn commented(line: Int) -> Text { "line {line}: comments aren't allowed" }
+
+test "a row that's commented out refuses the file" {
+  text = each(
+    "{header}#a,10.03,0,0,0,10\nb,10.06,0,0,0,11\n",
+    "{header}  #a,10.03,0,0,0,10\nb,10.06,0,0,0,11\n",
+    "note,{header}#double,a,10.03,0,0,0,10\n",
+  )
+  expect complaint(text) == commented(2)
+}

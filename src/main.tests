@@ -140,3 +140,25 @@ test "a pick with offsets is sent the poses for each, and how many stars each on
     },
   )
 }
+
+const still = `"ra":10,"dec":0,"angle":0,"rotation":0`
+
+fn stars_in(reply: Str) -> List<Text> {
+  json.parse(reply).at("answer").at("candidates").items().map(found => found.at("star").text())
+}
+
+test "a # can be in an id, and in the current star's" {
+  with_server(
+    stars: "id,ra,dec,pmra,pmdec,mag\n\"#a\",10.03,0,0,0,10\nb#2,10.06,0,0,0,11\n",
+    scenario: () => {
+      expect stars_in(ask("console", pick("a1", still))) == ["#a", "b#2"]
+      expect ask("console", pick("a2", still + `,"current":"#a"`)).contains(`"kept":true`)
+    },
+  )
+}
+
+test "a # can begin the header" {
+  with_server(stars: "#,id,ra,dec,pmra,pmdec,mag\n1,a,10.03,0,0,0,10\n", scenario: () => {
+    expect stars_in(ask("console", pick("a1", still))) == ["a"]
+  })
+}
