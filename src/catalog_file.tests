@@ -101,3 +101,15 @@ test "a row that's commented out refuses the file" {
   )
   expect complaint(text) == commented(2)
 }
+
+test "a # at the start of any line after the header is refused, whichever column is first" {
+  (name, cell) = each(("", ""), ("note,", "double,"), ("note,", ","), ("#,", `"#1",`))
+  blank_lines = each(0..2)
+  var lines = List.filled(blank_lines, Text("\n"))
+  lines.extend(["{name}{header}", "{cell}a,1,2,0,0,10\n", "\n", "{cell}b#2,1,3,0,0,10\r\n"])
+  expect read_text(lines.join("")).stars == [star_at("a", 1.0, 2.0), star_at("b#2", 1.0, 3.0)]
+
+  at = blank_lines + each(1..4)
+  lines[at] = each("", " ", "\t", " \t ") + each("#", "# ", "##") + lines[at]
+  expect complaint(lines.join("")) == commented(at + 1)
+}
