@@ -19,7 +19,7 @@
    many they send, and one slow pick of my own doesn't hold up my quick one.
 8. The largest pick that's allowed still gets its whole answer, in one datagram.
 9. I'm never moved off my current star just because another is brighter.
-10. The server never starts on a catalog that stops in the middle of a line.
+10. The server never starts on a catalog that stops in the middle of a line, or has a row commented out.
 
 ## Other rules
 - The arm is straight, and apart from the current star, candidates are ranked by brightness alone.

@@ -159,6 +159,10 @@ Every line needs a line ending, LF or CRLF. If the last one has none, the file m
 so the server names that line and won't start. A cut exactly at a line's end can't be noticed, so check
 the count of stars that the server prints.
 
+Comments aren't allowed, since a star that was skipped could still confuse the camera. The server won't
+start if a line after the header begins with `#`, after any spaces or tabs. Anywhere else a `#` is an
+ordinary character, so put a first cell that begins with one in quotes.
+
 Ten million stars took 9 s and 1.9 GB to load, and then a pick with the sample arm took under a
 millisecond. A pick is slowest when no star is usable, so that all of them are tried. The thinnest
 arm here is 1 arcsecond wide, with no clearance and a field of 3600, and is checked at 45,240 angles,

@@ -41,6 +41,16 @@ CutShort is Shown {
   }
 }
 
+pub data Comment { line: Int }
+
+Comment is Shown {
+  fn text(self) -> LogLine { "line {@line}: comments aren't allowed" }
+}
+
+const indent = ascii_set(" \t")
+
+fn is_comment(line: [u8]) -> Bool { line[line.skip(0, indent)..].starts_with("#") }
+
 fn add_row(edit stars: List<Star>, rows: csv.LineReader, outcome: csv.LineResult) {
   match outcome {
     :row => stars.push(rows.decode<Row>(csv.RecordOptions { trim_cells: true }).star())
@@ -58,6 +68,9 @@ pub fn read(path: Path, epoch: sky.Epoch) -> Catalog {
   while file.next_line(edit lines) {
     // What's left of a line that was cut can still be a good row, as when 16.4 becomes 1.
     if not lines.line_with_ending().ends_with("\n") { fail CutShort { line: lines.number } }
+
+    is_after_header = not rows.names.is_empty()
+    if is_after_header and is_comment(lines.line()) { fail Comment { line: lines.number } }
 
     outcome = rows.add_line(lines.line_with_ending())
     add_row(edit stars, rows, outcome)
