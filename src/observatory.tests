@@ -283,3 +283,32 @@ test "the current star still confuses the camera about a fainter neighbor" {
   answer = ask(stars, Pick { ..plain, current: "a" })
   expect answer.ids() == ["a"] and answer.kept == true and answer.rejected == rejected(crowded: 1)
 }
+
+// The stars a and b are 1.8 arcseconds apart.
+fn ask_of_pair(b_magnitude: F64, contrast: field.Contrast, current: StarId? = none) -> Answer {
+  stars = [
+    fixed_star("a", 10.03, 0.0, 10.0),
+    fixed_star("b", 10.0305, 0.0, b_magnitude),
+    fixed_star("c", 9.97, -0.01, 11.0),
+  ]
+  confusion = field.Confusion { radius: 5000, contrast }
+  observatory = Observatory {
+    catalog: Catalog(stars, 0),
+    instrument: Instrument { ..sample_instrument(), confusion },
+  }
+
+  observatory.answer(Pick { ..sparse_pick, current }, date("2000-01-01"))
+}
+
+test "equally bright neighbors confuse the camera, even with no contrast" {
+  b_magnitude = each(10.0, 10.0004)
+  answer = ask_of_pair(b_magnitude, 0)
+  expect answer.ids() == ["c"] and answer.rejected == rejected(crowded: 2)
+  expect ask_of_pair(b_magnitude, 0, current: "a") == Answer { ..answer, kept: false }
+}
+
+test "a neighbor that's fainter, and by at least the contrast, doesn't" {
+  (b_magnitude, contrast) = each((10.001, 0), (12.0, 2000))
+  answer = ask_of_pair(b_magnitude, contrast)
+  expect answer.ids() == ["a", "c"] and answer.rejected == rejected(crowded: 1)
+}
