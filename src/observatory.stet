@@ -412,3 +412,35 @@ pub proof fn unkept_star_changes_nothing(observatory: Observatory, pick: Pick, t
       and without == Answer { ..answer, kept: none }
   }
 }
+
+// True if every other near star of the catalog is fainter than this one, or beyond the radius.
+spec fn Observatory.outshines_neighbors(
+  self,
+  star: Sighting,
+  pick: Pick,
+  day: Day,
+  demands: Demands,
+) -> Bool {
+  radius = @instrument.confusion.radius
+  every other in @catalog.stars {
+    if other.id != star.id and @sight(other, pick, day, demands) is some(seen) {
+      (east, north) = (star.offset.east - seen.offset.east, star.offset.north - seen.offset.north)
+      other.magnitude > star.magnitude or east * east + north * north > radius * radius
+    }
+  }
+}
+
+// Whatever the contrast, no candidate has an equally bright or brighter star beside it.
+pub proof fn candidates_outshine_neighbors(observatory: Observatory, pick: Pick, today: time.Date) {
+  claim if observatory.answer(pick, today) returns answer
+      and sky.day_of_date(answer.date) is some(night) {
+    asked = pick.demands(observatory.instrument)
+    every candidate in answer.candidates {
+      any star in observatory.catalog.stars {
+        observatory.sight(star, pick, night, asked) is some(seen)
+          and candidate.describes(seen, asked)
+          and observatory.outshines_neighbors(seen, pick, night, asked)
+      }
+    }
+  }
+}

@@ -36,6 +36,7 @@ SETUPS = [
     Setup("thinnest arm, widest field", 2015.5, [0, 15, 60, 360], 6,
           dict(field_radius=3600, pivot_x=4000, pivot_y=0, min_extension=900, max_extension=7000,
                max_swing=55, arm_width=1, head_radius=1, clearance=0, neighbor_radius=75)),
+    Setup("no contrast", 2016, [0, 15, 60, 360], 6, dict(neighbor_radius=50, neighbor_contrast=0)),
 ]
 
 
@@ -155,7 +156,8 @@ def flaw_at(arm, pick, star, offset):
 
 def is_crowded(arm, pick, star, sky):
     mag, id, place = star
-    return any(other_id != id and round(other_mag - mag, 3) < arm["neighbor_contrast"]
+    return any(other_id != id
+               and (other_mag == mag or round(other_mag - mag, 3) < arm["neighbor_contrast"])
                and focal_distance(pick, place, other_place) <= arm["neighbor_radius"]
                for other_mag, other_id, other_place in sky)
 
