@@ -12,7 +12,8 @@
 3. A search finds the same stars as a scan of the whole catalog would, where they are on the night,
    however far my offsets move the field, even at a pole or where right ascension wraps.
 4. No star is listed twice.
-5. I'm never offered a star that's too faint, or that the camera could confuse with a neighbor.
+5. I'm never offered a star that's too faint, or that the camera could confuse with a neighbor. Whatever
+   the contrast, that includes an equally bright or brighter one within `neighbor_radius`.
 6. After my current star, if it's kept, I get the brightest of the other usable stars, in order. None is
    left out while the list has room, and I get no more than `limit` in all.
 7. Within the limits that README.md gives, other hosts' slow picks never shut my console out, however

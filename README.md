@@ -197,7 +197,7 @@ center of the head.
 | `arm_width`, `head_radius` | The size of its shadow, including any blur |
 | `clearance` | How much beyond the target's radius has to stay out of shadow |
 | `faintest` | The faintest magnitude that the camera can guide on |
-| `neighbor_radius`, `neighbor_contrast` | A neighbor this close confuses the camera, unless it's at least this many magnitudes fainter |
+| `neighbor_radius`, `neighbor_contrast` | A neighbor this close confuses the camera, unless it's at least this many magnitudes fainter. One whose magnitude is the same, to a thousandth, always does |
 
 ## What's proved, and what's only tested
 
@@ -214,7 +214,8 @@ one offset (0, 0). It's proved that:
   - At each of those, no point of the arm or its head is within the target's radius plus the
     clearance of where the target then is.
   - It's no fainter than the camera's limit or the request's.
-  - No other near star is close and bright enough to confuse the camera.
+  - No other near star is close and bright enough to confuse the camera. Whatever the contrast, none
+    within `neighbor_radius` is equally bright or brighter.
 - If your current star is near and usable, it's listed first. After it come the best of the other
   near, usable stars, in order of brightness and then of id. None is left out while there's room.
 - An answer lists no star twice, and keeps to the `limit`.
@@ -253,7 +254,7 @@ These are only tested too:
 - That a pick finishes without a panic. One that panicked would get no reply.
 
 test/model.py compares the built server's answers with an independent model, at both poles and where
-right ascension wraps. It tries six instruments, from the thinnest arm in the widest field to a large
+right ascension wraps. It tries seven instruments, from the thinnest arm in the widest field to a large
 head in a small one, and five epochs, with and without offsets and a current star. test/load.py runs
 the server on a million stars, and the thinnest arm on 600,000. It also asks for the largest reply,
 and for a pick while other hosts flood the server or keep it busy. slow/sharing.py, which is run by

@@ -75,14 +75,14 @@ pub fn Field.around(
 
 pub type Contrast = Int where 0 <= it <= 70_000
 
-// The camera can mistake a star for another within `radius`, unless that one is fainter by at
+// The camera can mistake a star for another within `radius`, unless that one is fainter, and by at
 // least `contrast`.
 pub data Confusion { radius: Radius, contrast: Contrast }
 
 pub spec fn Confusion.can_mistake(self, star: Sighting, other: Sighting) -> Bool {
   (east, north) = (star.offset.east - other.offset.east, star.offset.north - other.offset.north)
   is_far = east * east + north * north > @radius * @radius
-  is_faint = other.magnitude - star.magnitude >= @contrast
+  is_faint = other.magnitude > star.magnitude and other.magnitude - star.magnitude >= @contrast
   not (star.id == other.id or is_far or is_faint)
 }
 
@@ -92,7 +92,7 @@ pub fn Confusion.confuses(self, star: Sighting, other: Sighting) -> Bool {
 
   east = other.offset.east - star.offset.east
   north = other.offset.north - star.offset.north
-  other.magnitude < star.magnitude + @contrast
+  (other.magnitude == star.magnitude or other.magnitude < star.magnitude + @contrast)
     and east * east + north * north <= @radius * @radius
     and other.id != star.id
 }
