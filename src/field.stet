@@ -39,13 +39,9 @@ pub fn sight(star: Star, view: View, radius: Mas, days: sky.Days) -> Sighting? {
   Sighting { id: star.id, magnitude: star.magnitude, place, offset: view.project(place) }
 }
 
-fn cone_around(view: View, radius: Mas) -> Cone {
-  Cone { center: view.center(), radius: radius + sky.max_rise }
-}
-
 // Returns how many stars `Field.around` would have, without taking the memory for them.
 pub fn size_around(view: View, radius: Mas, catalog: Catalog, day: Day) -> Size {
-  catalog.count(cone_around(view, radius), day)
+  catalog.count(Cone { center: view.center(), radius: radius + sky.max_rise }, day)
 }
 
 // Has every star that appears within `radius` of the target, and perhaps a few beyond it.
@@ -66,7 +62,9 @@ pub fn Field.around(
     any star in catalog.stars { sight(star, view, radius, day - catalog.epoch) == seen }
   }
 
-  cone = cone_around(view, radius)
+  claim result.stars.size == size_around(view, radius, catalog, day)
+
+  cone = Cone { center: view.center(), radius: radius + sky.max_rise }
   var stars = catalog.search(cone, day).map(star => Sighting.of(star, day - catalog.epoch, view))
   strip_height = max(neighbor_radius, 1)
   stars.sort_by_int(star => position(star.offset, strip_height))
