@@ -162,3 +162,9 @@ test "a # can begin the header" {
     expect stars_in(ask("console", pick("a1", still))) == ["a"]
   })
 }
+
+test "a current star can have a space inside its id" {
+  with_server(stars: "id,ra,dec,pmra,pmdec,mag\nHD 1,10.03,0,0,0,10\n", scenario: () => {
+    expect ask("console", pick("a1", still + `,"current":"HD 1"`)).contains(`"kept":true`)
+  })
+}

@@ -181,3 +181,8 @@ test "a request that lacks the token, or can't be read, needs no memory" {
   expect memory_for("", given_token: "a guess") == 0
   expect memory_for(each(`,"limit":0`, `,"date":"2200-01-01"`, "}")) == 0
 }
+
+test "a current star with a space at either end is told so" {
+  expect reply_to_current(each(`"best "`, `" best"`))
+    == `{"id":1,"error":"pick.current: must have no space at either end"}`
+}
