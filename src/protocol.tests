@@ -186,3 +186,19 @@ test "a current star with a space at either end is told so" {
   expect reply_to_current(each(`"best "`, `" best"`))
     == `{"id":1,"error":"pick.current: must have no space at either end"}`
 }
+
+fn any_edge() -> Str { each("", "a", "~", " ", "  ", "\t", "\n", "é") }
+
+test "an id is only refused for a rule that it really breaks" {
+  id = "{any_edge()}{"b".repeat(each(0, 1, 38, 39, 41))}{any_edge()}"
+  is_printable = 1 <= id.char_count() <= 40 and id.chars.all(char => char is ' '..='~')
+  has_end_space = id.starts_with(" ") or id.ends_with(" ")
+  reply = reply_to_current(json.quote(id))
+  if reply.contains("must be 1 to 40 printable ASCII characters") {
+    expect not is_printable
+  } else if reply.contains("must have no space at either end") {
+    expect has_end_space
+  } else {
+    expect is_printable and not has_end_space and reply.starts_with(`{"id":1,"answer"`)
+  }
+}
