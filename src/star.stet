@@ -3,8 +3,9 @@ import ./sky { Place, Velocity }
 
 // Only printable ASCII, so that two ids that look the same are the same.
 pub type StarId = Text
-  where 1 <= it.size <= 40 and it.bytes.all(byte => ' ' <= byte <= '~') and it == it.trim(),
-    "must be 1 to 40 printable ASCII characters"
+  where 1 <= it.size <= 40 and it.bytes.all(byte => ' ' <= byte <= '~'),
+    "must be 1 to 40 printable ASCII characters",
+    it == it.trim(), "must have no space at either end"
 
 // In thousandths of a magnitude. A larger one is fainter.
 pub type Magnitude = Int where -30_000 <= it <= 40_000
