@@ -1,9 +1,7 @@
 # Notes
 
 ## Open questions
-- Should a current star that's no longer usable still be listed? The ticket lists it first, and doesn't
-  mention one that's now out of reach, in the target's way, too faint or crowded. Listing it would break
-  rules 1, 2 or 5, so it isn't listed, and `kept` is false.
+None.
 
 ## Rules that must always hold
 1. The arm can reach every star that I'm offered, at every one of my offsets and at each checked angle
@@ -25,8 +23,8 @@
 ## Other rules
 - The arm is straight, and apart from the current star, candidates are ranked by brightness alone.
 - The current star has to pass every check that another candidate does, including the pick's own
-  `faintest`. If it fails one, it's only counted in `rejected` and `blocked` if it would be without
-  `current`.
+  `faintest`. If it fails one, it isn't listed, and is only counted in `rejected` and `blocked` if it
+  would be without `current`.
 - A `current` with a space at either end is refused, and not trimmed, since no id has one.
 - The target may be off the rotator's axis. Every offset is checked at every checked angle, and the
   moves between offsets aren't checked. The origin is only checked as an offset if it's listed.

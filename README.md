@@ -163,6 +163,13 @@ Comments aren't allowed, since a star that was skipped could still confuse the c
 start if a line after the header begins with `#`, after any spaces or tabs. Anywhere else a `#` is an
 ordinary character, so put a first cell that begins with one in quotes.
 
+If you make a catalog, there are three things that the server can't check:
+
+- **It has to go `neighbor_contrast` deeper than `faintest`,** which is to magnitude 17 for the sample
+  instrument. A neighbor only counts if it's listed.
+- **A target only counts as a neighbor if it's listed too.** An asteroid usually isn't.
+- **An unknown proper motion must be blank.** A number such as -9999 is taken as real.
+
 Ten million stars took 9 s and 1.9 GB to load, and then a pick with the sample arm took under a
 millisecond. A pick is slowest when no star is usable, so that all of them are tried. The thinnest
 arm here is 1 arcsecond wide, with no clearance and a field of 3600, and is checked at 45,240 angles,
