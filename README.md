@@ -113,8 +113,9 @@ are. Offsets may repeat, and `null` means none. Anything else gets an error that
 `pick.offsets`.
 
 A star is only offered if it's usable at every offset, at every checked angle. The origin is only
-checked if you list it, and the moves between offsets aren't checked. With offsets, the answer
-changes in these ways:
+checked if you list it, and the moves between offsets aren't checked. The order of the offsets doesn't
+change which stars are offered, their order or `rejected`. A pick without offsets gets the answer for
+the one offset (0, 0), but with no `poses` or `blocked`. With offsets, the answer changes in these ways:
 
 - Each candidate has `poses`, with a `start` and an `end` for each offset, in your order. Its own
   `start` and `end` are the first offset's.
