@@ -17,16 +17,17 @@ fn complaint(text: Str) -> Text {
 
 test "columns are found by name, and others are ignored" {
   found = read_text("mag,color,dec,ra,id,pmdec,pmra\r\n10.0002,red,-30,12.5, HD 1 ,-4,3\n")
-  expect found.stars == [star_at("HD 1", 12.5, -30.0, east: 3.0, north: -4.0)]
+  expect found.stars == [star_at("HD 1", View(12.5, -30.0), pmra: 3.0, pmdec: -4.0)]
   expect found.epoch == 5844
 }
 
 test "a cell can be quoted" {
-  expect read_text(header + `"a, ""b""",1,2,0,0,"10"` + "\n").stars == [star_at(`a, "b"`, 1.0, 2.0)]
+  expect read_text(header + `"a, ""b""",1,2,0,0,"10"` + "\n").stars
+    == [star_at(`a, "b"`, View(1.0, 2.0))]
 }
 
 test "a star with no measured proper motion stays put" {
-  expect read_text("{header}a,1,2,,,10\n").stars == [star_at("a", 1.0, 2.0)]
+  expect read_text("{header}a,1,2,,,10\n").stars == [star_at("a", View(1.0, 2.0))]
 }
 
 test "a bad row refuses the file, and is named by its line" {
@@ -61,7 +62,7 @@ test "a file that's accepted has a star for each line, whatever is in its other 
   header_line = "id,ra,dec,pmra,pmdec,mag,{any_note()}\n"
   text = "{header_line}a,1,2,0,0,10,{any_note()}\nb,1,3,0,0,10,{any_note()}\n"
   found = read_text(text) catch _ { return }
-  expect found.stars == [star_at("a", 1.0, 2.0), star_at("b", 1.0, 3.0)]
+  expect found.stars == [star_at("a", View(1.0, 2.0)), star_at("b", View(1.0, 3.0))]
 }
 
 const sample: Str = embed "../sample/stars.csv"
@@ -107,7 +108,8 @@ test "a # at the start of any line after the header is refused, whichever column
   blank_lines = each(0..2)
   var lines = List.filled(blank_lines, Text("\n"))
   lines.extend(["{name}{header}", "{cell}a,1,2,0,0,10\n", "\n", "{cell}b#2,1,3,0,0,10\r\n"])
-  expect read_text(lines.join("")).stars == [star_at("a", 1.0, 2.0), star_at("b#2", 1.0, 3.0)]
+  expect read_text(lines.join("")).stars
+    == [star_at("a", View(1.0, 2.0)), star_at("b#2", View(1.0, 3.0))]
 
   at = blank_lines + each(1..4)
   lines[at] = each("", " ", "\t", " \t ") + each("#", "# ", "##") + lines[at]

@@ -1,28 +1,31 @@
 import random
-import ./helpers { star_at, star_near, target }
+import ./helpers { near, star_at, target_view }
 
 const confusion = Confusion { radius: 5000, contrast: 2000 }
 
 fn crowded_ids(stars: [Star], year: F64 = 2000.0) -> List<Text> {
-  field = Field.around(target(), 240_000, Catalog(stars, 0), sky.day_of_epoch(year), 5000)
+  field = Field.around(target_view(), 240_000, Catalog(stars, 0), sky.day_of_epoch(year), 5000)
   field.stars.filter(star => field.is_crowded(star, confusion)).map(star => Text(star.id)).sorted()
 }
 
-test "a star isn't its own neighbor" { expect crowded_ids([star_near("a", 9.0, 9.0)]).is_empty() }
+test "a star isn't its own neighbor" {
+  expect crowded_ids([star_at("a", near(9.0, 9.0))]).is_empty()
+}
 
 test "a neighbor confuses up to the radius, in any direction" {
   (east, north) = each((5.0, 0.0), (0.0, 5.0), (0.0, -5.0), (-3.0, 4.0), (0.0, 0.0))
-  expect crowded_ids([star_near("a", 0.0, 0.0), star_near("b", east, north)]) == ["a", "b"]
-  expect crowded_ids([star_near("a", 0.0, 0.0), star_near("b", 3.0, 4.002)]).is_empty()
+  expect crowded_ids([star_at("a", near(0.0, 0.0)), star_at("b", near(east, north))]) == ["a", "b"]
+  expect crowded_ids([star_at("a", near(0.0, 0.0)), star_at("b", near(3.0, 4.002))]).is_empty()
 }
 
 test "a neighbor that's faint enough doesn't confuse" {
-  expect crowded_ids([star_near("a", 0.0, 0.0), star_near("b", 1.0, 0.0, 12.0)]) == ["b"]
-  expect crowded_ids([star_near("a", 0.0, 0.0), star_near("b", 1.0, 0.0, 11.999)]) == ["a", "b"]
+  expect crowded_ids([star_at("a", near(0.0, 0.0)), star_at("b", near(1.0, 0.0), 12.0)]) == ["b"]
+  expect crowded_ids([star_at("a", near(0.0, 0.0)), star_at("b", near(1.0, 0.0), 11.999)])
+    == ["a", "b"]
 }
 
 test "a neighbor counts where it has drifted to" {
-  stars = [star_near("a", 0.0, 0.0), star_at("b", 0.0, -0.01, north: 1000.0)]
+  stars = [star_at("a", near(0.0, 0.0)), star_at("b", View(0.0, -0.01), pmdec: 1000.0)]
   expect crowded_ids(stars, 2000.0).is_empty()
   expect crowded_ids(stars, 2036.0) == ["a", "b"]
   expect crowded_ids(stars, 2050.0).is_empty()
@@ -32,10 +35,10 @@ test "the strips find the neighbors that a scan does, whatever their height" (se
   var rng = random.new(seed), stars = List<Star>()
   for i in 0..40 {
     (east, north) = (F64(rng.below(60) - 30), F64(rng.below(60) - 30))
-    stars.push(star_near("{i}", east, north, F64(8 + rng.below(6))))
+    stars.push(star_at("{i}", near(east, north), F64(8 + rng.below(6))))
   }
 
-  field = Field.around(target(), 240_000, Catalog(stars, 0), 0, each(700, 5000, 3_600_000))
+  field = Field.around(target_view(), 240_000, Catalog(stars, 0), 0, each(700, 5000, 3_600_000))
   for star in field.stars {
     expect field.is_crowded(star, confusion)
       == field.stars.any(other => confusion.confuses(star, other))
@@ -43,7 +46,7 @@ test "the strips find the neighbors that a scan does, whatever their height" (se
 }
 
 test "the fastest star is seen after the longest time, though it has risen off the sphere" {
-  star = star_at("a", 359.4, -0.6, east: 15_000.0, north: 15_000.0)
+  star = star_at("a", View(359.4, -0.6), pmra: 15_000.0, pmdec: 15_000.0)
   (ra, dec) = star.place_after(55_153).coordinates()
   field = Field.around(View(ra, dec), 10, Catalog([star], -18_263), 36_890, 0)
   expect field.stars.map(seen => seen.offset) == [Offset { east: 0, north: 0 }]
@@ -59,7 +62,8 @@ test "a star at the very edge is seen, anywhere on the sky and on any day" (
   day: Day,
   nudge: (Nudge, Nudge),
 ) {
-  star = star_at("a", ra, each(-90.0, -89.0, -30.0, 0.0, 61.0, 90.0), east, north)
+  star =
+    star_at("a", View(ra, each(-90.0, -89.0, -30.0, 0.0, 61.0, 90.0)), pmra: east, pmdec: north)
   epoch: Day = each(-18_263, 36_890)
   place = star.place_after(day - epoch)
   (star_ra, star_dec) = place.coordinates()

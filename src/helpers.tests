@@ -5,21 +5,18 @@ import ./plane { Angle, Point }
 import ./sky { View }
 import ./star { Star }
 
-// Makes a star whose proper motion is in milliarcseconds a year.
-pub fn star_at(id: Str, ra: F64, dec: F64, east: F64 = 0.0, north: F64 = 0.0) -> Star {
-  view = View(ra, dec)
-  Star { id, magnitude: 10_000, place: view.center(), velocity: view.velocity(east, north) }
+// Makes a star that's at the center of the view. Its proper motion is in milliarcseconds a year.
+pub fn star_at(id: Str, view: View, mag: F64 = 10.0, pmra: F64 = 0.0, pmdec: F64 = 0.0) -> Star {
+  magnitude = star.round_magnitude(mag)
+  Star { id, magnitude, place: view.center(), velocity: view.velocity(pmra, pmdec) }
 }
 
-// The tests' target is on the equator, where right ascension wraps.
-pub fn target() -> View { View(0.0, 0.0) }
+// The tests' usual target is on the equator, where right ascension wraps.
+pub fn target_view() -> View { View(0.0, 0.0) }
 
-// Makes a star that's this many arcseconds from the target.
-pub fn star_near(id: Str, east: F64, north: F64, magnitude: F64 = 10.0) -> Star {
-  Star {
-    ..star_at(id, (east / 3600.0).floor_mod(360.0), north / 3600.0),
-    magnitude: star.round_magnitude(magnitude),
-  }
+// Looks this many arcseconds away from that target.
+pub fn near(east: F64, north: F64) -> View {
+  View((east / 3600.0).floor_mod(360.0), north / 3600.0)
 }
 
 pub fn arcseconds(x: Int, y: Int) -> Point { Point { x: x * 1000, y: y * 1000 } }

@@ -1,4 +1,4 @@
-import ./helpers { sample_instrument, star_at, star_near, thinnest_arm }
+import ./helpers { near, sample_instrument, star_at, thinnest_arm }
 import ./star { Star }
 
 fn date(text: Str) -> time.Date { time.Date.read(text) else panic("that's a date") }
@@ -13,7 +13,7 @@ fn Answer.ids(self) -> List<Text> { @candidates.map(candidate => Text(candidate.
 const plain = Pick { ra: 0.0, dec: 0.0, angle: 0.0, rotation: 0.0, date: none, faintest: none }
 
 test "a candidate has the arm's first and last positions" {
-  answer = ask([star_near("a", -90.0, 0.0, 9.5)], Pick { ..plain, rotation: 90.0 })
+  answer = ask([star_at("a", near(-90.0, 0.0), 9.5)], Pick { ..plain, rotation: 90.0 })
   [found] = answer.candidates[..] else panic("there's one candidate")
   expect found.mag == 9.5 and found.ra == 359.975 and found.dec == 0.0
   expect found.start == Pose { x: -90.0, y: 0.0, swing: 12.6803835, extension: 410.0 }
@@ -22,7 +22,7 @@ test "a candidate has the arm's first and last positions" {
 }
 
 test "the arm goes to where the star is on the date, which is today unless it's given" {
-  stars = [star_at("a", 0.025, 0.0, north: -1000.0)]
+  stars = [star_at("a", View(0.025, 0.0), pmdec: -1000.0)]
   expect ask(stars, plain).candidates[0].start.y == 0.0
   expect ask(stars, Pick { ..plain, date: date("2028-01-01") }).candidates[0].start.y == -28.0
   expect ask(stars, Pick {
@@ -32,13 +32,13 @@ test "the arm goes to where the star is on the date, which is today unless it's 
 }
 
 test "a large target needs more room, on top of the clearance" {
-  stars = [star_near("a", 0.0, -44.0)]
+  stars = [star_at("a", near(0.0, -44.0))]
   expect ask(stars, Pick { ..plain, target_radius: 30.0 }).ids() == ["a"]
   expect ask(stars, Pick { ..plain, target_radius: 30.001 }).rejected.shadows_target == 1
 }
 
 test "a console can tighten the camera's faint limit, but not loosen it" {
-  stars = [star_near("a", 50.0, 0.0, 12.0), star_near("b", 90.0, 0.0, 15.5)]
+  stars = [star_at("a", near(50.0, 0.0), 12.0), star_at("b", near(90.0, 0.0), 15.5)]
   expect ask(stars, Pick { ..plain, faintest: 11.9 }).rejected.too_faint == 2
   expect ask(stars, Pick { ..plain, faintest: each(12.0, 20.0) }).ids() == ["a"]
 }
@@ -46,7 +46,7 @@ test "a console can tighten the camera's faint limit, but not loosen it" {
 test "a neighbor is seen however far outside the field it can confuse" {
   confusion = field.Confusion { radius: 100_000, contrast: 2000 }
   observatory = Observatory {
-    catalog: Catalog([star_near("a", 180.0, 135.0), star_near("b", 259.0, 194.0)], 0),
+    catalog: Catalog([star_at("a", near(180.0, 135.0)), star_at("b", near(259.0, 194.0))], 0),
     instrument: Instrument { ..sample_instrument(), confusion },
   }
 
@@ -54,7 +54,10 @@ test "a neighbor is seen however far outside the field it can confuse" {
 }
 
 test "any request is answered, by any instrument" (pick: Pick, instrument: Instrument) {
-  stars = [star_at("a", pick.ra, pick.dec, 9000.0), star_at("b", pick.ra, pick.dec, 0.0, -4000.0)]
+  stars = [
+    star_at("a", View(pick.ra, pick.dec), pmra: 9000.0),
+    star_at("b", View(pick.ra, pick.dec), pmdec: -4000.0),
+  ]
   answer = Observatory { catalog: Catalog(stars, 0), instrument }.answer(
     Pick { ..pick, date: none, offsets: none },
     date("2027-01-07"),
@@ -71,7 +74,10 @@ test "any request with its offsets in the field is answered, by any instrument" 
 ) {
   radius = F64(instrument.arm.field_radius) / 1000.0
   offsets = fractions.map(((x, y)) => PatternOffset { x: x * radius, y: y * radius })
-  stars = [star_at("a", pick.ra, pick.dec, 9000.0), star_at("b", pick.ra, pick.dec, 0.0, -4000.0)]
+  stars = [
+    star_at("a", View(pick.ra, pick.dec), pmra: 9000.0),
+    star_at("b", View(pick.ra, pick.dec), pmdec: -4000.0),
+  ]
   answer = Observatory { catalog: Catalog(stars, 0), instrument }.answer(
     Pick { ..pick, date: none, offsets },
     date("2027-01-07"),
@@ -83,18 +89,14 @@ fn with_offsets(offsets: [(F64, F64)]) -> Pick {
   Pick { ..plain, ra: 10.0, offsets: offsets.map(((x, y)) => PatternOffset { x, y }) }
 }
 
-fn fixed_star(id: Str, ra: F64, dec: F64, magnitude: F64) -> Star {
-  Star { ..star_at(id, ra, dec), magnitude: star.round_magnitude(magnitude) }
-}
-
 fn sparse_field() -> List<Star> {
   [
-    fixed_star("d", 10.08, 0.01, 8.0),
-    fixed_star("a", 10.0, 0.03, 9.0),
-    fixed_star("e", 10.06, 0.0, 9.5),
-    fixed_star("b", 10.03, 0.0, 10.0),
-    fixed_star("c", 9.97, -0.01, 11.0),
-    fixed_star("f", 9.9955, 0.03, 12.0),
+    star_at("d", View(10.08, 0.01), 8.0),
+    star_at("a", View(10.0, 0.03), 9.0),
+    star_at("e", View(10.06, 0.0), 9.5),
+    star_at("b", View(10.03, 0.0), 10.0),
+    star_at("c", View(9.97, -0.01), 11.0),
+    star_at("f", View(9.9955, 0.03), 12.0),
   ]
 }
 
@@ -126,7 +128,8 @@ test "the one offset (0, 0) only adds to the answer that a pick without offsets 
 
 test "a star that's exactly on the field's edge is counted at any angle, however that rounds" {
   pick = Pick { ..each(plain, with_offsets([(0.0, 0.0)])), ra: 0.0, angle: F64(each(0..45)) }
-  answer = ask([star_near("a", 144.0, 192.0, 16.0), star_near("b", -144.001, 192.0, 16.0)], pick)
+  answer =
+    ask([star_at("a", near(144.0, 192.0), 16.0), star_at("b", near(-144.001, 192.0), 16.0)], pick)
   expect answer.rejected.too_faint == 1
 }
 
@@ -181,12 +184,12 @@ test "a target at the field's edge is checked at more angles" {
 
 test "an offset at the pole brings in a star, and its neighbor too" {
   pick = Pick { ..with_offsets([(-150.0, 0.0)]), ra: 0.0, dec: -90.0 }
-  (p, r) = (fixed_star("p", 90.0, -89.9, 8.0), fixed_star("r", 90.0, -89.95, 12.0))
+  (p, r) = (star_at("p", View(90.0, -89.9), 8.0), star_at("r", View(90.0, -89.95), 12.0))
   alone = ask([p, r], pick)
   expect alone.ids() == ["p", "r"] and alone.rejected == rejected()
   expect alone.candidates[0].start.is_near(210.0, 0.0, -27.70, 451.77)
 
-  crowded = ask([p, r, fixed_star("q", 90.0, -89.899, 9.9)], pick)
+  crowded = ask([p, r, star_at("q", View(90.0, -89.899), 9.9)], pick)
   expect crowded.ids() == ["r"]
     and crowded.rejected == rejected(crowded: 2)
     and crowded.blocked == [0]
@@ -206,7 +209,7 @@ test "a neighbor is seen three degrees away, with the widest field, offset and n
   )
   pick = Pick { ..with_offsets([(-3600.0, 0.0)]), ra: 359.5, dec }
   neighbor = each(1, 2)
-  stars = [0, neighbor].map(at => star_at("{at}", places[at].0, places[at].1))
+  stars = [0, neighbor].map(at => star_at("{at}", View(places[at].0, places[at].1)))
   answer = Observatory { catalog: Catalog(stars, 0), instrument }.answer(pick, date("2000-01-01"))
   expect answer.ids() == if neighbor == 1 { List<Text>() } else { ["0"] }
   expect answer.rejected == rejected(crowded: if neighbor == 1 { 1 } else { 0 })
@@ -279,7 +282,7 @@ test "the current star isn't kept if this pick can't use it" {
 }
 
 test "the current star still confuses the camera about a fainter neighbor" {
-  stars = [star_near("a", 90.0, 0.0, 9.0), star_near("b", 92.0, 0.0, 12.0)]
+  stars = [star_at("a", near(90.0, 0.0), 9.0), star_at("b", near(92.0, 0.0), 12.0)]
   answer = ask(stars, Pick { ..plain, current: "a" })
   expect answer.ids() == ["a"] and answer.kept == true and answer.rejected == rejected(crowded: 1)
 }
@@ -287,9 +290,9 @@ test "the current star still confuses the camera about a fainter neighbor" {
 // The stars a and b are 1.8 arcseconds apart.
 fn ask_of_pair(b_magnitude: F64, contrast: field.Contrast, current: StarId? = none) -> Answer {
   stars = [
-    fixed_star("a", 10.03, 0.0, 10.0),
-    fixed_star("b", 10.0305, 0.0, b_magnitude),
-    fixed_star("c", 9.97, -0.01, 11.0),
+    star_at("a", View(10.03, 0.0), 10.0),
+    star_at("b", View(10.0305, 0.0), b_magnitude),
+    star_at("c", View(9.97, -0.01), 11.0),
   ]
   confusion = field.Confusion { radius: 5000, contrast }
   observatory = Observatory {

@@ -1,5 +1,5 @@
 import ./catalog { Catalog }
-import ./helpers { arcseconds, sample_arm, star_near, target }
+import ./helpers { arcseconds, near, sample_arm, star_at, target_view }
 import ./star { Star }
 
 // The arm comes in from the south at first.
@@ -18,17 +18,17 @@ fn choose_among(
   }
 
   radius = 245_000 + demands.exposure.spread
-  choose(Field.around(target(), radius, Catalog(stars, 0), 0, 5000), demands, limit, current)
+  choose(Field.around(target_view(), radius, Catalog(stars, 0), 0, 5000), demands, limit, current)
 }
 
 fn Choice.ids(self) -> List<Text> { @candidates.map(star => Text(star.id)) }
 
 test "the brightest come first, and ties go by id whatever the catalog's order" {
   stars = [
-    star_near("c", 50.0, 0.0, 11.0),
-    star_near("a", -50.0, 0.0, 12.0),
-    star_near("b", 90.0, 0.0, 11.0),
-    star_near("d", 0.0, -90.0, -1.0),
+    star_at("c", near(50.0, 0.0), 11.0),
+    star_at("a", near(-50.0, 0.0), 12.0),
+    star_at("b", near(90.0, 0.0), 11.0),
+    star_at("d", near(0.0, -90.0), -1.0),
   ]
   expect choose_among(each(copy stars[..], stars.reversed())).ids() == ["d", "b", "c", "a"]
   expect choose_among(stars, limit: 2).ids() == ["d", "b"]
@@ -36,19 +36,19 @@ test "the brightest come first, and ties go by id whatever the catalog's order" 
 
 test "a tie goes by the id as text, even at the end of a full list" {
   ids = each(["10", "9", "B", "a"], ["a", "B", "9", "10"], ["9", "a", "10", "B"])
-  stars = List.filled_by(4, i => star_near(ids[i], 90.0, -20.0 * F64(i)))
+  stars = List.filled_by(4, i => star_at(ids[i], near(90.0, -20.0 * F64(i))))
   expect choose_among(stars, limit: 3).ids() == ["10", "9", "B"]
 }
 
 test "each kind of flaw rules a star out" {
   choice = choose_among([
-    star_near("the target itself", 0.0, 0.0, 5.0),
-    star_near("behind the target", 0.0, 100.0, 6.0),
-    star_near("too near the pivot", 0.0, -220.0, 7.0),
-    star_near("double A", 100.0, 0.0, 8.0),
-    star_near("double B", 102.0, 0.0, 9.0),
-    star_near("at the limit", -100.0, 0.0, 15.0),
-    star_near("past the limit", -150.0, 0.0, 15.001),
+    star_at("the target itself", near(0.0, 0.0), 5.0),
+    star_at("behind the target", near(0.0, 100.0), 6.0),
+    star_at("too near the pivot", near(0.0, -220.0), 7.0),
+    star_at("double A", near(100.0, 0.0), 8.0),
+    star_at("double B", near(102.0, 0.0), 9.0),
+    star_at("at the limit", near(-100.0, 0.0), 15.0),
+    star_at("past the limit", near(-150.0, 0.0), 15.001),
   ])
   expect choice.ids() == ["at the limit"]
   expect choice.flaws
@@ -56,14 +56,16 @@ test "each kind of flaw rules a star out" {
 }
 
 test "a neighbor counts even if it's too faint to use, or outside the field" {
-  expect choose_among([star_near("a", 100.0, 0.0, 14.5), star_near("b", 101.0, 0.0, 16.0)]).flaws
-    == [:crowded, :too_faint]
-  expect choose_among([star_near("a", 191.0, 143.0), star_near("b", 194.0, 145.0)]).flaws
+  expect choose_among([
+    star_at("a", near(100.0, 0.0), 14.5),
+    star_at("b", near(101.0, 0.0), 16.0),
+  ]).flaws == [:crowded, :too_faint]
+  expect choose_among([star_at("a", near(191.0, 143.0)), star_at("b", near(194.0, 145.0))]).flaws
     == [:crowded]
 }
 
 test "a star that's only behind the target in the middle of the exposure is ruled out" {
-  stars = [star_near("a", 70.0, 70.0)]
+  stars = [star_at("a", near(70.0, 70.0))]
   expect choose_among(stars, rotation: each(0.0, 30.0, -90.0)).ids() == ["a"]
   expect choose_among(stars, rotation: 90.0).flaws == [:shadows_target]
 }
@@ -74,32 +76,32 @@ test "an empty field has no candidates" {
 }
 
 test "a star has to be usable at every offset, and the origin only counts if it's listed" {
-  stars = [star_near("behind", 0.0, 100.0), star_near("outside", 260.0, 0.0)]
+  stars = [star_at("behind", near(0.0, 100.0)), star_at("outside", near(260.0, 0.0))]
   expect choose_among(stars, targets: [arcseconds(-60, 0)]).ids() == ["behind", "outside"]
   expect choose_among(stars, targets: [arcseconds(-60, 0), plane.origin]).flaws
     == [:shadows_target, :out_of_reach]
 }
 
 test "a star that no offset brings into the field at the start isn't counted" {
-  stars = [star_near("a", 200.0, 0.0)]
+  stars = [star_at("a", near(200.0, 0.0))]
   expect choose_among(stars, rotation: 180.0, targets: [arcseconds(60, 0)]).flaws.is_empty()
 }
 
 test "a star is counted under the first reason that applies at any offset, in either order" {
   (shadowed, too_far) = (plane.origin, arcseconds(0, 120))
   targets: List<Target> = each([shadowed, too_far], [too_far, shadowed])
-  expect choose_among([star_near("a", 0.0, 100.0)], targets: targets).flaws == [:out_of_reach]
+  expect choose_among([star_at("a", near(0.0, 100.0))], targets: targets).flaws == [:out_of_reach]
 }
 
 test "a star is blocked at each offset where it fails either way, unless it's too faint" {
   targets: List<Target> = [plane.origin, arcseconds(0, 120), arcseconds(-60, 0)]
-  expect choose_among([star_near("a", 0.0, 100.0)], targets: targets).blocked == [1, 1, 0]
-  expect choose_among([star_near("a", 0.0, 100.0, 16.0)], targets: targets).blocked == [0, 0, 0]
+  expect choose_among([star_at("a", near(0.0, 100.0))], targets: targets).blocked == [1, 1, 0]
+  expect choose_among([star_at("a", near(0.0, 100.0), 16.0)], targets: targets).blocked == [0, 0, 0]
 }
 
 test "the current star comes first and only once, wherever it ranks and even in a tie" {
   ids: List<Text> = ["a", "b", "c", "d"]
-  stars = List.filled_by(4, i => star_near(ids[i], 90.0, -20.0 * F64(i), F64(10 + i / 2)))
+  stars = List.filled_by(4, i => star_at(ids[i], near(90.0, -20.0 * F64(i)), F64(10 + i / 2)))
   (current, limit) = (ids[each(0..4)], each(1..6))
   choice = choose_among(stars, limit: limit, current: current)
   expect choice.keeps_current and choice.ids()[0] == current
@@ -108,16 +110,16 @@ test "the current star comes first and only once, wherever it ranks and even in 
 
 test "a current star that isn't usable changes nothing, whether or not its turn comes" {
   stars = [
-    star_near("brightest", -100.0, -50.0, 5.0),
-    star_near("behind in mid-exposure", 20.0, 100.0),
-    star_near("behind at one offset", 93.0, 117.0),
-    star_near("outside at one offset", 200.0, 0.0),
-    star_near("outside at both", 250.0, 0.0),
-    star_near("too near the pivot", 0.0, -220.0),
-    star_near("double A", 100.0, 0.0),
-    star_near("double B", 102.0, 0.0),
-    star_near("at the limit", -100.0, 0.0, 15.0),
-    star_near("past the limit", -150.0, 0.0, 15.001),
+    star_at("brightest", near(-100.0, -50.0), 5.0),
+    star_at("behind in mid-exposure", near(20.0, 100.0)),
+    star_at("behind at one offset", near(93.0, 117.0)),
+    star_at("outside at one offset", near(200.0, 0.0)),
+    star_at("outside at both", near(250.0, 0.0)),
+    star_at("too near the pivot", near(0.0, -220.0)),
+    star_at("double A", near(100.0, 0.0)),
+    star_at("double B", near(102.0, 0.0)),
+    star_at("at the limit", near(-100.0, 0.0), 15.0),
+    star_at("past the limit", near(-150.0, 0.0), 15.001),
   ]
 
   targets: List<Target> = [plane.origin, arcseconds(60, 0)]

@@ -1,5 +1,6 @@
 import ./catalog { Catalog }
 import ./helpers { sample_instrument, star_at }
+import ./sky { View }
 import ./star { Star, StarId }
 
 const token = "0123456789abcdef"
@@ -32,7 +33,7 @@ test "an error is kept short, whatever it quotes" {
 test "the longest answer without offsets is under 8 KB" {
   stars = List.filled_by(20, i => {
     id = `"`.repeat(38) + i.zero_pad(2)
-    Star { ..star_at(id, 359.97, -10.03 + F64(i) * 0.002), magnitude: -20_000 }
+    star_at(id, View(359.97, -10.03 + F64(i) * 0.002), -20.0)
   })
 
   request = `{"id":"`
@@ -60,7 +61,7 @@ test "any JSON value in place of the token is sent the token" (sample: json.Samp
 fn reply_with(fields: Str) -> Text {
   pick = `{"ra":0,"dec":0,"angle":0,"rotation":0` + fields + "}"
   request = `{"id":1,"token":"` + token + `","pick":` + pick + "}"
-  reply_among([star_at("a", 0.02, 0.0)], request) else panic("it has the token")
+  reply_among([star_at("a", View(0.02, 0.0))], request) else panic("it has the token")
 }
 
 fn reply_to_offsets(offsets: Str) -> Text { reply_with(`,"offsets":` + offsets) }
@@ -71,7 +72,7 @@ fn copies(offset: Str, count: Int) -> Text {
 
 test "null means no offsets" {
   request = `{"id":1,"token":"` + token + `","pick":{"ra":0,"dec":0,"angle":0,"rotation":0}}`
-  expect reply_among([star_at("a", 0.02, 0.0)], request) == reply_to_offsets("null")
+  expect reply_among([star_at("a", View(0.02, 0.0))], request) == reply_to_offsets("null")
 }
 
 test "offsets that aren't 1 to 16 places in the field are refused" {
@@ -111,7 +112,7 @@ test "an offset may be exactly on the field's edge, or inside it by less than ro
 test "an answer with 20 candidates and 16 offsets is whole, whatever is in their ids" {
   filler = Char(u8(each(33..127)))
   stars = List.filled_by(20, i => {
-    star_at("{filler}".repeat(38) + i.zero_pad(2), 359.97, -0.03 + F64(i) * 0.002)
+    star_at("{filler}".repeat(38) + i.zero_pad(2), View(359.97, -0.03 + F64(i) * 0.002))
   })
 
   offsets = copies(`{"x":-10,"y":-10}`, 16)
@@ -165,7 +166,11 @@ test "any JSON value but an id or null is refused as the current star, by that n
 }
 
 fn memory_for(fields: Str, given_token: Str = token) -> Size {
-  stars = [star_at("near", 0.02, 0.0), star_at("outside", 0.1, 0.0), star_at("far", 200.0, 0.0)]
+  stars = [
+    star_at("near", View(0.02, 0.0)),
+    star_at("outside", View(0.1, 0.0)),
+    star_at("far", View(200.0, 0.0)),
+  ]
   observatory = Observatory { catalog: Catalog(stars, 0), instrument: sample_instrument() }
   pick = `{"ra":0,"dec":0,"angle":0,"rotation":0` + fields + "}"
   request = `{"id":1,"token":"` + given_token + `","pick":` + pick + "}"
