@@ -1,6 +1,8 @@
 import ./arm { Arm }
+import ./catalog { Catalog }
 import ./field { Confusion }
 import ./instrument { Instrument }
+import ./observatory { Observatory }
 import ./plane { Angle, Point }
 import ./sky { View }
 import ./star { Star }
@@ -53,4 +55,9 @@ pub fn thinnest_arm() -> Arm {
     half_width: 500,
     head_radius: 1000,
   }
+}
+
+// Its catalog is for the first day of 2000.
+pub fn observatory_of(stars: [Star], instrument: Instrument = sample_instrument()) -> Observatory {
+  Observatory { catalog: Catalog(stars, 0), instrument }
 }

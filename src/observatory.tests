@@ -1,16 +1,73 @@
-import ./helpers { near, sample_instrument, star_at, thinnest_arm }
+import ./helpers { near, observatory_of, sample_instrument, star_at, thinnest_arm }
 import ./star { Star }
 
 fn date(text: Str) -> time.Date { time.Date.read(text) else panic("that's a date") }
 
-fn ask(stars: [Star], pick: Pick) -> Answer {
-  observatory = Observatory { catalog: Catalog(stars, 0), instrument: sample_instrument() }
-  observatory.answer(pick, today: date("2000-01-01"))
+const plain = Pick { ra: 0.0, dec: 0.0, angle: 0.0, rotation: 0.0, date: none, faintest: none }
+
+const sparse_pick = Pick { ..plain, ra: 10.0 }
+
+fn with_offsets(offsets: [(F64, F64)]) -> Pick {
+  Pick { ..sparse_pick, offsets: offsets.map(((x, y)) => PatternOffset { x, y }) }
+}
+
+fn sparse_field() -> List<Star> {
+  [
+    star_at("d", View(10.08, 0.01), 8.0),
+    star_at("a", View(10.0, 0.03), 9.0),
+    star_at("e", View(10.06, 0.0), 9.5),
+    star_at("b", View(10.03, 0.0), 10.0),
+    star_at("c", View(9.97, -0.01), 11.0),
+    star_at("f", View(9.9955, 0.03), 12.0),
+  ]
+}
+
+fn fast_stars_at(pick: Pick) -> List<Star> {
+  view = View(pick.ra, pick.dec)
+  [star_at("a", view, pmra: 9000.0), star_at("b", view, pmdec: -4000.0)]
+}
+
+fn with_confusion(radius: Int, contrast: Int) -> Instrument {
+  Instrument { ..sample_instrument(), confusion: field.Confusion { radius, contrast } }
+}
+
+fn ask(
+  stars: [Star],
+  pick: Pick,
+  instrument: Instrument = sample_instrument(),
+  today: Str = "2000-01-01",
+) -> Answer {
+  observatory_of(stars, instrument).answer(pick, date(today))
+}
+
+// The stars a and b are 1.8 arcseconds apart.
+fn ask_of_pair(b_magnitude: F64, contrast: field.Contrast, current: StarId? = none) -> Answer {
+  stars = [
+    star_at("a", View(10.03, 0.0), 10.0),
+    star_at("b", View(10.0305, 0.0), b_magnitude),
+    star_at("c", View(9.97, -0.01), 11.0),
+  ]
+  ask(stars, Pick { ..sparse_pick, current }, with_confusion(5000, contrast))
+}
+
+fn rejected(out_of_reach: Int = 0, shadows_target: Int = 0, crowded: Int = 0) -> Rejected {
+  Rejected { too_faint: 0, out_of_reach, shadows_target, crowded }
 }
 
 fn Answer.ids(self) -> List<Text> { @candidates.map(candidate => Text(candidate.star)) }
 
-const plain = Pick { ra: 0.0, dec: 0.0, angle: 0.0, rotation: 0.0, date: none, faintest: none }
+fn Candidate.tracks(self) -> List<Track> { @poses else panic("the pick has offsets") }
+
+fn Pose.is_near(self, x: F64, y: F64, swing: F64, extension: F64) -> Bool {
+  (F64(@x.units) / 1e3).is_near(x, 0.01)
+    and (F64(@y.units) / 1e3).is_near(y, 0.01)
+    and (F64(@swing.units) / 1e7).is_near(swing, 0.01)
+    and (F64(@extension.units) / 1e3).is_near(extension, 0.01)
+}
+
+type Fraction = F64 where -0.7 <= it <= 0.7
+
+// ---- A plain pick ----
 
 test "a candidate has the arm's first and last positions" {
   answer = ask([star_at("a", near(-90.0, 0.0), 9.5)], Pick { ..plain, rotation: 90.0 })
@@ -43,78 +100,52 @@ test "a console can tighten the camera's faint limit, but not loosen it" {
   expect ask(stars, Pick { ..plain, faintest: each(12.0, 20.0) }).ids() == ["a"]
 }
 
-test "a neighbor is seen however far outside the field it can confuse" {
-  confusion = field.Confusion { radius: 100_000, contrast: 2000 }
-  observatory = Observatory {
-    catalog: Catalog([star_at("a", near(180.0, 135.0)), star_at("b", near(259.0, 194.0))], 0),
-    instrument: Instrument { ..sample_instrument(), confusion },
-  }
-
-  expect observatory.answer(plain, date("2000-01-01")).rejected.crowded == 1
-}
-
 test "any request is answered, by any instrument" (pick: Pick, instrument: Instrument) {
-  stars = [
-    star_at("a", View(pick.ra, pick.dec), pmra: 9000.0),
-    star_at("b", View(pick.ra, pick.dec), pmdec: -4000.0),
-  ]
-  answer = Observatory { catalog: Catalog(stars, 0), instrument }.answer(
-    Pick { ..pick, date: none, offsets: none },
-    date("2027-01-07"),
-  )
+  answer =
+    ask(fast_stars_at(pick), Pick { ..pick, date: none, offsets: none }, instrument, "2027-01-07")
   expect answer.candidates.size <= pick.limit
 }
 
-type Fraction = F64 where -0.7 <= it <= 0.7
+// ---- Neighbors ----
 
-test "any request with its offsets in the field is answered, by any instrument" (
-  pick: Pick,
-  instrument: Instrument,
-  fractions: [(Fraction, Fraction); 3],
-) {
-  radius = F64(instrument.arm.field_radius) / 1000.0
-  offsets = fractions.map(((x, y)) => PatternOffset { x: x * radius, y: y * radius })
-  stars = [
-    star_at("a", View(pick.ra, pick.dec), pmra: 9000.0),
-    star_at("b", View(pick.ra, pick.dec), pmdec: -4000.0),
-  ]
-  answer = Observatory { catalog: Catalog(stars, 0), instrument }.answer(
-    Pick { ..pick, date: none, offsets },
-    date("2027-01-07"),
+test "equally bright neighbors confuse the camera, even with no contrast" {
+  b_magnitude = each(10.0, 10.0004)
+  answer = ask_of_pair(b_magnitude, 0)
+  expect answer.ids() == ["c"] and answer.rejected == rejected(crowded: 2)
+  expect ask_of_pair(b_magnitude, 0, current: "a") == Answer { ..answer, kept: false }
+}
+
+test "a neighbor that's fainter, and by at least the contrast, doesn't" {
+  (b_magnitude, contrast) = each((10.001, 0), (12.0, 2000))
+  answer = ask_of_pair(b_magnitude, contrast)
+  expect answer.ids() == ["a", "c"] and answer.rejected == rejected(crowded: 1)
+}
+
+test "a neighbor is seen however far outside the field it can confuse" {
+  stars = [star_at("a", near(180.0, 135.0)), star_at("b", near(259.0, 194.0))]
+  expect ask(stars, plain, with_confusion(100_000, 2000)).rejected.crowded == 1
+}
+
+test "a neighbor is seen three degrees away, with the widest field, offset and neighbor radius" {
+  instrument = Instrument { ..with_confusion(3_600_000, 2000), arm: thinnest_arm() }
+
+  // Each of these has the stars 1.99, 2.98 and 3.005 degrees east of the target.
+  (dec, places) = each(
+    (0.0, [(1.49, 0.0), (2.48, 0.0), (2.505, 0.0)]),
+    (-90.0, [(89.5, -88.01), (89.5, -87.02), (89.5, -86.995)]),
   )
-  expect answer.candidates.size <= pick.limit
+  pick = Pick { ..with_offsets([(-3600.0, 0.0)]), ra: 359.5, dec }
+  neighbor = each(1, 2)
+  stars = [0, neighbor].map(at => star_at("{at}", View(places[at].0, places[at].1)))
+  answer = ask(stars, pick, instrument)
+  expect answer.ids() == if neighbor == 1 { List<Text>() } else { ["0"] }
+  expect answer.rejected == rejected(crowded: if neighbor == 1 { 1 } else { 0 })
 }
 
-fn with_offsets(offsets: [(F64, F64)]) -> Pick {
-  Pick { ..plain, ra: 10.0, offsets: offsets.map(((x, y)) => PatternOffset { x, y }) }
-}
-
-fn sparse_field() -> List<Star> {
-  [
-    star_at("d", View(10.08, 0.01), 8.0),
-    star_at("a", View(10.0, 0.03), 9.0),
-    star_at("e", View(10.06, 0.0), 9.5),
-    star_at("b", View(10.03, 0.0), 10.0),
-    star_at("c", View(9.97, -0.01), 11.0),
-    star_at("f", View(9.9955, 0.03), 12.0),
-  ]
-}
-
-fn rejected(out_of_reach: Int = 0, shadows_target: Int = 0, crowded: Int = 0) -> Rejected {
-  Rejected { too_faint: 0, out_of_reach, shadows_target, crowded }
-}
-
-fn Pose.is_near(self, x: F64, y: F64, swing: F64, extension: F64) -> Bool {
-  (F64(@x.units) / 1e3).is_near(x, 0.01)
-    and (F64(@y.units) / 1e3).is_near(y, 0.01)
-    and (F64(@swing.units) / 1e7).is_near(swing, 0.01)
-    and (F64(@extension.units) / 1e3).is_near(extension, 0.01)
-}
-
-fn Candidate.tracks(self) -> List<Track> { @poses else panic("the pick has offsets") }
+// ---- Offsets ----
 
 test "the one offset (0, 0) only adds to the answer that a pick without offsets gets" {
-  without = ask(sparse_field(), Pick { ..plain, ra: 10.0 })
+  without = ask(sparse_field(), sparse_pick)
   expect without.ids() == ["e", "b", "c", "f"] and without.rejected == rejected(shadows_target: 1)
   expect without.blocked is none and without.candidates.all(found => found.poses is none)
 
@@ -195,35 +226,26 @@ test "an offset at the pole brings in a star, and its neighbor too" {
     and crowded.blocked == [0]
 }
 
-test "a neighbor is seen three degrees away, with the widest field, offset and neighbor radius" {
-  instrument = Instrument {
-    ..sample_instrument(),
-    arm: thinnest_arm(),
-    confusion: field.Confusion { radius: 3_600_000, contrast: 2000 },
-  }
-
-  // Each of these has the stars 1.99, 2.98 and 3.005 degrees east of the target.
-  (dec, places) = each(
-    (0.0, [(1.49, 0.0), (2.48, 0.0), (2.505, 0.0)]),
-    (-90.0, [(89.5, -88.01), (89.5, -87.02), (89.5, -86.995)]),
-  )
-  pick = Pick { ..with_offsets([(-3600.0, 0.0)]), ra: 359.5, dec }
-  neighbor = each(1, 2)
-  stars = [0, neighbor].map(at => star_at("{at}", View(places[at].0, places[at].1)))
-  answer = Observatory { catalog: Catalog(stars, 0), instrument }.answer(pick, date("2000-01-01"))
-  expect answer.ids() == if neighbor == 1 { List<Text>() } else { ["0"] }
-  expect answer.rejected == rejected(crowded: if neighbor == 1 { 1 } else { 0 })
+test "any request with its offsets in the field is answered, by any instrument" (
+  pick: Pick,
+  instrument: Instrument,
+  fractions: [(Fraction, Fraction); 3],
+) {
+  radius = F64(instrument.arm.field_radius) / 1000.0
+  offsets = fractions.map(((x, y)) => PatternOffset { x: x * radius, y: y * radius })
+  answer = ask(fast_stars_at(pick), Pick { ..pick, date: none, offsets }, instrument, "2027-01-07")
+  expect answer.candidates.size <= pick.limit
 }
 
-const sparse_pick = Pick { ..plain, ra: 10.0 }
+// ---- The current star ----
 
 test "the current star is listed first, even from beyond the limit" {
   answer = ask(sparse_field(), Pick { ..sparse_pick, current: "f", limit: 2 })
   expect answer.ids() == ["f", "e"] and answer.kept == true
   expect answer.rejected == rejected(shadows_target: 1)
 
-  kept = answer.candidates[0]
-  expect kept.start.is_near(-16.2, 108.0, 1.83, 508.26) and kept.end == kept.start
+  first = answer.candidates[0]
+  expect first.start.is_near(-16.2, 108.0, 1.83, 508.26) and first.end == first.start
 }
 
 test "no star is passed over if the current one fills the list" {
@@ -285,33 +307,4 @@ test "the current star still confuses the camera about a fainter neighbor" {
   stars = [star_at("a", near(90.0, 0.0), 9.0), star_at("b", near(92.0, 0.0), 12.0)]
   answer = ask(stars, Pick { ..plain, current: "a" })
   expect answer.ids() == ["a"] and answer.kept == true and answer.rejected == rejected(crowded: 1)
-}
-
-// The stars a and b are 1.8 arcseconds apart.
-fn ask_of_pair(b_magnitude: F64, contrast: field.Contrast, current: StarId? = none) -> Answer {
-  stars = [
-    star_at("a", View(10.03, 0.0), 10.0),
-    star_at("b", View(10.0305, 0.0), b_magnitude),
-    star_at("c", View(9.97, -0.01), 11.0),
-  ]
-  confusion = field.Confusion { radius: 5000, contrast }
-  observatory = Observatory {
-    catalog: Catalog(stars, 0),
-    instrument: Instrument { ..sample_instrument(), confusion },
-  }
-
-  observatory.answer(Pick { ..sparse_pick, current }, date("2000-01-01"))
-}
-
-test "equally bright neighbors confuse the camera, even with no contrast" {
-  b_magnitude = each(10.0, 10.0004)
-  answer = ask_of_pair(b_magnitude, 0)
-  expect answer.ids() == ["c"] and answer.rejected == rejected(crowded: 2)
-  expect ask_of_pair(b_magnitude, 0, current: "a") == Answer { ..answer, kept: false }
-}
-
-test "a neighbor that's fainter, and by at least the contrast, doesn't" {
-  (b_magnitude, contrast) = each((10.001, 0), (12.0, 2000))
-  answer = ask_of_pair(b_magnitude, contrast)
-  expect answer.ids() == ["a", "c"] and answer.rejected == rejected(crowded: 1)
 }
