@@ -5,6 +5,8 @@ with Fs, Disk, FileInfo, FileControl = FakeDisk.new()
 
 const header = "id,ra,dec,pmra,pmdec,mag\n"
 
+const sample: Str = embed "../sample/stars.csv"
+
 fn read_text(text: Str) -> Catalog {
   io.save("stars.csv", text)
   read("stars.csv", 2016.0)
@@ -14,6 +16,16 @@ fn complaint(text: Str) -> Text {
   _ = read_text(text) catch e { return "{e}" }
   "none"
 }
+
+fn cut_short(line: Int) -> Text {
+  "line {line}: the file may be cut short, and needs a line ending"
+}
+
+fn commented(line: Int) -> Text { "line {line}: comments aren't allowed" }
+
+fn any_note() -> Str { each("", `"`, `"wide`, `3"`, `"a, ""b"""`, "\r", "#") }
+
+// ---- Columns and rows ----
 
 test "columns are found by name, and others are ignored" {
   found = read_text("mag,color,dec,ra,id,pmdec,pmra\r\n10.0002,red,-30,12.5, HD 1 ,-4,3\n")
@@ -56,8 +68,6 @@ test "two ditto marks in a column that's ignored don't hide a star's neighbor" {
   expect complaint(rows.join("\n")).contains("line 2")
 }
 
-fn any_note() -> Str { each("", `"`, `"wide`, `3"`, `"a, ""b"""`, "\r", "#") }
-
 test "a file that's accepted has a star for each line, whatever is in its other columns" {
   header_line = "id,ra,dec,pmra,pmdec,mag,{any_note()}\n"
   text = "{header_line}a,1,2,0,0,10,{any_note()}\nb,1,3,0,0,10,{any_note()}\n"
@@ -65,11 +75,7 @@ test "a file that's accepted has a star for each line, whatever is in its other 
   expect found.stars == [star_at("a", View(1.0, 2.0)), star_at("b", View(1.0, 3.0))]
 }
 
-const sample: Str = embed "../sample/stars.csv"
-
-fn cut_short(line: Int) -> Text {
-  "line {line}: the file may be cut short, and needs a line ending"
-}
+// ---- A file that's cut short ----
 
 test "the sample is refused without its last four bytes, or its last one" {
   expect complaint(sample[..sample.size - each(4, 1)]) == cut_short(9)
@@ -92,7 +98,7 @@ test "wherever a file is cut, it's refused at that line, or has only true stars"
   }
 }
 
-fn commented(line: Int) -> Text { "line {line}: comments aren't allowed" }
+// ---- Comments ----
 
 test "a row that's commented out refuses the file" {
   text = each(

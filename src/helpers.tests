@@ -61,3 +61,15 @@ pub fn thinnest_arm() -> Arm {
 pub fn observatory_of(stars: [Star], instrument: Instrument = sample_instrument()) -> Observatory {
   Observatory { catalog: Catalog(stars, 0), instrument }
 }
+
+// Writes a pick as JSON. `more` is any further fields, such as `"limit":1`.
+pub fn pick_json(more: Str = "", ra: Int = 0, dec: Int = 0, rotation: Int = 0) -> Text {
+  fields = "\"ra\":{ra},\"dec\":{dec},\"angle\":0,\"rotation\":{rotation}"
+  "\{" + fields + (if more.is_empty() { "" } else { "," }) + more + "}"
+}
+
+// Writes a request that has no token yet. The pick and the id are JSON.
+pub fn request(pick: Str, id: Str = "1") -> Text { `{"id":` + id + `,"pick":` + pick + "}" }
+
+// Adds a token, which is JSON, to a message.
+pub fn with_token(message: Str, token: Str) -> Text { `{"token":` + token + "," + message[1..] }

@@ -7,6 +7,10 @@ fn Offset.is_near(self, east: Mas, north: Mas) -> Bool {
   (@east - east).abs() <= 1 and (@north - north).abs() <= 1
 }
 
+fn day_of(text: Str) -> Day? {
+  day_of_date(time.Date.read(text) else panic("that's a date"))
+}
+
 test "east is toward larger right ascensions, which are closer together away from the equator" {
   expect seen_from(10.0, 0.0, 10.01, 0.0).is_near(36_000, 0)
   expect seen_from(10.0, 0.0, 10.0, 0.01).is_near(0, 36_000)
@@ -32,10 +36,6 @@ test "a place's coordinates lead back to it" (ra: RightAscension, dec: Declinati
   place = View(ra, dec).center()
   (found_ra, found_dec) = place.coordinates()
   expect View(found_ra, found_dec).center().squared_distance(place) <= 3
-}
-
-fn day_of(text: Str) -> Day? {
-  day_of_date(time.Date.read(text) else panic("that's a date"))
 }
 
 test "dates and epochs count the same days, from 1950 to 2100" {
