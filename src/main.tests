@@ -1,17 +1,33 @@
 // These tests run the real main on a simulated network and clock.
 import json
-import server/scenarios { checkpoint, send_sigterm, start, udp_connect_to, write_bytes }
+import server/scenarios {
+  checkpoint, run_command, send_sigterm, start, udp_connect_to, write_bytes,
+}
 import ./helpers { instrument_file, pick_json, request, with_token }
 
 with scenarios
 
 const stars_file: Str = embed "../sample/stars.csv"
 
-fn with_server(scenario: fn(), epoch: Str = "2016", stars: Str = stars_file) {
-  command_line = "--listen 127.0.0.1:8090 --catalog stars.csv --epoch {epoch} --instrument arm.json"
+const header = "id,ra,dec,pmra,pmdec,mag\n"
+
+// Its star is 108 arcseconds east of `still_pick`'s target.
+const one_star = "{header}a,10.03,0,0,0,10\n"
+
+fn command_line(epoch: Str = "2016") -> Text {
+  "--listen 127.0.0.1:8090 --catalog stars.csv --epoch {epoch} --instrument arm.json"
+}
+
+fn with_server(
+  scenario: fn(),
+  epoch: Str = "2016",
+  stars: Str = stars_file,
+  autostart: Bool = true,
+) {
   scenarios.run(
     main,
-    settings: command_line.words().list(),
+    autostart: autostart,
+    settings: command_line(epoch).words().list(),
     files: [("stars.csv", stars), ("arm.json", instrument_file)],
     scenario,
   )
@@ -21,6 +37,10 @@ fn with_server(scenario: fn(), epoch: Str = "2016", stars: Str = stars_file) {
 fn sample_pick(more: Str = "") -> Text { pick_json(more, dec: -30, rotation: 10) }
 
 fn still_pick(more: Str = "") -> Text { pick_json(more, ra: 10) }
+
+fn dated_pick(more: Str = "") -> Text {
+  still_pick(`"date":"2027-01-07"` + (if more.is_empty() { "" } else { "," }) + more)
+}
 
 fn token_in(reply: Str) -> Text { json.quote(json.parse(reply).at("token").text()) }
 
@@ -72,6 +92,16 @@ test "a request is answered under its own id, and the same way if it's repeated"
   })
 }
 
+test "an id can be null or an object, in an answer and in an error" {
+  (id, repeated) = each(("null", "null"), (`{"n": [1, 2]}`, `{"n":[1,2]}`))
+  with_server(stars: one_star, scenario: () => {
+    reply = ask(dated_pick(), id)
+    expect reply.starts_with(`{"id":` + repeated + `,"answer":`) and stars_in(reply) == ["a"]
+    expect ask(dated_pick(`"limit":0`), id)
+      == `{"id":` + repeated + `,"error":"pick.limit: must be 1 to 20"}`
+  })
+}
+
 test "consoles that ask at once each get their own answer" {
   with_server(() => {
     requests = [0, 1, 2].map(i => request(pick_json(dec: -30, rotation: i * 90), "\"r{i}\""))
@@ -90,6 +120,35 @@ test "a bad request is told what's wrong" {
     expect ask(sample_pick(`"rotaton":5`), `"a3"`).contains("rotaton")
     expect ask(sample_pick(`"date":"2200-01-01"`), `"a4"`)
       == `{"id":"a4","error":"pick.date: must be in the years 1950 to 2100"}`
+  })
+}
+
+test "an offset outside the field is named before a date that's out of range" {
+  with_server(stars: one_star, scenario: () => {
+    fields = `"date":"2200-01-01","offsets":[{"x":0,"y":0},`
+    expect ask(still_pick(fields + `{"x":170,"y":170},{"x":0,"y":241}]`))
+      == `{"id":"a1","error":"pick.offsets[1]: must be within field_radius of the origin"}`
+    expect ask(still_pick(fields + `{"x":0,"y":240}]`))
+      == `{"id":"a1","error":"pick.date: must be in the years 1950 to 2100"}`
+  })
+}
+
+test "a field that's beside the pick, and not inside it, is named in an error" {
+  with_server(stars: one_star, scenario: () => {
+    expect ask(dated_pick() + `,"limit":1`).starts_with(`{"id":"a1","error":"limit`)
+  })
+}
+
+test "a bad request with the wrong token is sent the token, and no error" {
+  pick = each(
+    pick_json(`"date":"2027-01-07"`, ra: 10, dec: -91),
+    still_pick(`"date":"2200-01-01"`),
+    dated_pick(`"offsets":[{"x":170,"y":170}]`),
+    dated_pick() + `,"limit":1`,
+  )
+  with_server(stars: one_star, scenario: () => {
+    token = token_in(send(request(dated_pick())))
+    expect send(with_token(request(pick), `"a guess"`)) == `{"id":1,"token":` + token + "}"
   })
 }
 
@@ -120,19 +179,34 @@ test "a request with no date is for today" {
 }
 
 test "a pick with offsets is sent the poses for each, and how many stars each one blocked" {
-  with_server(
-    stars: "id,ra,dec,pmra,pmdec,mag\na,10,0.03,0,0,9\nb,10.03,0,0,0,10\n",
-    scenario: () => {
-      reply = ask(still_pick(`"offsets":[{"x":0,"y":0},{"x":-60,"y":0}]`))
-      expect reply.ends_with(`"blocked":[1,0]}}`)
-      expect reply.contains(`"poses":[{"start":{"x":108.000,"y":0.000,`)
-      expect reply.contains(`}},{"start":{"x":48.000,"y":0.000,`)
-    },
-  )
+  with_server(stars: "{header}a,10,0.03,0,0,9\nb,10.03,0,0,0,10\n", scenario: () => {
+    reply = ask(still_pick(`"offsets":[{"x":0,"y":0},{"x":-60,"y":0}]`))
+    expect reply.ends_with(`"blocked":[1,0]}}`)
+    expect reply.contains(`"poses":[{"start":{"x":108.000,"y":0.000,`)
+    expect reply.contains(`}},{"start":{"x":48.000,"y":0.000,`)
+  })
+}
+
+test "a crowded star isn't kept, and the counts stop where the list is full" {
+  stars = "{one_star}b,10.0305,0,0,0,10\nc,9.97,-0.01,0,0,11\nd,10.06,0,0,0,16\n"
+  with_server(stars: stars, scenario: () => {
+    offsets = `"offsets":[{"x":0,"y":0},{"x":30,"y":0}],`
+    on_c = ask(dated_pick(offsets + `"current":"c"`))
+    expect stars_in(on_c) == ["c"]
+    expect on_c.ends_with(
+      `"rejected":{"too_faint":1,"out_of_reach":0,"shadows_target":0,"crowded":2},`
+        + `"blocked":[0,0],"kept":true}}`
+    )
+
+    on_a = ask(dated_pick(offsets + `"current":"a"`))
+    expect on_a == on_c.replace(`"kept":true`, `"kept":false`)
+    expect ask(dated_pick(offsets + `"current":"a","limit":1`))
+      == on_a.replace(`"too_faint":1`, `"too_faint":0`)
+  })
 }
 
 test "a current star can have a space inside its id" {
-  with_server(stars: "id,ra,dec,pmra,pmdec,mag\nHD 1,10.03,0,0,0,10\n", scenario: () => {
+  with_server(stars: "{header}HD 1,10.03,0,0,0,10\n", scenario: () => {
     expect ask(still_pick(`"current":"HD 1"`)).contains(`"kept":true`)
   })
 }
@@ -148,24 +222,48 @@ test "a star drifts from the catalog's epoch, whether that's before the date or 
     ("2015.5", "-15.498"),
     ("2100", "-100.000"),
   )
-  with_server(
-    epoch: epoch,
-    stars: "id,ra,dec,pmra,pmdec,mag\na,0.025,0,0,1000,10\n",
-    scenario: () => {
-      reply = ask(pick_json(`"date":"2000-01-01"`))
-      expect reply.contains(`"start":{"x":90.000,"y":` + north + ",")
-    },
+  with_server(epoch: epoch, stars: "{header}a,0.025,0,0,1000,10\n", scenario: () => {
+    reply = ask(pick_json(`"date":"2000-01-01"`))
+    expect reply.contains(`"start":{"x":90.000,"y":` + north + ",")
+  })
+}
+
+test "a star moves by one part of its proper motion if the other is blank" {
+  with_server(stars: "{header}a,10.03,0,,1000,10\nb,9.97,0,1000,,11\n", scenario: () => {
+    reply = ask(dated_pick())
+    (of_a, rest) = reply.cut_text(`"star":"b"`)
+    expect stars_in(reply) == ["a", "b"]
+    expect of_a.contains(`"start":{"x":108.000,"y":11.017,`)
+    expect rest is some(of_b) and of_b.contains(`"start":{"x":-96.983,"y":0.000,`)
+  })
+}
+
+test "a catalog can begin with a byte order mark" {
+  with_server(stars: "\u{feff}{one_star}", scenario: () => {
+    reply = ask(dated_pick())
+    expect stars_in(reply) == ["a"] and reply.contains(`"start":{"x":108.000,"y":0.000,`)
+  })
+}
+
+test "a catalog is refused at its first bad line, and a comment that's cut short counts as a cut" {
+  (rows, complaint) = each(
+    (
+      "a,10.03,0,0,0,10\n#b,10.06,0,0,0,11",
+      "line 3: the file may be cut short, and needs a line ending",
+    ),
+    ("#b,10.06,0,0,0,11\na,10.03,0,0,0,10", "line 2: comments aren't allowed"),
   )
+  with_server(stars: header + rows, autostart: false, scenario: () => {
+    ended = run_command(command_line())
+    expect ended.exit_code == 2 and ended.stderr.contains(complaint)
+  })
 }
 
 test "a # can be in an id, and in the current star's" {
-  with_server(
-    stars: "id,ra,dec,pmra,pmdec,mag\n\"#a\",10.03,0,0,0,10\nb#2,10.06,0,0,0,11\n",
-    scenario: () => {
-      expect stars_in(ask(still_pick())) == ["#a", "b#2"]
-      expect ask(still_pick(`"current":"#a"`)).contains(`"kept":true`)
-    },
-  )
+  with_server(stars: "{header}\"#a\",10.03,0,0,0,10\nb#2,10.06,0,0,0,11\n", scenario: () => {
+    expect stars_in(ask(still_pick())) == ["#a", "b#2"]
+    expect ask(still_pick(`"current":"#a"`)).contains(`"kept":true`)
+  })
 }
 
 test "a # can begin the header" {
