@@ -1,42 +1,42 @@
-// The angles that the instrument turns through and the places where the target is put, and whether
+// The angles that the instrument turns through and the offsets where the target is put, and whether
 // the arm can follow a star all the way.
 part proofs/exposure
 
 import ./arm { Arm, Radius }
-import ./plane { Angle, Point, Target }
-import ./sky { Offset }
+import ./plane { Angle, Offset, Point }
+import ./sky { Projection }
 
 pub type Degrees = F64 where -360.0 <= it <= 360.0
 
-// How far a Target can be from the origin.
+// How far an offset can be from the origin.
 pub type Spread = sky.Mas where 0 <= it <= 5_100_000
 
 pub type Exposure {
-  pub readonly targets: List<Target>,  // where the target is at each offset of the pattern
+  pub readonly offsets: List<Offset>,  // where the target is put, in the order that was asked for
   pub readonly spread: Spread,         // how far the farthest of those is from the origin
   pub readonly angles: List<Angle>,    // those that are checked, from the first to the last
   pub readonly clear_radius: Radius,   // how much around the target has to stay out of shadow
   stride: plane.Chord,                 // the longest step from one angle to the next
 }
-  claim @targets.size >= 1 and is_spread_of(@spread, @targets)
+  claim @offsets.size >= 1 and is_spread_of(@spread, @offsets)
   claim 1 <= @angles.size <= 110_001
   claim every at in 1..@angles.size { @angles[at].is_within(@stride, @angles[at - 1]) }
 
-// True if that's the distance from the origin to the farthest target, rounded up.
-pub spec fn is_spread_of(spread: Int, targets: [Target]) -> Bool {
-  every target in targets { target.is_within(spread, plane.origin) }
-    and (spread == 0 or any target in targets { not target.is_within(spread - 1, plane.origin) })
+// True if that's the distance from the origin to the farthest offset, rounded up.
+pub spec fn is_spread_of(spread: Int, offsets: [Offset]) -> Bool {
+  every offset in offsets { offset.is_within(spread, plane.origin) }
+    and (spread == 0 or any offset in offsets { not offset.is_within(spread - 1, plane.origin) })
 }
 
-pub fn spread_of(targets: [Target]) -> Spread {
-  claim is_spread_of(result, targets)
+pub fn spread_of(offsets: [Offset]) -> Spread {
+  claim is_spread_of(result, offsets)
 
   var square = 0
-  for at, target in targets {
-    invariant every seen in targets[..at] { seen.dot(seen) <= square }
-    invariant square == 0 or any seen in targets { seen.dot(seen) == square }
+  for at, offset in offsets {
+    invariant every seen in offsets[..at] { seen.dot(seen) <= square }
+    invariant square == 0 or any seen in offsets { seen.dot(seen) == square }
 
-    square = max(square, target.dot(target))
+    square = max(square, offset.dot(offset))
   }
 
   root = square.isqrt()
@@ -44,7 +44,7 @@ pub fn spread_of(targets: [Target]) -> Spread {
 }
 
 // True if no step is over a degree, or moves a star by more than the arm's half width and the clear
-// radius, even at the edge of the field that's opposite the farthest target. The constants leave
+// radius, even at the edge of the field that's opposite the farthest offset. The constants leave
 // room for rounding, and a radian is 57.296°.
 pub spec fn are_small_steps(
   steps: Int,
@@ -95,14 +95,14 @@ pub fn Exposure.new(
   angle: Degrees,
   rotation: Degrees,
   clear_radius: Radius,
-  targets: [Target],
+  offsets: [Offset],
 ) -> Exposure {
-  require targets.size >= 1
-  claim result.clear_radius == clear_radius and result.targets == targets
+  require offsets.size >= 1
+  claim result.clear_radius == clear_radius and result.offsets == offsets
   claim result.turns_through(angle, rotation)
   claim are_small_steps(result.angles.size - 1, rotation, arm, clear_radius, result.spread)
 
-  spread = spread_of(targets)
+  spread = spread_of(offsets)
   steps = count_steps(rotation, arm, clear_radius, spread)
   var angles: List<Angle> = [Angle.from_degrees(angle)]
   for step in 1..=steps {
@@ -111,15 +111,15 @@ pub fn Exposure.new(
     angles.push(Angle.from_degrees(angle + rotation * (F64(step) / F64(steps))))
   }
 
-  Exposure { stride: longest_step(angles), angles, clear_radius, targets, spread }
+  Exposure { stride: longest_step(angles), angles, clear_radius, offsets, spread }
 }
 
-pub fn Exposure.start(self, star: Offset, target: Target) -> Point {
-  Point.around(target, star, @angles[0])
+pub fn Exposure.start(self, star: Projection, offset: Offset) -> Point {
+  Point.around(offset, star, @angles[0])
 }
 
-pub fn Exposure.end(self, star: Offset, target: Target) -> Point {
-  Point.around(target, star, @angles[@angles.size - 1])
+pub fn Exposure.end(self, star: Projection, offset: Offset) -> Point {
+  Point.around(offset, star, @angles[@angles.size - 1])
 }
 
 const max_slack: Radius = 3_600_000
@@ -129,8 +129,8 @@ const max_slack: Radius = 3_600_000
 // The runs grow while there's room to spare, and shrink to a single angle near a limit.
 fn Exposure.always_passes(
   self,
-  star: Offset,
-  target: Target,
+  star: Projection,
+  offset: Offset,
   passes: fn(Point, Radius) -> Bool,
 ) -> Bool {
   proved require every tip: Point {
@@ -143,7 +143,7 @@ fn Exposure.always_passes(
 
   claim never panics
   claim terminates
-  claim result == every angle in @angles { passes(Point.around(target, star, angle), 0) }
+  claim result == every angle in @angles { passes(Point.around(offset, star, angle), 0) }
 
   pace = plane.max_move(star, @stride)
   max_span = max_slack / pace
@@ -152,13 +152,13 @@ fn Exposure.always_passes(
     decreases (max(@angles.size - done, 0), span)
     invariant 0 <= done <= 4_000_000 and 0 <= span <= max_span
     invariant every at in 0..min(done, @angles.size) {
-      passes(Point.around(target, star, @angles[at]), 0)
+      passes(Point.around(offset, star, @angles[at]), 0)
     }
 
     middle = min(done + span, @angles.size - 1)
-    if passes(Point.around(target, star, @angles[middle]), span * pace) {
+    if passes(Point.around(offset, star, @angles[middle]), span * pace) {
       prove every at in done..min(middle + span + 1, @angles.size) {
-        passes(Point.around(target, star, @angles[at]), 0)
+        passes(Point.around(offset, star, @angles[at]), 0)
       } by {
         run_stays_near(@angles, star, pace, at, middle, span)
       }
@@ -175,22 +175,22 @@ fn Exposure.always_passes(
   true
 }
 
-pub fn Exposure.stays_in_reach(self, arm: Arm, star: Offset, target: Target) -> Bool {
+pub fn Exposure.stays_in_reach(self, arm: Arm, star: Projection, offset: Offset) -> Bool {
   claim never panics
-  claim result == every angle in @angles { arm.can_reach(Point.around(target, star, angle)) }
+  claim result == every angle in @angles { arm.can_reach(Point.around(offset, star, angle)) }
 
-  @always_passes(star, target, (tip, slack) => arm.reaches(tip, slack))
+  @always_passes(star, offset, (tip, slack) => arm.reaches(tip, slack))
 }
 
-pub fn Exposure.is_ever_shadowed(self, arm: Arm, star: Offset, target: Target) -> Bool {
+pub fn Exposure.is_ever_shadowed(self, arm: Arm, star: Projection, offset: Offset) -> Bool {
   claim never panics
   claim result == not every angle in @angles {
-    arm.casts_no_shadow(Point.around(target, star, angle), target, @clear_radius)
+    arm.casts_no_shadow(Point.around(offset, star, angle), offset, @clear_radius)
   }
 
   not @always_passes(
     star,
-    target,
-    (tip, slack) => not arm.shadows(tip, target, @clear_radius, slack),
+    offset,
+    (tip, slack) => not arm.shadows(tip, offset, @clear_radius, slack),
   )
 }

@@ -6,7 +6,9 @@ fn turning(angle: F64, rotation: F64) -> Exposure {
   Exposure(sample_arm(), angle, rotation, 2000, [origin])
 }
 
-fn offset(east: Int, north: Int) -> Offset { Offset { east: east * 1000, north: north * 1000 } }
+fn projection(east: Int, north: Int) -> Projection {
+  Projection { east: east * 1000, north: north * 1000 }
+}
 
 test "both ends are checked, with even steps of at most a degree between them" {
   expect turning(10.0, 0.0).angles == [Angle.from_degrees(10.0)]
@@ -27,18 +29,18 @@ test "the last angle is exactly where the rotation ends" (angle: Degrees, rotati
 }
 
 test "the arm starts and ends where the star does" {
-  expect turning(0.0, 90.0).start(offset(100, 0), origin) == arcseconds(100, 0)
-  expect turning(0.0, 90.0).end(offset(100, 0), origin) == arcseconds(0, 100)
+  expect turning(0.0, 90.0).start(projection(100, 0), origin) == arcseconds(100, 0)
+  expect turning(0.0, 90.0).end(projection(100, 0), origin) == arcseconds(0, 100)
 }
 
 test "a star can be out of reach only in the middle of an exposure" {
-  star = offset(0, -205)
+  star = projection(0, -205)
   expect turning(each(-25.0, 25.0), 0.0).stays_in_reach(sample_arm(), star, origin)
   expect not turning(-25.0, 50.0).stays_in_reach(sample_arm(), star, origin)
 }
 
 test "the direction of the rotation decides whether a star passes behind the target" {
-  star = offset(100, 0)
+  star = projection(100, 0)
   expect turning(0.0, 180.0).is_ever_shadowed(sample_arm(), star, origin)
   expect not turning(0.0, -180.0).is_ever_shadowed(sample_arm(), star, origin)
 }
@@ -46,7 +48,7 @@ test "the direction of the rotation decides whether a star passes behind the tar
 test "even the thinnest arm can't cross the target between two checks" (seed: u32) {
   arm = Arm { ..sample_arm(), half_width: 500, head_radius: 500 }
   var rng = random.new(seed)
-  star = offset(0, 1 + rng.below(240))
+  star = projection(0, 1 + rng.below(240))
 
   // The star is right behind the target when the angle is zero.
   (before, after) = (rng.float() * 20.0, rng.float() * 20.0)
@@ -55,7 +57,7 @@ test "even the thinnest arm can't cross the target between two checks" (seed: u3
 
 test "a limit that's passed by a milliarcsecond, at a few angles among thousands, is noticed" {
   exposure = Exposure(thinnest_arm(), each(-170.0, -31.7, -0.3), 359.0, 0, [origin])
-  star = offset(0, each(-3000, 3000))
+  star = projection(0, each(-3000, 3000))
   arm = Arm { ..thinnest_arm(), min_extension: 999_999, max_extension: 7_000_001 }
   expect exposure.stays_in_reach(arm, star, origin)
   expect not exposure.stays_in_reach(Arm { ..arm, min_extension: 1_000_001 }, star, origin)
@@ -64,22 +66,22 @@ test "a limit that's passed by a milliarcsecond, at a few angles among thousands
 }
 
 test "the farthest offset's distance is added to the field's radius, in counting the steps" {
-  targets: List<Target> =
+  offsets: List<Offset> =
     each([origin, arcseconds(240, 0)], [arcseconds(-144, -192), arcseconds(5, 5)])
-  expect Exposure(sample_arm(), 0.0, 90.0, 2000, targets).angles.size == 96
+  expect Exposure(sample_arm(), 0.0, 90.0, 2000, offsets).angles.size == 96
   expect Exposure(thinnest_arm(), 0.0, 360.0, 0, [arcseconds(0, 3600)]).angles.size == 90_479
 }
 
 test "the sky turns about the target, wherever that's put" {
-  target = arcseconds(20, -30)
-  expect turning(0.0, 90.0).start(offset(100, 0), target) == arcseconds(120, -30)
-  expect turning(0.0, 90.0).end(offset(100, 0), target) == arcseconds(20, 70)
+  offset = arcseconds(20, -30)
+  expect turning(0.0, 90.0).start(projection(100, 0), offset) == arcseconds(120, -30)
+  expect turning(0.0, 90.0).end(projection(100, 0), offset) == arcseconds(20, 70)
 }
 
 test "the thinnest arm can't cross a target at the field's edge between two checks" (seed: u32) {
   var rng = random.new(seed)
-  (target, star) = (arcseconds(0, -3600), offset(0, 1 + rng.below(7200)))
+  (offset, star) = (arcseconds(0, -3600), projection(0, 1 + rng.below(7200)))
   (before, after) = (rng.float() * 2.0, rng.float() * 2.0)
-  exposure = Exposure(thinnest_arm(), -before, before + after, 0, [target])
-  expect exposure.is_ever_shadowed(thinnest_arm(), star, target)
+  exposure = Exposure(thinnest_arm(), -before, before + after, 0, [offset])
+  expect exposure.is_ever_shadowed(thinnest_arm(), star, offset)
 }

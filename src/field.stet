@@ -3,14 +3,14 @@ part proofs/field
 
 import ./arm { Radius }
 import ./catalog { Catalog, Cone }
-import ./sky { Day, Mas, Offset, Place, View }
+import ./sky { Day, Mas, Place, Projection, View }
 import ./star { Magnitude, Star, StarId }
 
-pub data Sighting { id: StarId, magnitude: Magnitude, place: Place, offset: Offset }
+pub data Sighting { id: StarId, magnitude: Magnitude, place: Place, projection: Projection }
 
 fn Sighting.of(star: Star, days: sky.Days, view: View) -> Sighting {
   place = star.place_after(days)
-  Sighting { id: star.id, magnitude: star.magnitude, place, offset: view.project(place) }
+  Sighting { id: star.id, magnitude: star.magnitude, place, projection: view.project(place) }
 }
 
 // A field is cut into strips that run from west to east, and are numbered northward.
@@ -21,14 +21,14 @@ type StripHeight = Radius where it >= 1
 const strip_length: Mas = 40_000_000
 
 // Returns how far along a point is, if the strips are laid end to end.
-fn position(offset: Offset, strip_height: StripHeight) -> Mas {
-  offset.north.floor_div(strip_height) * strip_length + offset.east
+fn position(projection: Projection, strip_height: StripHeight) -> Mas {
+  projection.north.floor_div(strip_height) * strip_length + projection.east
 }
 
 pub type Field { pub readonly stars: List<Sighting>, strip_height: StripHeight }
   claim @stars.all_distinct(star => star.id)
   claim @stars.sorted(
-    (a, b) => position(a.offset, @strip_height) < position(b.offset, @strip_height)
+    (a, b) => position(a.projection, @strip_height) < position(b.projection, @strip_height)
   )
 
 // How a scan of the catalog, star by star, sees this one, if it's near enough. Only claims call it.
@@ -36,7 +36,7 @@ pub fn sight(star: Star, view: View, radius: Mas, days: sky.Days) -> Sighting? {
   place = star.place_after(days)
   reach = radius + sky.max_rise
   if place.squared_distance(view.center()) > reach * reach { return none }
-  Sighting { id: star.id, magnitude: star.magnitude, place, offset: view.project(place) }
+  Sighting { id: star.id, magnitude: star.magnitude, place, projection: view.project(place) }
 }
 
 // Returns how many stars `Field.around` would have, without taking the memory for them.
@@ -67,7 +67,7 @@ pub fn Field.around(
   cone = Cone { center: view.center(), radius: radius + sky.max_rise }
   var stars = catalog.search(cone, day).map(star => Sighting.of(star, day - catalog.epoch, view))
   strip_height = max(neighbor_radius, 1)
-  stars.sort_by_int(star => position(star.offset, strip_height))
+  stars.sort_by_int(star => position(star.projection, strip_height))
   Field { stars, strip_height }
 }
 
@@ -78,7 +78,8 @@ pub type Contrast = Int where 0 <= it <= 70_000
 pub data Confusion { radius: Radius, contrast: Contrast }
 
 pub spec fn Confusion.can_mistake(self, star: Sighting, other: Sighting) -> Bool {
-  (east, north) = (star.offset.east - other.offset.east, star.offset.north - other.offset.north)
+  (east, north) =
+    (star.projection.east - other.projection.east, star.projection.north - other.projection.north)
   is_far = east * east + north * north > @radius * @radius
   is_faint = other.magnitude > star.magnitude and other.magnitude - star.magnitude >= @contrast
   not (star.id == other.id or is_far or is_faint)
@@ -88,8 +89,8 @@ pub fn Confusion.confuses(self, star: Sighting, other: Sighting) -> Bool {
   claim never panics
   claim result == @can_mistake(star, other)
 
-  east = other.offset.east - star.offset.east
-  north = other.offset.north - star.offset.north
+  east = other.projection.east - star.projection.east
+  north = other.projection.north - star.projection.north
   (other.magnitude == star.magnitude or other.magnitude < star.magnitude + @contrast)
     and east * east + north * north <= @radius * @radius
     and other.id != star.id
@@ -104,15 +105,16 @@ fn Field.nearby(self, star: Sighting, radius: Radius, strip: Strip) -> [Sighting
     if @is_nearby(other, star, radius, strip) { result.has(other) }
   }
 
-  middle = strip * strip_length + star.offset.east
-  from = @stars.partition_point(other => position(other.offset, @strip_height) < middle - radius)
-  to = @stars.partition_point(other => position(other.offset, @strip_height) <= middle + radius)
+  middle = strip * strip_length + star.projection.east
+  from =
+    @stars.partition_point(other => position(other.projection, @strip_height) < middle - radius)
+  to = @stars.partition_point(other => position(other.projection, @strip_height) <= middle + radius)
   @stars[from..to]
 }
 
 spec fn Field.is_nearby(self, other: Sighting, star: Sighting, radius: Int, strip: Int) -> Bool {
-  (other.offset.east - star.offset.east).abs() <= radius
-    and other.offset.north.floor_div(@strip_height) == strip
+  (other.projection.east - star.projection.east).abs() <= radius
+    and other.projection.north.floor_div(@strip_height) == strip
 }
 
 pub fn Field.is_crowded(self, star: Sighting, confusion: Confusion) -> Bool {
@@ -120,14 +122,14 @@ pub fn Field.is_crowded(self, star: Sighting, confusion: Confusion) -> Bool {
   claim result == @stars.any(other => confusion.can_mistake(star, other))
 
   // A neighbor is likeliest to be in the star's own strip.
-  own = star.offset.north.floor_div(@strip_height)
+  own = star.projection.north.floor_div(@strip_height)
   if @has_neighbor_in(own, star, confusion) { return true }
 
-  first = (star.offset.north - confusion.radius).floor_div(@strip_height)
-  last = (star.offset.north + confusion.radius).floor_div(@strip_height)
+  first = (star.projection.north - confusion.radius).floor_div(@strip_height)
+  last = (star.projection.north + confusion.radius).floor_div(@strip_height)
   prove every other in @stars {
     if confusion.can_mistake(star, other) {
-      first <= other.offset.north.floor_div(@strip_height) <= last
+      first <= other.projection.north.floor_div(@strip_height) <= last
     }
   } by {
     is_in_strips(star, other, confusion, @strip_height)
@@ -135,7 +137,9 @@ pub fn Field.is_crowded(self, star: Sighting, confusion: Confusion) -> Bool {
 
   for strip in first..last + 1 {
     invariant every other in @stars {
-      if confusion.can_mistake(star, other) { other.offset.north.floor_div(@strip_height) >= strip }
+      if confusion.can_mistake(star, other) {
+        other.projection.north.floor_div(@strip_height) >= strip
+      }
     }
 
     if strip != own and @has_neighbor_in(strip, star, confusion) { return true }
@@ -147,7 +151,7 @@ pub fn Field.is_crowded(self, star: Sighting, confusion: Confusion) -> Bool {
 fn Field.has_neighbor_in(self, strip: Strip, star: Sighting, confusion: Confusion) -> Bool {
   claim never panics
   claim result == any other in @stars {
-    confusion.can_mistake(star, other) and other.offset.north.floor_div(@strip_height) == strip
+    confusion.can_mistake(star, other) and other.projection.north.floor_div(@strip_height) == strip
   }
 
   @nearby(star, confusion.radius, strip).any(other => confusion.confuses(star, other))

@@ -49,7 +49,7 @@ test "the fastest star is seen after the longest time, though it has risen off t
   star = star_at("a", View(359.4, -0.6), pmra: 15_000.0, pmdec: 15_000.0)
   (ra, dec) = star.place_after(55_153).coordinates()
   field = Field.around(View(ra, dec), 10, Catalog([star], -18_263), 36_890, 0)
-  expect field.stars.map(seen => seen.offset) == [Offset { east: 0, north: 0 }]
+  expect field.stars.map(seen => seen.projection) == [Projection { east: 0, north: 0 }]
 }
 
 type Nudge = F64 where -1.4 <= it <= 1.4
@@ -68,7 +68,7 @@ test "a star at the very edge is seen, anywhere on the sky and on any day" (
   place = star.place_after(day - epoch)
   (star_ra, star_dec) = place.coordinates()
   view = View((star_ra + nudge.0).floor_mod(360.0), (star_dec + nudge.1).clamp(-90.0, 90.0))
-  offset = view.project(place)
-  radius = (offset.east * offset.east + offset.north * offset.north).isqrt()
+  projection = view.project(place)
+  radius = (projection.east * projection.east + projection.north * projection.north).isqrt()
   expect Field.around(view, radius, Catalog([star], epoch), day, 0).stars.size == 1
 }

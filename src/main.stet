@@ -29,28 +29,28 @@ data Options is cli.Cli {
   instrument: cli.File,  // a JSON file that describes the arm and its camera
 }
 
-data Datagram { sender: net.Peer, bytes: List<u8> }
+data Arrival { sender: net.Peer, datagram: List<u8> }
 
-fn receive(socket: net.Socket) -> tasks.Next<Datagram> {
-  var bytes = List<u8>()
-  match Udp.receive(socket, edit bytes, protocol.max_request_size) {
-    :ok(_, sender) => :ok(Datagram { sender, bytes })
+fn receive(socket: net.Socket) -> tasks.Next<Arrival> {
+  var datagram = List<u8>()
+  match Udp.receive(socket, edit datagram, protocol.max_request_size) {
+    :ok(_, sender) => :ok(Arrival { sender, datagram })
     :refused | :timed_out => :not_yet
     :closed | :canceled | :malformed => :done
   }
 }
 
-fn answer(socket: net.Socket, datagram: Datagram, tokens: Tokens) {
-  sender = datagram.sender.endpoint() else panic("a sender over UDP has an address")
+fn answer(socket: net.Socket, arrival: Arrival, tokens: Tokens) {
+  sender = arrival.sender.endpoint() else panic("a sender over UDP has an address")
   token = tokens.for_address(sender.address)
   today = time.date(Clock.now())
 
   turns.run(sender.address, () => {
-    job = threads.Job { host: sender.address, datagram: datagram.bytes, token, today }
+    job = threads.Job { host: sender.address, datagram: arrival.datagram, token, today }
     reply = threads.reply_to(job) else return
 
     // A reply that can't be sent is like one that's lost on the way.
-    _ = Udp.reply(socket, datagram.sender, reply)
+    _ = Udp.reply(socket, arrival.sender, reply)
   })
 }
 
@@ -59,11 +59,11 @@ fn answer_requests(socket: net.Socket) -> Bool {
   tokens = Tokens()
 
   // Further requests wait in the socket's buffer, and the system drops what doesn't fit there.
-  tasks.workers<Datagram>(
+  tasks.workers<Arrival>(
     max_tasks: turns.max_held,
     limits: tasks.request_limits,
     () => receive(socket),
-    datagram => answer(socket, datagram, tokens),
+    arrival => answer(socket, arrival, tokens),
   )
   tasks.is_canceled()
 }

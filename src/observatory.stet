@@ -9,7 +9,7 @@ import ./exposure { Degrees, Exposure }
 import ./field { Field, Sighting }
 import ./instrument { Instrument, MarginInArcseconds }
 import ./picker { Demands, Flaw }
-import ./plane { Point, Target }
+import ./plane { Offset, Point }
 import ./sky { Day, Declination, RightAscension, View }
 import ./star { RawMagnitude, Star, StarId }
 
@@ -17,13 +17,13 @@ pub data Observatory { catalog: Catalog, instrument: Instrument }
 
 // With this many candidates and offsets, a reply is under 58,000 bytes, so it fits in one datagram.
 type Limit = Int where 1 <= it <= 20
-type Pattern = List<PatternOffset> where 1 <= it.size <= 16, "must have 1 to 16 offsets"
+type Offsets = List<OffsetInArcseconds> where 1 <= it.size <= 16, "must have 1 to 16 offsets"
 
 // In arcseconds. No instrument has a wider field.
 type Shift = F64 where -3600.0 <= it <= 3600.0
 
 // Where the target is put, in the instrument's axes.
-pub data PatternOffset { x: Shift, y: Shift }
+pub data OffsetInArcseconds { x: Shift, y: Shift }
 
 pub data Pick is Json {
   ra: RightAscension,
@@ -34,7 +34,7 @@ pub data Pick is Json {
   target_radius: MarginInArcseconds = 0.0,
   faintest: RawMagnitude?,
   limit: Limit = 5,
-  offsets: Pattern? = none,
+  offsets: Offsets? = none,
   current: StarId? = none,  // the star that the camera is locked on
 }
 
@@ -86,34 +86,34 @@ spec fn Pose.is_at(self, tip: Point, arm: Arm) -> Bool {
 }
 
 // True if the arm's head is on the star at the first and the last checked angle, at that offset.
-spec fn Track.follows(self, star: Sighting, target: Target, demands: Demands) -> Bool {
+spec fn Track.follows(self, star: Sighting, offset: Offset, demands: Demands) -> Bool {
   angles = demands.exposure.angles
-  @start.is_at(Point.around(target, star.offset, angles[0]), demands.arm)
-    and @end.is_at(Point.around(target, star.offset, angles[angles.size - 1]), demands.arm)
+  @start.is_at(Point.around(offset, star.projection, angles[0]), demands.arm)
+    and @end.is_at(Point.around(offset, star.projection, angles[angles.size - 1]), demands.arm)
 }
 
-fn Track.of(star: Sighting, target: Target, demands: Demands) -> Track {
-  claim result.follows(star, target, demands)
-  claim if demands.is_in_reach(star, target) and demands.is_clear(star, target) {
-    result.start.is_safe(demands.arm, target, demands.exposure.clear_radius)
-      and result.end.is_safe(demands.arm, target, demands.exposure.clear_radius)
+fn Track.of(star: Sighting, offset: Offset, demands: Demands) -> Track {
+  claim result.follows(star, offset, demands)
+  claim if demands.is_in_reach(star, offset) and demands.is_clear(star, offset) {
+    result.start.is_safe(demands.arm, offset, demands.exposure.clear_radius)
+      and result.end.is_safe(demands.arm, offset, demands.exposure.clear_radius)
   }
 
   Track {
-    start: Pose.of(demands.exposure.start(star.offset, target), demands.arm),
-    end: Pose.of(demands.exposure.end(star.offset, target), demands.arm),
+    start: Pose.of(demands.exposure.start(star.projection, offset), demands.arm),
+    end: Pose.of(demands.exposure.end(star.projection, offset), demands.arm),
   }
 }
 
 // True if this is that star, with its own poses for the first offset, and any others in order.
 spec fn Candidate.describes(self, star: Sighting, demands: Demands) -> Bool {
-  targets = demands.exposure.targets
+  offsets = demands.exposure.offsets
   @star == star.id
     and @mag.units == star.magnitude
-    and Track { start: @start, end: @end }.follows(star, targets[0], demands)
+    and Track { start: @start, end: @end }.follows(star, offsets[0], demands)
     and if @poses is some(tracks) {
-      tracks.size == targets.size
-        and every at, track in tracks { track.follows(star, targets[at], demands) }
+      tracks.size == offsets.size
+        and every at, track in tracks { track.follows(star, offsets[at], demands) }
     } else {
       true
     }
@@ -122,11 +122,11 @@ spec fn Candidate.describes(self, star: Sighting, demands: Demands) -> Bool {
 fn Candidate.of(star: Sighting, demands: Demands, lists_poses: Bool) -> Candidate {
   claim result.describes(star, demands) and (result.poses is not none) == lists_poses
   claim if demands.can_follow(star) {
-    result.is_safe(demands.arm, demands.exposure.targets, demands.exposure.clear_radius)
+    result.is_safe(demands.arm, demands.exposure.offsets, demands.exposure.clear_radius)
   }
 
   (ra, dec) = star.place.coordinates()
-  tracks = demands.exposure.targets.map(target => Track.of(star, target, demands))
+  tracks = demands.exposure.offsets.map(offset => Track.of(star, offset, demands))
   Candidate {
     star: star.id,
     mag: Thousandths.units(star.magnitude),
@@ -148,25 +148,25 @@ fn Rejected.of(flaws: [Flaw]) -> Rejected {
 }
 
 // The nanoarcsecond is for an offset that's exactly on the edge, but isn't exact as a float.
-fn PatternOffset.is_in_field(self, arm: Arm) -> Bool {
+fn OffsetInArcseconds.is_in_field(self, arm: Arm) -> Bool {
   @x.hypot(@y) <= F64(arm.field_radius) / 1000.0 + 1e-9
 }
 
-fn PatternOffset.target(self) -> Target {
+fn OffsetInArcseconds.in_mas(self) -> Offset {
   claim result.x == sky.to_mas(@x) and result.y == sky.to_mas(@y)
 
   Point { x: sky.to_mas(@x), y: sky.to_mas(@y) }
 }
 
-fn Pick.targets(self) -> List<Target> {
+fn Pick.offsets_in_mas(self) -> List<Offset> {
   claim match @offsets {
     some(offsets) => result.size == offsets.size
-      and every at, offset in offsets { result[at] == offset.target() }
+      and every at, offset in offsets { result[at] == offset.in_mas() }
     none => result == [plane.origin]
   }
 
   offsets = @offsets else return [plane.origin]
-  offsets.map(offset => offset.target())
+  offsets.map(offset => offset.in_mas())
 }
 
 fn Pick.demands(self, instrument: Instrument) -> Demands {
@@ -177,7 +177,7 @@ fn Pick.demands(self, instrument: Instrument) -> Demands {
     none => instrument.faintest
   }
 
-  claim result.exposure.targets == @targets()
+  claim result.exposure.offsets == @offsets_in_mas()
   claim result.exposure.turns_through(@angle, @rotation)
   claim exposure.are_small_steps(
     result.exposure.angles.size - 1,
@@ -195,7 +195,7 @@ fn Pick.demands(self, instrument: Instrument) -> Demands {
   faintest = @faintest.map(asked => min(star.round_magnitude(asked), instrument.faintest))
   Demands {
     arm: instrument.arm,
-    exposure: Exposure(instrument.arm, @angle, @rotation, clear_radius, @targets()),
+    exposure: Exposure(instrument.arm, @angle, @rotation, clear_radius, @offsets_in_mas()),
     faintest: faintest else instrument.faintest,
     confusion: instrument.confusion,
   }
@@ -203,21 +203,21 @@ fn Pick.demands(self, instrument: Instrument) -> Demands {
 
 // True if the arm can be sent to this x, y and extension, and there leaves `clear_radius` around
 // the target alone.
-pub spec fn Pose.is_safe(self, arm: Arm, target: Target, clear_radius: Int) -> Bool {
+pub spec fn Pose.is_safe(self, arm: Arm, offset: Offset, clear_radius: Int) -> Bool {
   tip = Point { x: @x.units, y: @y.units }
   arm.min_extension <= @extension.units <= arm.max_extension
     and arm.can_reach(tip)
-    and arm.casts_no_shadow(tip, target, clear_radius)
+    and arm.casts_no_shadow(tip, offset, clear_radius)
 }
 
-spec fn Candidate.is_safe(self, arm: Arm, targets: [Target], clear_radius: Int) -> Bool {
-  targets.size >= 1
-    and @start.is_safe(arm, targets[0], clear_radius)
-    and @end.is_safe(arm, targets[0], clear_radius)
+spec fn Candidate.is_safe(self, arm: Arm, offsets: [Offset], clear_radius: Int) -> Bool {
+  offsets.size >= 1
+    and @start.is_safe(arm, offsets[0], clear_radius)
+    and @end.is_safe(arm, offsets[0], clear_radius)
     and if @poses is some(tracks) {
-      tracks.size == targets.size and every at, track in tracks {
-        track.start.is_safe(arm, targets[at], clear_radius)
-          and track.end.is_safe(arm, targets[at], clear_radius)
+      tracks.size == offsets.size and every at, track in tracks {
+        track.start.is_safe(arm, offsets[at], clear_radius)
+          and track.end.is_safe(arm, offsets[at], clear_radius)
       }
     } else {
       true
@@ -302,16 +302,17 @@ fn Observatory.search_radius(self, spread: exposure.Spread) -> sky.Mas {
   @instrument.arm.field_radius + spread + @instrument.confusion.radius
 }
 
-// These were measured with the most checked angles, the longest ids and lists that had just grown.
-const bytes_per_pick = 8_000_000
-const bytes_per_star = 350
+// In bytes. These were measured with the most checked angles, the longest ids and lists that had
+// just grown.
+const memory_per_pick = 8_000_000
+const memory_per_star = 350
 
 // Returns the most memory that `answer` takes for this pick, in bytes.
 pub fn Observatory.memory_needed(self, pick: Pick, today: time.Date) -> Size {
   day = sky.day_of_date(pick.date else today) else return 0  // It's refused before the search.
-  radius = @search_radius(exposure.spread_of(pick.targets()))
+  radius = @search_radius(exposure.spread_of(pick.offsets_in_mas()))
   stars = field.size_around(View(pick.ra, pick.dec), radius, @catalog, day)
-  bytes_per_pick + stars * bytes_per_star
+  memory_per_pick + stars * memory_per_star
 }
 
 pub fn Observatory.answer(self, pick: Pick, today: time.Date) -> Answer
@@ -374,7 +375,7 @@ pub fn Observatory.answer(self, pick: Pick, today: time.Date) -> Answer
   claim if succeeds {
     clear_radius = @instrument.clearance + sky.to_mas(pick.target_radius)
     every candidate in result.candidates {
-      candidate.is_safe(@instrument.arm, pick.targets(), clear_radius)
+      candidate.is_safe(@instrument.arm, pick.offsets_in_mas(), clear_radius)
         and candidate.mag.units <= @instrument.faintest
     }
   }
@@ -401,7 +402,7 @@ pub fn Observatory.answer(self, pick: Pick, today: time.Date) -> Answer
     candidates,
     rejected: Rejected.of(choice.flaws),
     blocked: if has_offsets { choice.blocked } else { none },
-    kept: if pick.current is not none { choice.keeps_current } else { none },
+    kept: if pick.current is not none { choice.kept } else { none },
   }
 }
 
@@ -424,7 +425,8 @@ spec fn Observatory.outshines_neighbors(
   radius = @instrument.confusion.radius
   every other in @catalog.stars {
     if other.id != star.id and @sight(other, pick, day, demands) is some(seen) {
-      (east, north) = (star.offset.east - seen.offset.east, star.offset.north - seen.offset.north)
+      (east, north) =
+        (star.projection.east - seen.projection.east, star.projection.north - seen.projection.north)
       other.magnitude > star.magnitude or east * east + north * north > radius * radius
     }
   }

@@ -8,7 +8,7 @@ const plain = Pick { ra: 0.0, dec: 0.0, angle: 0.0, rotation: 0.0, date: none, f
 const sparse_pick = Pick { ..plain, ra: 10.0 }
 
 fn with_offsets(offsets: [(F64, F64)]) -> Pick {
-  Pick { ..sparse_pick, offsets: offsets.map(((x, y)) => PatternOffset { x, y }) }
+  Pick { ..sparse_pick, offsets: offsets.map(((x, y)) => OffsetInArcseconds { x, y }) }
 }
 
 fn sparse_field() -> List<Star> {
@@ -232,7 +232,7 @@ test "any request with its offsets in the field is answered, by any instrument" 
   fractions: [(Fraction, Fraction); 3],
 ) {
   radius = F64(instrument.arm.field_radius) / 1000.0
-  offsets = fractions.map(((x, y)) => PatternOffset { x: x * radius, y: y * radius })
+  offsets = fractions.map(((x, y)) => OffsetInArcseconds { x: x * radius, y: y * radius })
   answer = ask(fast_stars_at(pick), Pick { ..pick, date: none, offsets }, instrument, "2027-01-07")
   expect answer.candidates.size <= pick.limit
 }

@@ -2,7 +2,7 @@
 import ./arm { Arm }
 import ./exposure { Exposure }
 import ./field { Confusion, Field, Sighting }
-import ./plane { Point, Target }
+import ./plane { Offset, Point }
 import ./star { Magnitude, StarId }
 
 // All that decides whether a star can guide one exposure.
@@ -10,18 +10,22 @@ pub data Demands { arm: Arm, exposure: Exposure, faintest: Magnitude, confusion:
 
 pub type Flaw = too_faint | out_of_reach | shadows_target | crowded
 
-pub spec fn Demands.is_in_reach(self, star: Sighting, target: Target) -> Bool {
-  every angle in @exposure.angles { @arm.can_reach(Point.around(target, star.offset, angle)) }
+pub spec fn Demands.is_in_reach(self, star: Sighting, offset: Offset) -> Bool {
+  every angle in @exposure.angles { @arm.can_reach(Point.around(offset, star.projection, angle)) }
 }
 
-pub spec fn Demands.is_clear(self, star: Sighting, target: Target) -> Bool {
+pub spec fn Demands.is_clear(self, star: Sighting, offset: Offset) -> Bool {
   every angle in @exposure.angles {
-    @arm.casts_no_shadow(Point.around(target, star.offset, angle), target, @exposure.clear_radius)
+    @arm.casts_no_shadow(
+      Point.around(offset, star.projection, angle),
+      offset,
+      @exposure.clear_radius,
+    )
   }
 }
 
 pub spec fn Demands.can_follow(self, star: Sighting) -> Bool {
-  every target in @exposure.targets { @is_in_reach(star, target) and @is_clear(star, target) }
+  every offset in @exposure.offsets { @is_in_reach(star, offset) and @is_clear(star, offset) }
 }
 
 pub spec fn Demands.are_met(self, star: Sighting, field: Field) -> Bool {
@@ -33,8 +37,8 @@ pub spec fn Demands.are_met(self, star: Sighting, field: Field) -> Bool {
 spec fn Demands.is_flaw_of(self, reason: Flaw, star: Sighting, field: Field) -> Bool {
   match reason {
     :too_faint => star.magnitude > @faintest
-    :out_of_reach => any target in @exposure.targets { not @is_in_reach(star, target) }
-    :shadows_target => any target in @exposure.targets { not @is_clear(star, target) }
+    :out_of_reach => any offset in @exposure.offsets { not @is_in_reach(star, offset) }
+    :shadows_target => any offset in @exposure.offsets { not @is_clear(star, offset) }
     :crowded => any other in field.stars { @confusion.can_mistake(star, other) }
   }
 }
@@ -45,20 +49,20 @@ spec fn Demands.has_none_before(self, reason: Flaw, star: Sighting) -> Bool {
     :too_faint => true
     :out_of_reach => star.magnitude <= @faintest
     :shadows_target => star.magnitude <= @faintest
-      and every target in @exposure.targets { @is_in_reach(star, target) }
+      and every offset in @exposure.offsets { @is_in_reach(star, offset) }
     :crowded => star.magnitude <= @faintest and @can_follow(star)
   }
 }
 
 // True if the star is bright enough, but out of reach or in the way with the target there.
-spec fn Demands.is_blocked(self, star: Sighting, target: Target) -> Bool {
-  star.magnitude <= @faintest and not (@is_in_reach(star, target) and @is_clear(star, target))
+spec fn Demands.is_blocked(self, star: Sighting, offset: Offset) -> Bool {
+  star.magnitude <= @faintest and not (@is_in_reach(star, offset) and @is_clear(star, offset))
 }
 
 // Returns the first reason not to use a star, or none if it can be used. It also counts the star in
 // `blocked`, at each offset where the arm can't follow it.
 fn Demands.judge(self, star: Sighting, field: Field, edit blocked: List<Int>) -> Flaw? {
-  proved require blocked.size == @exposure.targets.size
+  proved require blocked.size == @exposure.offsets.size
   proved require every count in blocked { count < Int.max_value() }
   claim never panics
   claim (result is none) == @are_met(star, field)
@@ -67,18 +71,18 @@ fn Demands.judge(self, star: Sighting, field: Field, edit blocked: List<Int>) ->
   claim if result is some(reason) { @is_flaw_of(reason, star, field) }
   claim if result is some(reason) { @has_none_before(reason, star) }
 
-  claim blocked.size == @exposure.targets.size and every at, target in @exposure.targets {
-    blocked[at] == (old blocked)[at] + if @is_blocked(star, target) { 1 } else { 0 }
+  claim blocked.size == @exposure.offsets.size and every at, offset in @exposure.offsets {
+    blocked[at] == (old blocked)[at] + if @is_blocked(star, offset) { 1 } else { 0 }
   }
 
   if star.magnitude > @faintest { return :too_faint }
 
   var is_out_of_reach = false, is_shadowed = false
-  for at, target in @exposure.targets {
-    if not @exposure.stays_in_reach(@arm, star.offset, target) {
+  for at, offset in @exposure.offsets {
+    if not @exposure.stays_in_reach(@arm, star.projection, offset) {
       is_out_of_reach = true
       blocked[at] += 1
-    } else if @exposure.is_ever_shadowed(@arm, star.offset, target) {
+    } else if @exposure.is_ever_shadowed(@arm, star.projection, offset) {
       is_shadowed = true
       blocked[at] += 1
     }
@@ -92,11 +96,11 @@ fn Demands.judge(self, star: Sighting, field: Field, edit blocked: List<Int>) ->
 
 // True if the star is in the field at the starting angle, with the target there. Turning about the
 // origin can't take a star out of the field, so there it's judged before it's turned and rounded.
-spec fn Demands.starts_in_field(self, star: Sighting, target: Target) -> Bool {
-  if target == plane.origin {
-    plane.is_no_longer(star.offset.east, star.offset.north, @arm.field_radius)
+spec fn Demands.starts_in_field(self, star: Sighting, offset: Offset) -> Bool {
+  if offset == plane.origin {
+    plane.is_no_longer(star.projection.east, star.projection.north, @arm.field_radius)
   } else {
-    Point.around(target, star.offset, @exposure.angles[0])
+    Point.around(offset, star.projection, @exposure.angles[0])
       .is_within(@arm.field_radius, plane.origin)
   }
 }
@@ -104,16 +108,16 @@ spec fn Demands.starts_in_field(self, star: Sighting, target: Target) -> Bool {
 // The field also has stars that only matter as neighbors, or that no offset brings in.
 pub fn Demands.is_in_view(self, star: Sighting) -> Bool {
   claim never panics
-  claim result == any target in @exposure.targets { @starts_in_field(star, target) }
+  claim result == any offset in @exposure.offsets { @starts_in_field(star, offset) }
 
   // This never rules out a star that an offset brings within the arm's reach.
-  claim every target in @exposure.targets {
-    if target != plane.origin and @is_in_reach(star, target) { result }
+  claim every offset in @exposure.offsets {
+    if offset != plane.origin and @is_in_reach(star, offset) { result }
   }
 
-  unturned = Point { x: star.offset.east, y: star.offset.north }
-  @exposure.targets.any(target => {
-    start = if target == plane.origin { unturned } else { @exposure.start(star.offset, target) }
+  unturned = Point { x: star.projection.east, y: star.projection.north }
+  @exposure.offsets.any(offset => {
+    start = if offset == plane.origin { unturned } else { @exposure.start(star.projection, offset) }
     start.dot(start) <= @arm.field_radius * @arm.field_radius
   })
 }
@@ -135,18 +139,18 @@ fn ranks_before(a: Sighting, b: Sighting) -> Bool {
 }
 
 // Returns the stars in view, best first, apart from the one that's kept.
-fn rank(field: Field, demands: Demands, kept: Sighting?) -> List<Sighting> {
+fn rank(field: Field, demands: Demands, current_star: Sighting?) -> List<Sighting> {
   claim result.all_distinct(star => star.id)
   claim result.strictly_sorted(outranks)
   claim every star in result {
-    field.stars.has(star) and demands.is_in_view(star) and kept != star
+    field.stars.has(star) and demands.is_in_view(star) and current_star != star
   }
 
   claim every star in field.stars {
-    if demands.is_in_view(star) and kept != star { result.has(star) }
+    if demands.is_in_view(star) and current_star != star { result.has(star) }
   }
 
-  var stars = field.stars.filter(star => demands.is_in_view(star) and kept != star)
+  var stars = field.stars.filter(star => demands.is_in_view(star) and current_star != star)
   stars.sort_with(ranks_before)
   stars
 }
@@ -171,18 +175,13 @@ fn star_to_keep(field: Field, demands: Demands, current: StarId?) -> Sighting? {
   if not demands.is_in_view(found) { return none }
 
   // If it fails, it's counted when its turn comes by brightness, and not here.
-  var uncounted = List.filled(demands.exposure.targets.size, 0)
+  var uncounted = List.filled(demands.exposure.offsets.size, 0)
   if demands.judge(found, field, edit uncounted) is none { found } else { none }
 }
 
 // `flaws` has one for each star that was passed over before the list was full. `blocked` has, for
 // each offset, how many of those were bright enough, but out of reach or in the way there.
-pub data Choice {
-  candidates: List<Sighting>,
-  flaws: List<Flaw>,
-  blocked: List<Int>,
-  keeps_current: Bool,
-}
+pub data Choice { candidates: List<Sighting>, flaws: List<Flaw>, blocked: List<Int>, kept: Bool }
 
 pub fn choose(field: Field, demands: Demands, limit: Size, current: StarId?) -> Choice {
   require limit >= 1
@@ -205,36 +204,38 @@ pub fn choose(field: Field, demands: Demands, limit: Size, current: StarId?) -> 
     }
   }
 
-  claim result.keeps_current == (result.candidates.first() is some(first) and current == first.id)
+  claim result.kept == (result.candidates.first() is some(first) and current == first.id)
 
   // Each offset's count is of the stars that were tried, and that it blocked.
-  claim result.blocked.size == demands.exposure.targets.size
-  claim every at, target in demands.exposure.targets {
-    others = result.candidates.size - if result.keeps_current { 1 } else { 0 }
+  claim result.blocked.size == demands.exposure.offsets.size
+  claim every at, offset in demands.exposure.offsets {
+    others = result.candidates.size - if result.kept { 1 } else { 0 }
     tried =
       rank(field, demands, star_to_keep(field, demands, current))[..others + result.flaws.size]
-    result.blocked[at] == tried.count(star => demands.is_blocked(star, target))
+    result.blocked[at] == tried.count(star => demands.is_blocked(star, offset))
   }
 
-  claim if not result.keeps_current { result == fill_list(field, demands, limit, none) }
+  claim if not result.kept { result == fill_list(field, demands, limit, none) }
 
   fill_list(field, demands, limit, star_to_keep(field, demands, current))
 }
 
-// `kept` takes the first place, before any other star is tried.
-fn fill_list(field: Field, demands: Demands, limit: Size, kept: Sighting?) -> Choice {
-  ranked = rank(field, demands, kept)
+// `current_star` takes the first place, before any other star is tried.
+fn fill_list(field: Field, demands: Demands, limit: Size, current_star: Sighting?) -> Choice {
+  ranked = rank(field, demands, current_star)
   var candidates = List<Sighting>(), flaws = List<Flaw>()
-  var blocked = List.filled(demands.exposure.targets.size, 0)
-  if kept is some(star) { candidates.push(star) }
+  var blocked = List.filled(demands.exposure.offsets.size, 0)
+  if current_star is some(star) { candidates.push(star) }
   for at, star in ranked {
-    invariant blocked.size == demands.exposure.targets.size
+    invariant blocked.size == demands.exposure.offsets.size
       and every count in blocked { count <= at }
-    invariant candidates.size + flaws.size == at + if kept is none { 0 } else { 1 }
-    invariant if kept is some(first) { candidates.size >= 1 and candidates[0] == first }
-    invariant candidates.strictly_sorted((a, b) => kept != b and (kept == a or outranks(a, b)))
+    invariant candidates.size + flaws.size == at + if current_star is none { 0 } else { 1 }
+    invariant if current_star is some(first) { candidates.size >= 1 and candidates[0] == first }
+    invariant candidates.strictly_sorted(
+      (a, b) => current_star != b and (current_star == a or outranks(a, b))
+    )
     invariant every listed in candidates {
-      kept == listed or (ranked[..at].has(listed) and demands.are_met(listed, field))
+      current_star == listed or (ranked[..at].has(listed) and demands.are_met(listed, field))
     }
 
     invariant every seen in ranked[..at] {
@@ -249,5 +250,5 @@ fn fill_list(field: Field, demands: Demands, limit: Size, kept: Sighting?) -> Ch
     }
   }
 
-  Choice { candidates, flaws, blocked, keeps_current: kept is not none }
+  Choice { candidates, flaws, blocked, kept: current_star is not none }
 }

@@ -7,12 +7,12 @@ fn choose_among(
   stars: [Star],
   rotation: F64 = 0.0,
   limit: Size = 5,
-  targets: List<Target> = [plane.origin],
+  offsets: List<Offset> = [plane.origin],
   current: StarId? = none,
 ) -> Choice {
   demands = Demands {
     arm: sample_arm(),
-    exposure: Exposure(sample_arm(), 0.0, rotation, 2000, targets),
+    exposure: Exposure(sample_arm(), 0.0, rotation, 2000, offsets),
     faintest: 15_000,
     confusion: Confusion { radius: 5000, contrast: 2000 },
   }
@@ -71,32 +71,31 @@ test "a star that's only behind the target in the middle of the exposure is rule
 }
 
 test "an empty field has no candidates" {
-  expect choose_among([])
-    == Choice { candidates: [], flaws: [], blocked: [0], keeps_current: false }
+  expect choose_among([]) == Choice { candidates: [], flaws: [], blocked: [0], kept: false }
 }
 
 test "a star has to be usable at every offset, and the origin only counts if it's listed" {
   stars = [star_at("behind", near(0.0, 100.0)), star_at("outside", near(260.0, 0.0))]
-  expect choose_among(stars, targets: [arcseconds(-60, 0)]).ids() == ["behind", "outside"]
-  expect choose_among(stars, targets: [arcseconds(-60, 0), plane.origin]).flaws
+  expect choose_among(stars, offsets: [arcseconds(-60, 0)]).ids() == ["behind", "outside"]
+  expect choose_among(stars, offsets: [arcseconds(-60, 0), plane.origin]).flaws
     == [:shadows_target, :out_of_reach]
 }
 
 test "a star that no offset brings into the field at the start isn't counted" {
   stars = [star_at("a", near(200.0, 0.0))]
-  expect choose_among(stars, rotation: 180.0, targets: [arcseconds(60, 0)]).flaws.is_empty()
+  expect choose_among(stars, rotation: 180.0, offsets: [arcseconds(60, 0)]).flaws.is_empty()
 }
 
 test "a star is counted under the first reason that applies at any offset, in either order" {
   (shadowed, too_far) = (plane.origin, arcseconds(0, 120))
-  targets: List<Target> = each([shadowed, too_far], [too_far, shadowed])
-  expect choose_among([star_at("a", near(0.0, 100.0))], targets: targets).flaws == [:out_of_reach]
+  offsets: List<Offset> = each([shadowed, too_far], [too_far, shadowed])
+  expect choose_among([star_at("a", near(0.0, 100.0))], offsets: offsets).flaws == [:out_of_reach]
 }
 
 test "a star is blocked at each offset where it fails either way, unless it's too faint" {
-  targets: List<Target> = [plane.origin, arcseconds(0, 120), arcseconds(-60, 0)]
-  expect choose_among([star_at("a", near(0.0, 100.0))], targets: targets).blocked == [1, 1, 0]
-  expect choose_among([star_at("a", near(0.0, 100.0), 16.0)], targets: targets).blocked == [0, 0, 0]
+  offsets: List<Offset> = [plane.origin, arcseconds(0, 120), arcseconds(-60, 0)]
+  expect choose_among([star_at("a", near(0.0, 100.0))], offsets: offsets).blocked == [1, 1, 0]
+  expect choose_among([star_at("a", near(0.0, 100.0), 16.0)], offsets: offsets).blocked == [0, 0, 0]
 }
 
 test "the current star comes first and only once, wherever it ranks and even in a tie" {
@@ -104,7 +103,7 @@ test "the current star comes first and only once, wherever it ranks and even in 
   stars = List.filled_by(4, i => star_at(ids[i], near(90.0, -20.0 * F64(i)), F64(10 + i / 2)))
   (current, limit) = (ids[each(0..4)], each(1..6))
   choice = choose_among(stars, limit: limit, current: current)
-  expect choice.keeps_current and choice.ids()[0] == current
+  expect choice.kept and choice.ids()[0] == current
   expect choice.ids()[1..] == ids.filter(id => id != current).first_items(limit - 1)
 }
 
@@ -122,8 +121,8 @@ test "a current star that isn't usable changes nothing, whether or not its turn 
     star_at("past the limit", near(-150.0, 0.0), 15.001),
   ]
 
-  targets: List<Target> = [plane.origin, arcseconds(60, 0)]
-  expect choose_among(stars, 30.0, 5, targets).flaws == [
+  offsets: List<Offset> = [plane.origin, arcseconds(60, 0)]
+  expect choose_among(stars, 30.0, 5, offsets).flaws == [
     :shadows_target,
     :shadows_target,
     :crowded,
@@ -134,6 +133,6 @@ test "a current star that isn't usable changes nothing, whether or not its turn 
   ]
 
   (current, limit) = (stars[each(1, 2, 3, 4, 5, 6, 7, 9)].id, each(1..4))
-  choice = choose_among(stars, 30.0, limit, targets, current)
-  expect not choice.keeps_current and choice == choose_among(stars, 30.0, limit, targets)
+  choice = choose_among(stars, 30.0, limit, offsets, current)
+  expect not choice.kept and choice == choose_among(stars, 30.0, limit, offsets)
 }

@@ -1,7 +1,7 @@
 // Exact geometry in the focal plane, in milliarcseconds. The rotator's axis is at the origin.
 part proofs/plane
 
-import ./sky { Mas, Offset }
+import ./sky { Mas, Projection }
 
 pub type Coordinate = Mas where -30_000_000 <= it <= 30_000_000
 pub type Length = Mas where 0 <= it <= 20_000_000
@@ -9,10 +9,10 @@ pub type Length = Mas where 0 <= it <= 20_000_000
 // In the instrument's own axes. When its angle is zero, x points east and y points north.
 pub data Point { x: Coordinate, y: Coordinate }
 
-// Where the target is put. The sky turns about it.
-pub type Target = Point where -3_600_000 <= it.x <= 3_600_000 and -3_600_000 <= it.y <= 3_600_000
+// One of a pick's offsets, which is where the target is put. The sky turns about it.
+pub type Offset = Point where -3_600_000 <= it.x <= 3_600_000 and -3_600_000 <= it.y <= 3_600_000
 
-pub const origin: Target = Point { x: 0, y: 0 }
+pub const origin: Offset = Point { x: 0, y: 0 }
 
 pub fn Point.dot(self, other: Point) -> Int { @x * other.x + @y * other.y }
 
@@ -67,24 +67,24 @@ pub fn Angle.chord_to(self, other: Angle) -> Chord {
 }
 
 // Returns the most that a star can move when the instrument turns by up to `chord`.
-pub fn max_move(offset: Offset, chord: Chord) -> Mas {
+pub fn max_move(star: Projection, chord: Chord) -> Mas {
   claim never panics
   claim 1 <= result <= 70_000_000
   claim every a: Angle {
     every b: Angle {
-      if a.is_within(chord, b) { Point.of(offset, a).is_within(result, Point.of(offset, b)) }
+      if a.is_within(chord, b) { Point.of(star, a).is_within(result, Point.of(star, b)) }
     }
   }
 
-  radius = (offset.east * offset.east + offset.north * offset.north).isqrt() + 1
+  radius = (star.east * star.east + star.north * star.north).isqrt() + 1
   prove every a: Angle {
     every b: Angle {
       if a.is_within(chord, b) {
-        Point.of(offset, a).is_within(radius * chord / one + 3, Point.of(offset, b))
+        Point.of(star, a).is_within(radius * chord / one + 3, Point.of(star, b))
       }
     }
   } by {
-    moves_no_further(offset, radius, a, b, chord)
+    moves_no_further(star, radius, a, b, chord)
   }
 
   // The rest is for rounding this quotient, and the star's two positions.
@@ -93,21 +93,21 @@ pub fn max_move(offset: Offset, chord: Chord) -> Mas {
 
 // Returns where a star falls when the target is at the origin, and the instrument's y axis points
 // `angle` east of north.
-pub fn Point.of(offset: Offset, angle: Angle) -> Point {
+pub fn Point.of(star: Projection, angle: Angle) -> Point {
   claim never panics
 
   Point {
-    x: (offset.east * angle.cos - offset.north * angle.sin + one / 2).floor_div(one),
-    y: (offset.east * angle.sin + offset.north * angle.cos + one / 2).floor_div(one),
+    x: (star.east * angle.cos - star.north * angle.sin + one / 2).floor_div(one),
+    y: (star.east * angle.sin + star.north * angle.cos + one / 2).floor_div(one),
   }
 }
 
-// The same, with the target moved from the origin to `target`.
-pub fn Point.around(target: Target, offset: Offset, angle: Angle) -> Point {
+// The same, with the target moved from the origin to `offset`.
+pub fn Point.around(offset: Offset, star: Projection, angle: Angle) -> Point {
   claim never panics
 
-  centered = Point.of(offset, angle)
-  Point { x: centered.x + target.x, y: centered.y + target.y }
+  centered = Point.of(star, angle)
+  Point { x: centered.x + offset.x, y: centered.y + offset.y }
 }
 
 // True if the point that's `part / whole` of the way from `from` to `to` is at least `gap` from

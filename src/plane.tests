@@ -1,7 +1,7 @@
 fn point(x: Mas, y: Mas) -> Point { Point { x, y } }
 
 test "a star moves against the instrument's rotation" {
-  star = Offset { east: 3000, north: 4000 }
+  star = Projection { east: 3000, north: 4000 }
   expect Point.of(star, Angle.from_degrees(each(0.0, 360.0, -360.0))) == point(3000, 4000)
   expect Point.of(star, Angle.from_degrees(each(90.0, -270.0))) == point(-4000, 3000)
   expect Point.of(star, Angle.from_degrees(36.8699)) == point(0, 5000)

@@ -89,8 +89,8 @@ pub const max_rise: Mas = 27_000
 // moved in it, and the farthest neighbor.
 type Displacement = Mas where -11_000_000 <= it <= 11_000_000
 
-// A point in a plane, measured from the target.
-pub data Offset { east: Displacement, north: Displacement }
+// Where a star appears in the plane that touches the sky at the target, measured from the target.
+pub data Projection { east: Displacement, north: Displacement }
 
 // The sky as it's seen from one direction. At a pole, the right ascension says which way is north.
 pub type View { outward: Vec3<F64>, east: Vec3<F64>, north: Vec3<F64> }
@@ -117,9 +117,12 @@ pub fn View.velocity(self, east: ProperMotion, north: ProperMotion) -> Velocity 
 }
 
 // Projects a place onto the plane that touches the sky at the center, as a telescope does. The
-// place has to be near enough for an Offset.
-pub fn View.project(self, place: Place) -> Offset {
+// place has to be near enough for a Projection.
+pub fn View.project(self, place: Place) -> Projection {
   vector = place.vector()
   scale = F64(mas_per_radian) / vector.dot(@outward)
-  Offset { east: nearest(vector.dot(@east) * scale), north: nearest(vector.dot(@north) * scale) }
+  Projection {
+    east: nearest(vector.dot(@east) * scale),
+    north: nearest(vector.dot(@north) * scale),
+  }
 }

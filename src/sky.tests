@@ -1,9 +1,9 @@
-fn seen_from(ra: F64, dec: F64, star_ra: F64, star_dec: F64) -> Offset {
+fn seen_from(ra: F64, dec: F64, star_ra: F64, star_dec: F64) -> Projection {
   View(ra, dec).project(View(star_ra, star_dec).center())
 }
 
 // Rounding a place to whole units can move it by about one.
-fn Offset.is_near(self, east: Mas, north: Mas) -> Bool {
+fn Projection.is_near(self, east: Mas, north: Mas) -> Bool {
   (@east - east).abs() <= 1 and (@north - north).abs() <= 1
 }
 

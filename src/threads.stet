@@ -35,9 +35,9 @@ pub fn do_next_job(observatory: Observatory, room: Size) {
 }
 
 fn Job.reply(self, observatory: Observatory, room: Size) -> Text? {
-  bytes = protocol.memory_needed(@datagram, @token, observatory, @today)
+  memory = protocol.memory_needed(@datagram, @token, observatory, @today)
   var reply: Text? = none
-  turns.run_in_memory(@host, bytes, room, () => {
+  turns.run_in_memory(@host, memory, room, () => {
     reply = protocol.reply_to(@datagram, @token, observatory, @today)
   })
 

@@ -36,25 +36,25 @@ pub fn memory_for_picks() -> Size {
   max(limit / 3 * 2 - in_use, 0)
 }
 
-// Waits until the host may take `bytes` of the `room` that all picks share, and then does the work.
-// It's dropped instead if the server stops first.
-pub fn run_in_memory(host: addr.Addr, bytes: Size, room: Size, work: fn()) {
-  if bytes == 0 { return work() }
+// Waits until the host may take `memory` of the `room` that all picks share, and then does the
+// work. It's dropped instead if the server stops first.
+pub fn run_in_memory(host: addr.Addr, memory: Size, room: Size, work: fn()) {
+  if memory == 0 { return work() }
 
   // No pick counts as more than half of its host's share, so one slow pick can't use it all up.
   share = room / shares
   max_small_pick = share / 2
-  run_in_pool("memory of {host}", min(bytes, max_small_pick), share, () => {
-    if bytes <= max_small_pick { return run_in_pool("all memory", bytes, room, work) }
+  run_in_pool("memory of {host}", min(memory, max_small_pick), share, () => {
+    if memory <= max_small_pick { return run_in_pool("all memory", memory, room, work) }
 
     // Large picks can take more than their hosts' shares, so they leave room for a small one.
-    run_in_pool("large picks", bytes, room - max_small_pick, () => {
-      run_in_pool("all memory", bytes, room, work)
+    run_in_pool("large picks", memory, room - max_small_pick, () => {
+      run_in_pool("all memory", memory, room, work)
     })
   })
 }
 
 // Work that's larger than the pool has it to itself.
-fn run_in_pool(key: Str, bytes: Size, pool_size: Size, work: fn()) {
-  _ = slots.run_when_free_by_size(key, bytes, pool_size, forever, work)
+fn run_in_pool(key: Str, memory: Size, pool_size: Size, work: fn()) {
+  _ = slots.run_when_free_by_size(key, memory, pool_size, forever, work)
 }

@@ -32,9 +32,9 @@ const room = 800
 fn minutes_in_memory(requests: [(Int, Int)]) -> List<Int> {
   start = Clock.monotonic()
   tasks.map_index(requests.size, at => {
-    (host, bytes) = requests[at]
+    (host, memory) = requests[at]
     _ = tasks.sleep(10ms * at)
-    run_in_memory(:v4(u32(host)), bytes, room, () => { _ = tasks.sleep(1m) })
+    run_in_memory(:v4(u32(host)), memory, room, () => { _ = tasks.sleep(1m) })
     (Clock.monotonic() - start).seconds() / 60
   })
 }
@@ -58,7 +58,7 @@ test "with room for 8 picks, two of mine don't wait, whatever three other hosts 
   mine: (Eighth, Eighth),
 ) {
   requests =
-    others.map(((host, bytes)) => (Int(host), Int(bytes))) + [(9, Int(mine.0)), (9, Int(mine.1))]
+    others.map(((host, memory)) => (Int(host), Int(memory))) + [(9, Int(mine.0)), (9, Int(mine.1))]
   expect minutes_in_memory(requests).last_items(2) == [1, 1]
 }
 
@@ -67,16 +67,16 @@ test "my small pick doesn't wait for large ones, even if one of them is mine" (
   mine: (Large, Eighth),
 ) {
   requests =
-    others.map(((host, bytes)) => (Int(host), Int(bytes))) + [(9, Int(mine.0)), (9, Int(mine.1))]
+    others.map(((host, memory)) => (Int(host), Int(memory))) + [(9, Int(mine.0)), (9, Int(mine.1))]
   expect minutes_in_memory(requests).last() == 1
 }
 
 test "every pick runs, and those that run together fit in the memory" (
   requests: [(BusyHost, AnyNeed); 12],
 ) {
-  minutes = minutes_in_memory(requests.map(((host, bytes)) => (Int(host), Int(bytes))))
+  minutes = minutes_in_memory(requests.map(((host, memory)) => (Int(host), Int(memory))))
   var in_use = Map<Int, Int>()
   for at, minute in minutes { in_use.get_or_insert(minute, 0) += requests[at].1 }
 
-  expect in_use.all((minute, bytes) => minute >= 1 and bytes <= room)
+  expect in_use.all((minute, memory) => minute >= 1 and memory <= room)
 }

@@ -1,12 +1,12 @@
 part of exposure
 
-spec fn keeps_pace(angles: [Angle], star: Offset, pace: Int) -> Bool {
+spec fn keeps_pace(angles: [Angle], star: Projection, pace: Int) -> Bool {
   pace >= 0 and every at in 1..angles.size {
     Point.of(star, angles[at]).is_within(pace, Point.of(star, angles[at - 1]))
   }
 }
 
-proof fn steps_add_up(angles: [Angle], star: Offset, pace: Int, from: Int, to: Int) {
+proof fn steps_add_up(angles: [Angle], star: Projection, pace: Int, from: Int, to: Int) {
   require keeps_pace(angles, star, pace), 0 <= from <= to < angles.size
   decreases to - from
   claim Point.of(star, angles[to]).is_within((to - from) * pace, Point.of(star, angles[from]))
@@ -21,7 +21,14 @@ proof fn steps_add_up(angles: [Angle], star: Offset, pace: Int, from: Int, to: I
 
 // Within `span` steps of the middle of a run, a star is within that many paces of where it is
 // there.
-proof fn run_stays_near(angles: [Angle], star: Offset, pace: Int, at: Int, middle: Int, span: Int) {
+proof fn run_stays_near(
+  angles: [Angle],
+  star: Projection,
+  pace: Int,
+  at: Int,
+  middle: Int,
+  span: Int,
+) {
   require keeps_pace(angles, star, pace), 0 <= at < angles.size, 0 <= middle < angles.size
   require (at - middle).abs() <= span
   claim Point.of(star, angles[at]).is_within(span * pace, Point.of(star, angles[middle]))

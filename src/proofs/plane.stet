@@ -147,11 +147,11 @@ proof fn point_has_slack(
   stays_long(x, y, gap * whole, x + dx * part, y + dy * part, slack * whole)
 }
 
-proof fn moves_no_further(offset: Offset, radius: Int, a: Angle, b: Angle, chord: Int) {
-  require is_no_longer(offset.east, offset.north, radius), a.is_within(chord, b)
-  claim Point.of(offset, a).is_within(radius * chord / one + 3, Point.of(offset, b))
+proof fn moves_no_further(star: Projection, radius: Int, a: Angle, b: Angle, chord: Int) {
+  require is_no_longer(star.east, star.north, radius), a.is_within(chord, b)
+  claim Point.of(star, a).is_within(radius * chord / one + 3, Point.of(star, b))
 
-  (east, north, sin, cos) = (offset.east, offset.north, a.sin - b.sin, a.cos - b.cos)
+  (east, north, sin, cos) = (star.east, star.north, a.sin - b.sin, a.cos - b.cos)
   (x, y) = (east * cos - north * sin, east * sin + north * cos)
 
   // Before rounding, a star moves by its distance from the target times the chord.
@@ -164,8 +164,7 @@ proof fn moves_no_further(offset: Offset, radius: Int, a: Angle, b: Angle, chord
   )
 
   // Rounding the two positions adds less than a unit along each axis.
-  (dx, dy) =
-    (Point.of(offset, a).x - Point.of(offset, b).x, Point.of(offset, a).y - Point.of(offset, b).y)
+  (dx, dy) = (Point.of(star, a).x - Point.of(star, b).x, Point.of(star, a).y - Point.of(star, b).y)
   is_short(dx * one - x, dy * one - y)
   lengths_add(x, y, radius * chord, dx * one - x, dy * one - y, 2 * one)
   scales_down(dx, dy, radius * chord + 2 * one, radius * chord / one + 3)
