@@ -1,228 +1,18 @@
 // Answers a console's question from the catalog and the instrument, in the console's own units.
 part proofs/observatory
 
-import json { Json }
 import time
-import ./arm { Arm }
+import ./answer { Answer, Candidate, Rejected }
 import ./catalog { Catalog }
-import ./exposure { Degrees, Exposure }
+import ./exposure
 import ./field { Field, Sighting }
-import ./instrument { Instrument, MarginInArcseconds }
-import ./picker { Demands, Flaw }
-import ./plane { Offset, Point }
-import ./sky { Day, Declination, RightAscension, View }
-import ./star { RawMagnitude, Star, StarId }
+import ./instrument { Instrument }
+import ./pick { DateOutOfRange, OffsetOutOfField, Pick }
+import ./picker { Demands }
+import ./sky { Day, View }
+import ./star { Star, StarId }
 
 pub data Observatory { catalog: Catalog, instrument: Instrument }
-
-// With this many candidates and offsets, a reply is under 58,000 bytes, so it fits in one datagram.
-type Limit = Int where 1 <= it <= 20
-type Offsets = List<OffsetInArcseconds> where 1 <= it.size <= 16, "must have 1 to 16 offsets"
-
-// In arcseconds. No instrument has a wider field.
-type Shift = F64 where -3600.0 <= it <= 3600.0
-
-// Where the target is put, in the instrument's axes.
-pub data OffsetInArcseconds { x: Shift, y: Shift }
-
-pub data Pick is Json {
-  ra: RightAscension,
-  dec: Declination,
-  angle: Degrees,
-  rotation: Degrees,
-  date: time.Date?,
-  target_radius: MarginInArcseconds = 0.0,
-  faintest: RawMagnitude?,
-  limit: Limit = 5,
-  offsets: Offsets? = none,
-  current: StarId? = none,  // the star that the camera is locked on
-}
-
-type Thousandths = Decimal(3)
-type ExactDegrees = Decimal(7)
-
-pub data Pose { x: Thousandths, y: Thousandths, swing: ExactDegrees, extension: Thousandths }
-
-pub data Track { start: Pose, end: Pose }
-
-pub data Candidate {
-  star: StarId,
-  mag: Thousandths,
-  ra: ExactDegrees,
-  dec: ExactDegrees,
-  start: Pose,
-  end: Pose,
-  poses: List<Track>?,  // one for each offset, if the pick has any
-}
-
-pub data Rejected { too_faint: Int, out_of_reach: Int, shadows_target: Int, crowded: Int }
-
-pub data Answer is Json {
-  date: time.Date,
-  checked_angles: Int,
-  candidates: List<Candidate>,
-  rejected: Rejected,
-  blocked: List<Int>?,  // one for each offset, if the pick has any
-  kept: Bool?,          // whether the first candidate is the current star, if the pick has one
-}
-
-pub data DateOutOfRange {}
-
-pub data OffsetOutOfField { index: Int }
-
-fn exact(degrees: F64) -> ExactDegrees { ExactDegrees.units(sky.nearest(degrees * 1e7)) }
-
-fn Pose.of(tip: Point, arm: Arm) -> Pose {
-  Pose {
-    x: Thousandths.units(tip.x),
-    y: Thousandths.units(tip.y),
-    swing: exact(arm.swing(tip)),
-    extension: Thousandths.units(arm.extension(tip)),
-  }
-}
-
-spec fn Pose.is_at(self, tip: Point, arm: Arm) -> Bool {
-  @x.units == tip.x and @y.units == tip.y and @extension.units == arm.extension(tip)
-}
-
-// True if the arm's head is on the star at the first and the last checked angle, at that offset.
-spec fn Track.follows(self, star: Sighting, offset: Offset, demands: Demands) -> Bool {
-  angles = demands.exposure.angles
-  @start.is_at(Point.around(offset, star.projection, angles[0]), demands.arm)
-    and @end.is_at(Point.around(offset, star.projection, angles[angles.size - 1]), demands.arm)
-}
-
-fn Track.of(star: Sighting, offset: Offset, demands: Demands) -> Track {
-  claim result.follows(star, offset, demands)
-  claim if demands.is_in_reach(star, offset) and demands.is_clear(star, offset) {
-    result.start.is_safe(demands.arm, offset, demands.exposure.clear_radius)
-      and result.end.is_safe(demands.arm, offset, demands.exposure.clear_radius)
-  }
-
-  Track {
-    start: Pose.of(demands.exposure.start(star.projection, offset), demands.arm),
-    end: Pose.of(demands.exposure.end(star.projection, offset), demands.arm),
-  }
-}
-
-// True if this is that star, with its own poses for the first offset, and any others in order.
-spec fn Candidate.describes(self, star: Sighting, demands: Demands) -> Bool {
-  offsets = demands.exposure.offsets
-  @star == star.id
-    and @mag.units == star.magnitude
-    and Track { start: @start, end: @end }.follows(star, offsets[0], demands)
-    and if @poses is some(tracks) {
-      tracks.size == offsets.size
-        and every at, track in tracks { track.follows(star, offsets[at], demands) }
-    } else {
-      true
-    }
-}
-
-fn Candidate.of(star: Sighting, demands: Demands, lists_poses: Bool) -> Candidate {
-  claim result.describes(star, demands) and (result.poses is not none) == lists_poses
-  claim if demands.can_follow(star) {
-    result.is_safe(demands.arm, demands.exposure.offsets, demands.exposure.clear_radius)
-  }
-
-  (ra, dec) = star.place.coordinates()
-  tracks = demands.exposure.offsets.map(offset => Track.of(star, offset, demands))
-  Candidate {
-    star: star.id,
-    mag: Thousandths.units(star.magnitude),
-    ra: exact(ra),
-    dec: exact(dec),
-    start: tracks[0].start,
-    end: tracks[0].end,
-    poses: if lists_poses { tracks } else { none },
-  }
-}
-
-fn Rejected.of(flaws: [Flaw]) -> Rejected {
-  Rejected {
-    too_faint: flaws.count(flaw => flaw is :too_faint),
-    out_of_reach: flaws.count(flaw => flaw is :out_of_reach),
-    shadows_target: flaws.count(flaw => flaw is :shadows_target),
-    crowded: flaws.count(flaw => flaw is :crowded),
-  }
-}
-
-// The nanoarcsecond is for an offset that's exactly on the edge, but isn't exact as a float.
-fn OffsetInArcseconds.is_in_field(self, arm: Arm) -> Bool {
-  @x.hypot(@y) <= F64(arm.field_radius) / 1000.0 + 1e-9
-}
-
-fn OffsetInArcseconds.in_mas(self) -> Offset {
-  claim result.x == sky.to_mas(@x) and result.y == sky.to_mas(@y)
-
-  Point { x: sky.to_mas(@x), y: sky.to_mas(@y) }
-}
-
-fn Pick.offsets_in_mas(self) -> List<Offset> {
-  claim match @offsets {
-    some(offsets) => result.size == offsets.size
-      and every at, offset in offsets { result[at] == offset.in_mas() }
-    none => result == [plane.origin]
-  }
-
-  offsets = @offsets else return [plane.origin]
-  offsets.map(offset => offset.in_mas())
-}
-
-fn Pick.demands(self, instrument: Instrument) -> Demands {
-  claim result.arm == instrument.arm and result.confusion == instrument.confusion
-  claim result.faintest <= instrument.faintest
-  claim result.faintest == match @faintest {
-    some(asked) => min(star.round_magnitude(asked), instrument.faintest)
-    none => instrument.faintest
-  }
-
-  claim result.exposure.offsets == @offsets_in_mas()
-  claim result.exposure.turns_through(@angle, @rotation)
-  claim exposure.are_small_steps(
-    result.exposure.angles.size - 1,
-    @rotation,
-    result.arm,
-    result.exposure.clear_radius,
-    result.exposure.spread,
-  )
-  claim result.exposure.clear_radius == instrument.clearance + sky.to_mas(@target_radius)
-
-  clear_radius = instrument.clearance + sky.to_mas(@target_radius)
-
-  // A console can ask for brighter stars, as under cloud, but not for any that the camera can't
-  // see.
-  faintest = @faintest.map(asked => min(star.round_magnitude(asked), instrument.faintest))
-  Demands {
-    arm: instrument.arm,
-    exposure: Exposure(instrument.arm, @angle, @rotation, clear_radius, @offsets_in_mas()),
-    faintest: faintest else instrument.faintest,
-    confusion: instrument.confusion,
-  }
-}
-
-// True if the arm can be sent to this x, y and extension, and there leaves `clear_radius` around
-// the target alone.
-pub spec fn Pose.is_safe(self, arm: Arm, offset: Offset, clear_radius: Int) -> Bool {
-  tip = Point { x: @x.units, y: @y.units }
-  arm.min_extension <= @extension.units <= arm.max_extension
-    and arm.can_reach(tip)
-    and arm.casts_no_shadow(tip, offset, clear_radius)
-}
-
-spec fn Candidate.is_safe(self, arm: Arm, offsets: [Offset], clear_radius: Int) -> Bool {
-  offsets.size >= 1
-    and @start.is_safe(arm, offsets[0], clear_radius)
-    and @end.is_safe(arm, offsets[0], clear_radius)
-    and if @poses is some(tracks) {
-      tracks.size == offsets.size and every at, track in tracks {
-        track.start.is_safe(arm, offsets[at], clear_radius)
-          and track.end.is_safe(arm, offsets[at], clear_radius)
-      }
-    } else {
-      true
-    }
-}
 
 // Where a star of the catalog appears on that day, if it's near enough to the target to matter.
 spec fn Observatory.sight(self, star: Star, pick: Pick, day: Day, demands: Demands) -> Sighting? {
@@ -282,19 +72,6 @@ spec fn Observatory.offers_the_best(
           and every listed in candidates { listed.precedes(star.magnitude, star.id, pick.current) })
     }
   }
-}
-
-spec fn Candidate.outranks(self, magnitude: Int, id: StarId) -> Bool {
-  @mag.units < magnitude or (@mag.units == magnitude and @star < id)
-}
-
-// The order of an answer: the current star, and then the others by rank.
-spec fn Candidate.precedes(self, magnitude: Int, id: StarId, current: StarId?) -> Bool {
-  current != id and (current == @star or @outranks(magnitude, id))
-}
-
-spec fn Answer.starts_with(self, id: StarId) -> Bool {
-  @candidates.size >= 1 and @candidates[0].star == id
 }
 
 // An offset brings stars into the field, and one at its edge can have a neighbor outside it.

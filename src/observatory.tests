@@ -1,5 +1,6 @@
+import ./answer { Pose, Track }
 import ./helpers { near, observatory_of, sample_instrument, star_at, thinnest_arm }
-import ./star { Star }
+import ./pick { OffsetInArcseconds }
 
 fn date(text: Str) -> time.Date { time.Date.read(text) else panic("that's a date") }
 
@@ -54,15 +55,17 @@ fn rejected(out_of_reach: Int = 0, shadows_target: Int = 0, crowded: Int = 0) ->
   Rejected { too_faint: 0, out_of_reach, shadows_target, crowded }
 }
 
-fn Answer.ids(self) -> List<Text> { @candidates.map(candidate => Text(candidate.star)) }
+fn ids(answer: Answer) -> List<Text> { answer.candidates.map(candidate => Text(candidate.star)) }
 
-fn Candidate.tracks(self) -> List<Track> { @poses else panic("the pick has offsets") }
+fn tracks(candidate: Candidate) -> List<Track> {
+  candidate.poses else panic("the pick has offsets")
+}
 
-fn Pose.is_near(self, x: F64, y: F64, swing: F64, extension: F64) -> Bool {
-  (F64(@x.units) / 1e3).is_near(x, 0.01)
-    and (F64(@y.units) / 1e3).is_near(y, 0.01)
-    and (F64(@swing.units) / 1e7).is_near(swing, 0.01)
-    and (F64(@extension.units) / 1e3).is_near(extension, 0.01)
+fn is_near(pose: Pose, x: F64, y: F64, swing: F64, extension: F64) -> Bool {
+  (F64(pose.x.units) / 1e3).is_near(x, 0.01)
+    and (F64(pose.y.units) / 1e3).is_near(y, 0.01)
+    and (F64(pose.swing.units) / 1e7).is_near(swing, 0.01)
+    and (F64(pose.extension.units) / 1e3).is_near(extension, 0.01)
 }
 
 type Fraction = F64 where -0.7 <= it <= 0.7
@@ -90,14 +93,14 @@ test "the arm goes to where the star is on the date, which is today unless it's 
 
 test "a large target needs more room, on top of the clearance" {
   stars = [star_at("a", near(0.0, -44.0))]
-  expect ask(stars, Pick { ..plain, target_radius: 30.0 }).ids() == ["a"]
+  expect ids(ask(stars, Pick { ..plain, target_radius: 30.0 })) == ["a"]
   expect ask(stars, Pick { ..plain, target_radius: 30.001 }).rejected.shadows_target == 1
 }
 
 test "a console can tighten the camera's faint limit, but not loosen it" {
   stars = [star_at("a", near(50.0, 0.0), 12.0), star_at("b", near(90.0, 0.0), 15.5)]
   expect ask(stars, Pick { ..plain, faintest: 11.9 }).rejected.too_faint == 2
-  expect ask(stars, Pick { ..plain, faintest: each(12.0, 20.0) }).ids() == ["a"]
+  expect ids(ask(stars, Pick { ..plain, faintest: each(12.0, 20.0) })) == ["a"]
 }
 
 test "any request is answered, by any instrument" (pick: Pick, instrument: Instrument) {
@@ -111,14 +114,14 @@ test "any request is answered, by any instrument" (pick: Pick, instrument: Instr
 test "equally bright neighbors confuse the camera, even with no contrast" {
   b_magnitude = each(10.0, 10.0004)
   answer = ask_of_pair(b_magnitude, 0)
-  expect answer.ids() == ["c"] and answer.rejected == rejected(crowded: 2)
+  expect ids(answer) == ["c"] and answer.rejected == rejected(crowded: 2)
   expect ask_of_pair(b_magnitude, 0, current: "a") == Answer { ..answer, kept: false }
 }
 
 test "a neighbor that's fainter, and by at least the contrast, doesn't" {
   (b_magnitude, contrast) = each((10.001, 0), (12.0, 2000))
   answer = ask_of_pair(b_magnitude, contrast)
-  expect answer.ids() == ["a", "c"] and answer.rejected == rejected(crowded: 1)
+  expect ids(answer) == ["a", "c"] and answer.rejected == rejected(crowded: 1)
 }
 
 test "a neighbor is seen however far outside the field it can confuse" {
@@ -138,7 +141,7 @@ test "a neighbor is seen three degrees away, with the widest field, offset and n
   neighbor = each(1, 2)
   stars = [0, neighbor].map(at => star_at("{at}", View(places[at].0, places[at].1)))
   answer = ask(stars, pick, instrument)
-  expect answer.ids() == if neighbor == 1 { List<Text>() } else { ["0"] }
+  expect ids(answer) == if neighbor == 1 { List<Text>() } else { ["0"] }
   expect answer.rejected == rejected(crowded: if neighbor == 1 { 1 } else { 0 })
 }
 
@@ -146,7 +149,7 @@ test "a neighbor is seen three degrees away, with the widest field, offset and n
 
 test "the one offset (0, 0) only adds to the answer that a pick without offsets gets" {
   without = ask(sparse_field(), sparse_pick)
-  expect without.ids() == ["e", "b", "c", "f"] and without.rejected == rejected(shadows_target: 1)
+  expect ids(without) == ["e", "b", "c", "f"] and without.rejected == rejected(shadows_target: 1)
   expect without.blocked is none and without.candidates.all(found => found.poses is none)
 
   candidates = without.candidates.map(found => {
@@ -166,50 +169,50 @@ test "a star that's exactly on the field's edge is counted at any angle, however
 
 test "a nod has a pose for each offset, even those that repeat" {
   answer = ask(sparse_field(), with_offsets([(0.0, 0.0), (30.0, 0.0), (30.0, 0.0), (0.0, 0.0)]))
-  expect answer.ids() == ["b", "c", "f"] and answer.rejected == rejected(1, 1)
+  expect ids(answer) == ["b", "c", "f"] and answer.rejected == rejected(1, 1)
   expect answer.blocked == [1, 2, 2, 1]
 
-  [first, second, third, last] = answer.candidates[0].tracks()[..] else panic("there are four")
-  expect first.start.is_near(108.0, 0.0, -15.11, 414.32) and first.end == first.start
-  expect second.start.is_near(138.0, 0.0, -19.03, 423.14) and second.end == second.start
+  [first, second, third, last] = tracks(answer.candidates[0])[..] else panic("there are four")
+  expect is_near(first.start, 108.0, 0.0, -15.11, 414.32) and first.end == first.start
+  expect is_near(second.start, 138.0, 0.0, -19.03, 423.14) and second.end == second.start
   expect third == second and last == first
 }
 
 test "an offset brings a star into the field, and changes which stars shadow the target" {
   answer = ask(sparse_field(), Pick { ..with_offsets([(-60.0, 0.0)]), limit: 20 })
-  expect answer.ids() == ["d", "a", "e", "b", "c"]
+  expect ids(answer) == ["d", "a", "e", "b", "c"]
   expect answer.rejected == rejected(shadows_target: 1) and answer.blocked == [1]
-  expect answer.candidates[0].start.is_near(228.0, 36.0, -27.61, 492.02)
+  expect is_near(answer.candidates[0].start, 228.0, 36.0, -27.61, 492.02)
 }
 
 test "a candidate's own poses are the first offset's, and the order doesn't change the choice" {
   forward = ask(sparse_field(), with_offsets([(-60.0, 0.0), (0.0, 0.0)]))
   backward = ask(sparse_field(), with_offsets([(0.0, 0.0), (-60.0, 0.0)]))
-  expect forward.ids() == ["e", "b", "c"] and forward.rejected == rejected(1, 2)
-  expect backward.ids() == forward.ids() and backward.rejected == forward.rejected
+  expect ids(forward) == ["e", "b", "c"] and forward.rejected == rejected(1, 2)
+  expect ids(backward) == ids(forward) and backward.rejected == forward.rejected
   expect forward.blocked == [1, 2] and backward.blocked == [2, 1]
-  expect forward.candidates[0].start.is_near(156.0, 0.0, -21.31, 429.34)
-  expect backward.candidates[0].start.is_near(216.0, 0.0, -28.37, 454.59)
+  expect is_near(forward.candidates[0].start, 156.0, 0.0, -21.31, 429.34)
+  expect is_near(backward.candidates[0].start, 216.0, 0.0, -28.37, 454.59)
 }
 
 test "stars that come after the list is full aren't counted" {
   answer = ask(sparse_field(), Pick { ..with_offsets([(-60.0, 0.0), (0.0, 0.0)]), limit: 1 })
-  expect answer.ids() == ["e"] and answer.rejected == rejected(1, 1) and answer.blocked == [0, 2]
+  expect ids(answer) == ["e"] and answer.rejected == rejected(1, 1) and answer.blocked == [0, 2]
 }
 
 test "every offset is checked through the whole rotation" {
   answer = ask(sparse_field(), Pick { ..with_offsets([(0.0, 0.0), (20.0, -30.0)]), rotation: 90.0 })
-  expect answer.ids() == ["c", "f"] and answer.checked_angles == 91
+  expect ids(answer) == ["c", "f"] and answer.checked_angles == 91
   expect answer.rejected == rejected(1, 2) and answer.blocked == [3, 3]
 
-  track = answer.candidates[0].tracks()[1]
-  expect track.start.is_near(-88.0, -66.0, 14.76, 345.40)
-  expect track.end.is_near(56.0, -138.0, -12.06, 267.92)
+  track = tracks(answer.candidates[0])[1]
+  expect is_near(track.start, -88.0, -66.0, 14.76, 345.40)
+  expect is_near(track.end, 56.0, -138.0, -12.06, 267.92)
 }
 
 test "a target at the field's edge is checked at more angles" {
   answer = ask(sparse_field(), Pick { ..with_offsets([(240.0, 0.0)]), rotation: 90.0 })
-  expect answer.ids().is_empty() and answer.checked_angles == 96
+  expect ids(answer).is_empty() and answer.checked_angles == 96
   expect answer.rejected == rejected(out_of_reach: 1) and answer.blocked == [1]
 }
 
@@ -217,11 +220,11 @@ test "an offset at the pole brings in a star, and its neighbor too" {
   pick = Pick { ..with_offsets([(-150.0, 0.0)]), ra: 0.0, dec: -90.0 }
   (p, r) = (star_at("p", View(90.0, -89.9), 8.0), star_at("r", View(90.0, -89.95), 12.0))
   alone = ask([p, r], pick)
-  expect alone.ids() == ["p", "r"] and alone.rejected == rejected()
-  expect alone.candidates[0].start.is_near(210.0, 0.0, -27.70, 451.77)
+  expect ids(alone) == ["p", "r"] and alone.rejected == rejected()
+  expect is_near(alone.candidates[0].start, 210.0, 0.0, -27.70, 451.77)
 
   crowded = ask([p, r, star_at("q", View(90.0, -89.899), 9.9)], pick)
-  expect crowded.ids() == ["r"]
+  expect ids(crowded) == ["r"]
     and crowded.rejected == rejected(crowded: 2)
     and crowded.blocked == [0]
 }
@@ -241,42 +244,42 @@ test "any request with its offsets in the field is answered, by any instrument" 
 
 test "the current star is listed first, even from beyond the limit" {
   answer = ask(sparse_field(), Pick { ..sparse_pick, current: "f", limit: 2 })
-  expect answer.ids() == ["f", "e"] and answer.kept == true
+  expect ids(answer) == ["f", "e"] and answer.kept == true
   expect answer.rejected == rejected(shadows_target: 1)
 
   first = answer.candidates[0]
-  expect first.start.is_near(-16.2, 108.0, 1.83, 508.26) and first.end == first.start
+  expect is_near(first.start, -16.2, 108.0, 1.83, 508.26) and first.end == first.start
 }
 
 test "no star is passed over if the current one fills the list" {
   current: StarId = each("f", "e")
   answer = ask(sparse_field(), Pick { ..sparse_pick, current, limit: 1 })
-  expect answer.ids() == [current] and answer.kept == true and answer.rejected == rejected()
+  expect ids(answer) == [current] and answer.kept == true and answer.rejected == rejected()
 }
 
 test "the current star's poses are for this pick's angles" {
   pick = Pick { ..sparse_pick, angle: 10.0, rotation: 10.0, limit: 2 }
   without = ask(sparse_field(), pick)
-  expect without.ids() == ["a", "e"] and without.kept is none
+  expect ids(without) == ["a", "e"] and without.kept is none
 
   answer = ask(sparse_field(), Pick { ..pick, current: "c" })
-  expect answer.ids() == ["c", "a"] and answer.kept == true
+  expect ids(answer) == ["c", "a"] and answer.kept == true
   expect answer.checked_angles == 11 and answer.rejected == rejected()
-  expect answer.candidates[0].start.is_near(-100.11, -54.21, 16.15, 359.99)
-  expect answer.candidates[0].end.is_near(-89.17, -70.77, 15.16, 341.10)
+  expect is_near(answer.candidates[0].start, -100.11, -54.21, 16.15, 359.99)
+  expect is_near(answer.candidates[0].end, -89.17, -70.77, 15.16, 341.10)
 }
 
 test "the current star has a pose for each offset" {
   pick = Pick { ..with_offsets([(0.0, 0.0), (30.0, 0.0)]), current: "f", limit: 2 }
   answer = ask(sparse_field(), pick)
-  expect answer.ids() == ["f", "b"] and answer.kept == true
+  expect ids(answer) == ["f", "b"] and answer.kept == true
   expect answer.rejected == rejected(1, 1) and answer.blocked == [1, 2]
 
-  track = answer.candidates[0].tracks()[1]
-  expect track.start.is_near(13.8, 108.0, -1.56, 508.19) and track.end == track.start
+  track = tracks(answer.candidates[0])[1]
+  expect is_near(track.start, 13.8, 108.0, -1.56, 508.19) and track.end == track.start
 
   alone = ask(sparse_field(), Pick { ..pick, limit: 1 })
-  expect alone.ids() == ["f"] and alone.blocked == [0, 0]
+  expect ids(alone) == ["f"] and alone.blocked == [0, 0]
 }
 
 test "an id that isn't in the catalog, even by its case, isn't kept and changes nothing" {
@@ -286,7 +289,7 @@ test "an id that isn't in the catalog, even by its case, isn't kept and changes 
 
 test "the current star isn't kept after a slew" {
   answer = ask(sparse_field(), Pick { ..sparse_pick, ra: 20.0, current: "c" })
-  expect answer.ids().is_empty() and answer.kept == false and answer.rejected == rejected()
+  expect ids(answer).is_empty() and answer.kept == false and answer.rejected == rejected()
 }
 
 test "the current star isn't kept if this pick can't use it" {
@@ -306,5 +309,5 @@ test "the current star isn't kept if this pick can't use it" {
 test "the current star still confuses the camera about a fainter neighbor" {
   stars = [star_at("a", near(90.0, 0.0), 9.0), star_at("b", near(92.0, 0.0), 12.0)]
   answer = ask(stars, Pick { ..plain, current: "a" })
-  expect answer.ids() == ["a"] and answer.kept == true and answer.rejected == rejected(crowded: 1)
+  expect ids(answer) == ["a"] and answer.kept == true and answer.rejected == rejected(crowded: 1)
 }

@@ -1,7 +1,9 @@
 // The messages between a console and the server. Each is one JSON object in one datagram.
 import json { Json }
 import time
-import ./observatory { Answer, DateOutOfRange, Observatory, OffsetOutOfField, Pick }
+import ./answer { Answer }
+import ./observatory { Observatory }
+import ./pick { DateOutOfRange, OffsetOutOfField, Pick }
 
 pub const max_request_size = 65_535  // No datagram is larger, so none is dropped for its size.
 
