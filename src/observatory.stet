@@ -7,7 +7,7 @@ import ./catalog { Catalog }
 import ./exposure
 import ./field { Field, Sighting }
 import ./instrument { Instrument }
-import ./pick { DateOutOfRange, OffsetOutOfField, Pick }
+import ./pick { CheckedPick, Pick }
 import ./picker { Demands }
 import ./sky { Day, View }
 import ./star { Star, StarId }
@@ -85,85 +85,56 @@ const memory_per_pick = 8_000_000
 const memory_per_star = 350
 
 // Returns the most memory that `answer` takes for this pick, in bytes.
-pub fn Observatory.memory_needed(self, pick: Pick, today: time.Date) -> Size {
-  day = sky.day_of_date(pick.date else today) else return 0  // It's refused before the search.
+pub fn Observatory.memory_needed(self, checked: CheckedPick) -> Size {
+  (pick, day) = (checked.pick, checked.day)
   radius = @search_radius(exposure.spread_of(pick.offsets_in_mas()))
   stars = field.size_around(View(pick.ra, pick.dec), radius, @catalog, day)
   memory_per_pick + stars * memory_per_star
 }
 
-pub fn Observatory.answer(self, pick: Pick, today: time.Date) -> Answer
-    fails DateOutOfRange | OffsetOutOfField {
-  // Every request with its date in range and its offsets in the field is answered, for that date.
-  claim succeeds
-    == (1950 <= (pick.date else today).year <= 2100
-      and if pick.offsets is some(offsets) {
-        offsets.all(offset => offset.is_in_field(@instrument.arm))
-      } else {
-        true
-      })
-
-  claim if succeeds { result.date == (pick.date else today) }
+pub fn Observatory.answer(self, checked: CheckedPick) -> Answer {
+  spec asked = checked.pick.demands(@instrument)
+  claim result.date == checked.date and result.checked_angles == asked.exposure.angles.size
 
   // Of the catalog's usable stars, it lists the current one and the best of the rest, in order, and
   // each of them once.
-  claim if succeeds and sky.day_of_date(result.date) is some(night) {
-    asked = pick.demands(@instrument)
-    @offers_only_usable(result.candidates, pick, night, asked)
-      and @offers_the_best(result.candidates, pick, night, asked)
-      and result.checked_angles == asked.exposure.angles.size
-  }
-
-  claim if succeeds {
-    result.candidates.strictly_sorted((a, b) => a.precedes(b.mag.units, b.star, pick.current))
-  }
-
-  claim if succeeds { result.candidates.all_distinct(candidate => candidate.star) }
-  claim if succeeds { result.candidates.size <= pick.limit }
+  claim @offers_only_usable(result.candidates, checked.pick, checked.day, asked)
+  claim @offers_the_best(result.candidates, checked.pick, checked.day, asked)
+  claim result.candidates.strictly_sorted(
+    (a, b) => a.precedes(b.mag.units, b.star, checked.pick.current)
+  )
+  claim result.candidates.all_distinct(candidate => candidate.star)
+  claim result.candidates.size <= checked.pick.limit
 
   // The operator is never moved off a star that's still usable.
-  claim if succeeds and sky.day_of_date(result.date) is some(night) {
-    asked = pick.demands(@instrument)
-    every star in @catalog.stars {
-      if pick.current == star.id
-          and @sight(star, pick, night, asked) is some(seen)
-          and @is_usable(seen, pick, night, asked) {
-        result.starts_with(star.id)
-      }
+  claim every star in @catalog.stars {
+    if checked.pick.current == star.id
+        and @sight(star, checked.pick, checked.day, asked) is some(seen)
+        and @is_usable(seen, checked.pick, checked.day, asked) {
+      result.starts_with(star.id)
     }
   }
 
-  claim if succeeds {
-    if pick.current is some(id) {
-      result.kept == result.starts_with(id)
-    } else {
-      result.kept is none
-    }
+  claim if checked.pick.current is some(id) {
+    result.kept == result.starts_with(id)
+  } else {
+    result.kept is none
   }
 
   // It has `poses` and `blocked` if, and only if, the pick has offsets.
-  claim if succeeds {
-    (result.blocked is none) == (pick.offsets is none) and every candidate in result.candidates {
-      (candidate.poses is none) == (pick.offsets is none)
+  claim (result.blocked is none) == (checked.pick.offsets is none)
+    and every candidate in result.candidates {
+      (candidate.poses is none) == (checked.pick.offsets is none)
     }
-  }
 
   // Each pose's x, y and extension are safe. Its swing is only tested.
-  claim if succeeds {
-    clear_radius = @instrument.clearance + sky.to_mas(pick.target_radius)
-    every candidate in result.candidates {
-      candidate.is_safe(@instrument.arm, pick.offsets_in_mas(), clear_radius)
-        and candidate.mag.units <= @instrument.faintest
-    }
+  claim every candidate in result.candidates {
+    clear_radius = @instrument.clearance + sky.to_mas(checked.pick.target_radius)
+    candidate.is_safe(@instrument.arm, checked.pick.offsets_in_mas(), clear_radius)
+      and candidate.mag.units <= @instrument.faintest
   }
 
-  if pick.offsets is some(offsets)
-      and offsets.find_where(offset => not offset.is_in_field(@instrument.arm)) is some(index) {
-    fail OffsetOutOfField { index }
-  }
-
-  date = pick.date else today
-  day = sky.day_of_date(date) else fail DateOutOfRange {}
+  (pick, day) = (checked.pick, checked.day)
   demands = pick.demands(@instrument)
   radius = @search_radius(demands.exposure.spread)
   field = Field.around(View(pick.ra, pick.dec), radius, @catalog, day, demands.confusion.radius)
@@ -174,7 +145,7 @@ pub fn Observatory.answer(self, pick: Pick, today: time.Date) -> Answer
   proof chosen_are_the_best(self, field, choice.candidates, candidates, pick, day, demands)
   proof order_is_kept(choice.candidates, candidates, demands, pick.current)
   Answer {
-    date,
+    date: checked.date,
     checked_angles: demands.exposure.angles.size,
     candidates,
     rejected: Rejected.of(choice.flaws),
@@ -185,9 +156,11 @@ pub fn Observatory.answer(self, pick: Pick, today: time.Date) -> Answer
 
 // A current star that isn't kept leaves no trace in the rest of the answer.
 pub proof fn unkept_star_changes_nothing(observatory: Observatory, pick: Pick, today: time.Date) {
-  claim if observatory.answer(pick, today) returns answer and answer.kept == false {
-    observatory.answer(Pick { ..pick, current: none }, today) returns without
-      and without == Answer { ..answer, kept: none }
+  claim if pick.check(observatory.instrument.arm, today) returns checked {
+    if observatory.answer(checked) returns answer and answer.kept == false {
+      Pick { ..pick, current: none }.check(observatory.instrument.arm, today) returns plain
+        and observatory.answer(plain) == Answer { ..answer, kept: none }
+    }
   }
 }
 
@@ -210,15 +183,14 @@ spec fn Observatory.outshines_neighbors(
 }
 
 // Whatever the contrast, no candidate has an equally bright or brighter star beside it.
-pub proof fn candidates_outshine_neighbors(observatory: Observatory, pick: Pick, today: time.Date) {
-  claim if observatory.answer(pick, today) returns answer
-      and sky.day_of_date(answer.date) is some(night) {
-    asked = pick.demands(observatory.instrument)
+pub proof fn candidates_outshine_neighbors(observatory: Observatory, checked: CheckedPick) {
+  claim if observatory.answer(checked) returns answer {
+    asked = checked.pick.demands(observatory.instrument)
     every candidate in answer.candidates {
       any star in observatory.catalog.stars {
-        observatory.sight(star, pick, night, asked) is some(seen)
+        observatory.sight(star, checked.pick, checked.day, asked) is some(seen)
           and candidate.describes(seen, asked)
-          and observatory.outshines_neighbors(seen, pick, night, asked)
+          and observatory.outshines_neighbors(seen, checked.pick, checked.day, asked)
       }
     }
   }

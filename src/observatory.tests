@@ -1,6 +1,7 @@
+import time
 import ./answer { Pose, Track }
 import ./helpers { near, observatory_of, sample_instrument, star_at, thinnest_arm }
-import ./pick { OffsetInArcseconds }
+import ./pick { DateOutOfRange, OffsetInArcseconds }
 
 fn date(text: Str) -> time.Date { time.Date.read(text) else panic("that's a date") }
 
@@ -38,7 +39,7 @@ fn ask(
   instrument: Instrument = sample_instrument(),
   today: Str = "2000-01-01",
 ) -> Answer {
-  observatory_of(stars, instrument).answer(pick, date(today))
+  observatory_of(stars, instrument).answer(pick.check(instrument.arm, date(today)))
 }
 
 // The stars a and b are 1.8 arcseconds apart.

@@ -6,7 +6,7 @@ import ./exposure { Degrees, Exposure }
 import ./instrument { Instrument, MarginInArcseconds }
 import ./picker { Demands }
 import ./plane { Offset, Point }
-import ./sky { Declination, RightAscension }
+import ./sky { Day, Declination, RightAscension }
 import ./star { RawMagnitude, StarId }
 
 // With this many candidates and offsets, a reply is under 58,000 bytes, so it fits in one datagram.
@@ -32,13 +32,47 @@ pub data Pick is Json {
   current: StarId? = none,  // the star that the camera is locked on
 }
 
+// A pick that has passed `Pick.check`, so nothing more can refuse it.
+pub type CheckedPick {
+  pub readonly pick: Pick,
+  pub readonly date: time.Date,
+  pub readonly day: Day,
+}
+  claim sky.day_of_date(@date) == @day
+
 pub data DateOutOfRange {}
 
 pub data OffsetOutOfField { index: Int }
 
 // The nanoarcsecond is for an offset that's exactly on the edge, but isn't exact as a float.
-pub fn OffsetInArcseconds.is_in_field(self, arm: Arm) -> Bool {
+fn OffsetInArcseconds.is_in_field(self, arm: Arm) -> Bool {
   @x.hypot(@y) <= F64(arm.field_radius) / 1000.0 + 1e-9
+}
+
+// Checks what the types can't, and settles the date.
+pub fn Pick.check(self, arm: Arm, today: time.Date) -> CheckedPick
+    fails DateOutOfRange | OffsetOutOfField {
+  // Every pick with its date in range and its offsets in the field is accepted, for that date.
+  claim succeeds
+    == (1950 <= (@date else today).year <= 2100
+      and if @offsets is some(offsets) {
+        offsets.all(offset => offset.is_in_field(arm))
+      } else {
+        true
+      })
+
+  claim if succeeds {
+    identical(result.pick, self) and result.date == (@date else today)
+  }
+
+  if @offsets is some(offsets)
+      and offsets.find_where(offset => not offset.is_in_field(arm)) is some(index) {
+    fail OffsetOutOfField { index }
+  }
+
+  date = @date else today
+  day = sky.day_of_date(date) else fail DateOutOfRange {}
+  CheckedPick { pick: self, date, day }
 }
 
 fn OffsetInArcseconds.in_mas(self) -> Offset {

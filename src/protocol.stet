@@ -3,7 +3,7 @@ import json { Json }
 import time
 import ./answer { Answer }
 import ./observatory { Observatory }
-import ./pick { DateOutOfRange, OffsetOutOfField, Pick }
+import ./pick { CheckedPick, DateOutOfRange, OffsetOutOfField, Pick }
 
 pub const max_request_size = 65_535  // No datagram is larger, so none is dropped for its size.
 
@@ -30,20 +30,28 @@ fn open_envelope(datagram: [u8]) -> Envelope? { json.try_decode<Envelope>(try da
 // An error can quote a name from the request, which may be of any length.
 const max_error_size = 200
 
-fn refuse(id: RequestId, error: Str) -> Text {
-  json.encode(Refusal { id, error: error.first_bytes(max_error_size) })
+// A request that has the right token and nothing wrong with it.
+pub type Accepted { id: RequestId, pub readonly checked: CheckedPick }
+
+// What to do about a datagram. Only working out a pick takes much time or memory.
+pub type Action = ignore | send(Text) | work_out(Accepted)
+
+fn refuse(id: RequestId, error: Str) -> Action {
+  :send(json.encode(Refusal { id, error: error.first_bytes(max_error_size) }))
 }
 
-fn answer_request(
+fn read_request(
   id: RequestId,
   datagram: [u8],
   observatory: Observatory,
   today: time.Date,
-) -> Text {
-  // A valid request is sent the observatory's answer to its own pick.
+) -> Action {
+  claim result is not :ignore
+
+  // A valid request is accepted, with its own pick.
   claim if json.decode_strict<Request>(datagram, accepts_non_finite: false) returns sent {
-    if observatory.answer(sent.pick, today) returns due {
-      result == json.encode(Reply { id, answer: due })
+    if sent.pick.check(observatory.instrument.arm, today) returns due {
+      result is :work_out(accepted) and identical(accepted, Accepted { id, checked: due })
     }
   }
 
@@ -51,7 +59,7 @@ fn answer_request(
     return refuse(id, "{e.path}: {e.reason}")
   }
 
-  answer = observatory.answer(request.pick, today) catch e {
+  checked = request.pick.check(observatory.instrument.arm, today) catch e {
     return refuse(id, match e {
       DateOutOfRange(_) => "pick.date: must be in the years 1950 to 2100"
       OffsetOutOfField(offset) =>
@@ -59,37 +67,35 @@ fn answer_request(
     })
   }
 
-  json.encode(Reply { id, answer })
+  :work_out(Accepted { id, checked })
 }
 
 // `token` is the one for the sender's address.
-pub fn reply_to(datagram: [u8], token: Str, observatory: Observatory, today: time.Date) -> Text? {
-  // Whoever lacks the token is never sent more than they sent.
-  claim if result is some(reply) and reply.size > datagram.size {
+pub fn read(datagram: [u8], token: Str, observatory: Observatory, today: time.Date) -> Action {
+  // Whoever lacks the token is never sent an answer, or more than they sent.
+  claim if result is :work_out(_) or (result is :send(reply) and reply.size > datagram.size) {
     open_envelope(datagram) is some(sent) and sent.token_text() is some(given) and given == token
   }
 
   // Whoever has it always gets a reply, under their own id.
   claim if open_envelope(datagram) is some(sent) and sent.token_text() == token {
-    result == answer_request(sent.id, datagram, observatory, today)
+    identical(result, read_request(sent.id, datagram, observatory, today))
   }
 
-  envelope = try open_envelope(datagram)
+  envelope = open_envelope(datagram) else return :ignore
   if envelope.token_text() == token {
-    return answer_request(envelope.id, datagram, observatory, today)
+    return read_request(envelope.id, datagram, observatory, today)
   }
 
   challenge = json.encode(Challenge { id: envelope.id, token })
-  if challenge.size <= datagram.size { challenge } else { none }
+  if challenge.size <= datagram.size { :send(challenge) } else { :ignore }
 }
 
-// Returns the memory for the datagram's pick, in bytes, or 0 if `reply_to` won't work one out.
-pub fn memory_needed(
-  datagram: [u8],
-  token: Str,
-  observatory: Observatory,
-  today: time.Date,
-) -> Size {
-  request = json.decode_strict<Request>(datagram, accepts_non_finite: false) catch _ { return 0 }
-  if request.token == token { observatory.memory_needed(request.pick, today) } else { 0 }
+pub fn Accepted.work_out(self, observatory: Observatory) -> Text {
+  // It's sent the observatory's answer to its own pick.
+  claim if observatory.answer(@checked) returns due {
+    result == json.encode(Reply { id: @id, answer: due })
+  }
+
+  json.encode(Reply { id: @id, answer: observatory.answer(@checked) })
 }

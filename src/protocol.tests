@@ -11,7 +11,12 @@ fn challenge(id: Str = "1") -> Text { `{"id":` + id + `,"token":"` + token + `"}
 fn one_star() -> List<Star> { [star_at("a", View(0.02, 0.0))] }
 
 fn send(datagram: [u8], stars: [Star] = one_star()) -> Text? {
-  reply_to(datagram, token, observatory_of(stars), time.date(Moment.epoch()))
+  observatory = observatory_of(stars)
+  match read(datagram, token, observatory, time.date(Moment.epoch())) {
+    :ignore => none
+    :send(reply) => reply
+    :work_out(accepted) => accepted.work_out(observatory)
+  }
 }
 
 fn ask(pick: Str, stars: [Star] = one_star(), id: Str = "1") -> Text {
@@ -22,13 +27,17 @@ fn ask_with_offsets(offsets: Str) -> Text { ask(pick_json(`"offsets":` + offsets
 
 fn ask_with_current(current: Str) -> Text { ask(pick_json(`"current":` + current)) }
 
-fn memory_for(datagram: [u8]) -> Size {
+// Returns none if there's no pick to work out.
+fn memory_for(datagram: [u8]) -> Size? {
   stars = [
     star_at("near", View(0.02, 0.0)),
     star_at("outside", View(0.1, 0.0)),
     star_at("far", View(200.0, 0.0)),
   ]
-  memory_needed(datagram, token, observatory_of(stars), time.date(Moment.epoch()))
+  observatory = observatory_of(stars)
+  :work_out(accepted) =
+    read(datagram, token, observatory, time.date(Moment.epoch())) else return none
+  observatory.memory_needed(accepted.checked)
 }
 
 fn copies(offset: Str, count: Int) -> Text {
@@ -195,9 +204,14 @@ test "a pick needs memory for each star in its field, which its offsets widen" {
   expect memory_for(signed(request(pick_json(`"offsets":[{"x":0,"y":200}]`)))) == 8_000_700
 }
 
-test "a request that lacks the token, or can't be read, needs no memory" {
-  expect memory_for(with_token(request(pick_json()), `"a guess"`)) == 0
+test "a request that lacks the token, or is refused, needs no memory" {
+  expect memory_for(with_token(request(pick_json()), `"a guess"`)) is none
 
-  pick = each(pick_json(`"limit":0`), pick_json(`"date":"2200-01-01"`), pick_json() + "}")
-  expect memory_for(signed(request(pick))) == 0
+  pick = each(
+    pick_json(`"limit":0`),
+    pick_json(`"date":"2200-01-01"`),
+    pick_json(`"offsets":[{"x":170,"y":170}]`),
+    pick_json() + "}",
+  )
+  expect memory_for(signed(request(pick))) is none
 }

@@ -35,11 +35,16 @@ pub fn do_next_job(observatory: Observatory, room: Size) {
 }
 
 fn Job.reply(self, observatory: Observatory, room: Size) -> Text? {
-  memory = protocol.memory_needed(@datagram, @token, observatory, @today)
-  var reply: Text? = none
-  turns.run_in_memory(@host, memory, room, () => {
-    reply = protocol.reply_to(@datagram, @token, observatory, @today)
-  })
+  match protocol.read(@datagram, @token, observatory, @today) {
+    :ignore => none
+    :send(reply) => reply
+    :work_out(request) => {
+      var reply: Text? = none
+      turns.run_in_memory(@host, observatory.memory_needed(request.checked), room, () => {
+        reply = request.work_out(observatory)
+      })
 
-  reply
+      reply
+    }
+  }
 }

@@ -39,8 +39,6 @@ pub fn memory_for_picks() -> Size {
 // Waits until the host may take `memory` of the `room` that all picks share, and then does the
 // work. It's dropped instead if the server stops first.
 pub fn run_in_memory(host: addr.Addr, memory: Size, room: Size, work: fn()) {
-  if memory == 0 { return work() }
-
   // No pick counts as more than half of its host's share, so one slow pick can't use it all up.
   share = room / shares
   max_small_pick = share / 2

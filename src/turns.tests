@@ -44,8 +44,8 @@ test "a host's picks keep to a quarter of the memory, but any two can run at onc
   expect minutes_in_memory(List.filled(5, (1, each(100, 201, 350)))) == [1, 1, 2, 2, 3]
 }
 
-test "a pick that's larger than the room runs alone, and doesn't hold up a token" {
-  expect minutes_in_memory([(1, 900), (2, 900), (1, 0), (3, 0)]) == [1, 2, 1, 1]
+test "a pick that's larger than the room runs alone" {
+  expect minutes_in_memory([(1, 900), (2, 900)]) == [1, 2]
 }
 
 type BusyHost = Int where 1 <= it <= 3
