@@ -99,6 +99,7 @@ pub fn Exposure.new(
 ) -> Exposure {
   require offsets.size >= 1
   claim result.clear_radius == clear_radius and result.offsets == offsets
+  claim result.spread == spread_of(offsets)
   claim result.turns_through(angle, rotation)
   claim are_small_steps(result.angles.size - 1, rotation, arm, clear_radius, result.spread)
 

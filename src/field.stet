@@ -31,6 +31,15 @@ pub type Field { pub readonly stars: List<Sighting>, strip_height: StripHeight }
     (a, b) => position(a.projection, @strip_height) < position(b.projection, @strip_height)
   )
 
+// What appears within `radius` of the target, on one day.
+pub data Patch { view: View, radius: Mas, day: Day }
+
+// The cone is a little wider, since a star that has drifted is above the sphere. It's inline so
+// that the proof of `Field.of` knows that `center` has returned.
+inline fn Patch.cone(self) -> Cone {
+  Cone { center: @view.center(), radius: @radius + sky.max_rise }
+}
+
 // How a scan of the catalog, star by star, sees this one, if it's near enough. Only claims call it.
 pub fn sight(star: Star, view: View, radius: Mas, days: sky.Days) -> Sighting? {
   place = star.place_after(days)
@@ -39,33 +48,30 @@ pub fn sight(star: Star, view: View, radius: Mas, days: sky.Days) -> Sighting? {
   Sighting { id: star.id, magnitude: star.magnitude, place, projection: view.project(place) }
 }
 
-// Returns how many stars `Field.around` would have, without taking the memory for them.
-pub fn size_around(view: View, radius: Mas, catalog: Catalog, day: Day) -> Size {
-  catalog.count(Cone { center: view.center(), radius: radius + sky.max_rise }, day)
-}
+// Returns how many stars `Field.of` would have, without taking the memory for them.
+pub fn size_of(patch: Patch, catalog: Catalog) -> Size { catalog.count(patch.cone(), patch.day) }
 
-// Has every star that appears within `radius` of the target, and perhaps a few beyond it.
-// `neighbor_radius` only affects how quickly neighbors are found.
-pub fn Field.around(
-  view: View,
-  radius: Mas,
-  catalog: Catalog,
-  day: Day,
-  neighbor_radius: Radius,
-) -> Field {
+// Has every star of the patch, and perhaps a few beyond it. `neighbor_radius` only affects how
+// quickly neighbors are found.
+pub fn Field.of(patch: Patch, catalog: Catalog, neighbor_radius: Radius) -> Field {
   // It has just the stars that a scan would see.
   claim every star in catalog.stars {
-    if sight(star, view, radius, day - catalog.epoch) is some(seen) { result.stars.has(seen) }
+    if sight(star, patch.view, patch.radius, patch.day - catalog.epoch) is some(seen) {
+      result.stars.has(seen)
+    }
   }
 
   claim every seen in result.stars {
-    any star in catalog.stars { sight(star, view, radius, day - catalog.epoch) == seen }
+    any star in catalog.stars {
+      sight(star, patch.view, patch.radius, patch.day - catalog.epoch) == seen
+    }
   }
 
-  claim result.stars.size == size_around(view, radius, catalog, day)
+  claim result.stars.size == size_of(patch, catalog)
 
-  cone = Cone { center: view.center(), radius: radius + sky.max_rise }
-  var stars = catalog.search(cone, day).map(star => Sighting.of(star, day - catalog.epoch, view))
+  days = patch.day - catalog.epoch
+  var stars =
+    catalog.search(patch.cone(), patch.day).map(star => Sighting.of(star, days, patch.view))
   strip_height = max(neighbor_radius, 1)
   stars.sort_by_int(star => position(star.projection, strip_height))
   Field { stars, strip_height }

@@ -4,7 +4,11 @@ import ./helpers { near, star_at, target_view }
 const confusion = Confusion { radius: 5000, contrast: 2000 }
 
 fn crowded_ids(stars: [Star], year: F64 = 2000.0) -> List<Text> {
-  field = Field.around(target_view(), 240_000, Catalog(stars, 0), sky.day_of_epoch(year), 5000)
+  field = Field.of(
+    Patch { view: target_view(), radius: 240_000, day: sky.day_of_epoch(year) },
+    Catalog(stars, 0),
+    5000,
+  )
   field.stars.filter(star => field.is_crowded(star, confusion)).map(star => Text(star.id)).sorted()
 }
 
@@ -38,7 +42,11 @@ test "the strips find the neighbors that a scan does, whatever their height" (se
     stars.push(star_at("{i}", near(east, north), F64(8 + rng.below(6))))
   }
 
-  field = Field.around(target_view(), 240_000, Catalog(stars, 0), 0, each(700, 5000, 3_600_000))
+  field = Field.of(
+    Patch { view: target_view(), radius: 240_000, day: 0 },
+    Catalog(stars, 0),
+    each(700, 5000, 3_600_000),
+  )
   for star in field.stars {
     expect field.is_crowded(star, confusion)
       == field.stars.any(other => confusion.confuses(star, other))
@@ -48,7 +56,8 @@ test "the strips find the neighbors that a scan does, whatever their height" (se
 test "the fastest star is seen after the longest time, though it has risen off the sphere" {
   star = star_at("a", View(359.4, -0.6), pmra: 15_000.0, pmdec: 15_000.0)
   (ra, dec) = star.place_after(55_153).coordinates()
-  field = Field.around(View(ra, dec), 10, Catalog([star], -18_263), 36_890, 0)
+  field =
+    Field.of(Patch { view: View(ra, dec), radius: 10, day: 36_890 }, Catalog([star], -18_263), 0)
   expect field.stars.map(seen => seen.projection) == [Projection { east: 0, north: 0 }]
 }
 
@@ -70,5 +79,5 @@ test "a star at the very edge is seen, anywhere on the sky and on any day" (
   view = View((star_ra + nudge.0).floor_mod(360.0), (star_dec + nudge.1).clamp(-90.0, 90.0))
   projection = view.project(place)
   radius = (projection.east * projection.east + projection.north * projection.north).isqrt()
-  expect Field.around(view, radius, Catalog([star], epoch), day, 0).stars.size == 1
+  expect Field.of(Patch { view, radius, day }, Catalog([star], epoch), 0).stars.size == 1
 }

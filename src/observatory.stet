@@ -5,7 +5,7 @@ import time
 import ./answer { Answer, Candidate, Rejected }
 import ./catalog { Catalog }
 import ./exposure
-import ./field { Field, Sighting }
+import ./field { Field, Patch, Sighting }
 import ./instrument { Instrument }
 import ./pick { CheckedPick, Pick }
 import ./picker { Demands }
@@ -74,9 +74,15 @@ spec fn Observatory.offers_the_best(
   }
 }
 
-// An offset brings stars into the field, and one at its edge can have a neighbor outside it.
-fn Observatory.search_radius(self, spread: exposure.Spread) -> sky.Mas {
-  @instrument.arm.field_radius + spread + @instrument.confusion.radius
+// Returns the part of the sky that a pick searches. An offset brings stars into the field, and one
+// at its edge can have a neighbor outside it.
+inline fn Observatory.patch(self, checked: CheckedPick) -> Patch {
+  spread = exposure.spread_of(checked.pick.offsets_in_mas())
+  Patch {
+    view: View(checked.pick.ra, checked.pick.dec),
+    radius: @instrument.arm.field_radius + spread + @instrument.confusion.radius,
+    day: checked.day,
+  }
 }
 
 // In bytes. These were measured with the most checked angles, the longest ids and lists that had
@@ -86,10 +92,7 @@ const memory_per_star = 350
 
 // Returns the most memory that `answer` takes for this pick, in bytes.
 pub fn Observatory.memory_needed(self, checked: CheckedPick) -> Size {
-  (pick, day) = (checked.pick, checked.day)
-  radius = @search_radius(exposure.spread_of(pick.offsets_in_mas()))
-  stars = field.size_around(View(pick.ra, pick.dec), radius, @catalog, day)
-  memory_per_pick + stars * memory_per_star
+  memory_per_pick + field.size_of(@patch(checked), @catalog) * memory_per_star
 }
 
 pub fn Observatory.answer(self, checked: CheckedPick) -> Answer {
@@ -136,8 +139,7 @@ pub fn Observatory.answer(self, checked: CheckedPick) -> Answer {
 
   (pick, day) = (checked.pick, checked.day)
   demands = pick.demands(@instrument)
-  radius = @search_radius(demands.exposure.spread)
-  field = Field.around(View(pick.ra, pick.dec), radius, @catalog, day, demands.confusion.radius)
+  field = Field.of(@patch(checked), @catalog, demands.confusion.radius)
   choice = picker.choose(field, demands, pick.limit, pick.current)
   has_offsets = pick.offsets is not none
   candidates = choice.candidates.map(star => Candidate.of(star, demands, lists_poses: has_offsets))

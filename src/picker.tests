@@ -1,4 +1,5 @@
 import ./catalog { Catalog }
+import ./field { Patch }
 import ./helpers { arcseconds, near, sample_arm, star_at, target_view }
 import ./star { Star }
 
@@ -18,7 +19,12 @@ fn choose_among(
   }
 
   radius = 245_000 + demands.exposure.spread
-  choose(Field.around(target_view(), radius, Catalog(stars, 0), 0, 5000), demands, limit, current)
+  choose(
+    Field.of(Patch { view: target_view(), radius, day: 0 }, Catalog(stars, 0), 5000),
+    demands,
+    limit,
+    current,
+  )
 }
 
 fn Choice.ids(self) -> List<Text> { @candidates.map(star => Text(star.id)) }
