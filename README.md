@@ -276,6 +276,6 @@ Parallax, radial velocity, refraction, aberration and optical distortion aren't 
 
 ## The source
 
-A request goes from src/main.stet through turns (each host's share), threads, protocol (datagrams)
-and observatory (units) to picker, which draws on field (neighbors), catalog (the search), exposure
+A request goes from src/main.stet through sharing (each host's share), protocol (datagrams), pick (units)
+and observatory to picker, which draws on field (neighbors), catalog (the search), exposure
 (offsets and angles) and arm. The geometry is in sky and plane, and the lemmas are in src/proofs.

@@ -16,10 +16,9 @@ import ./catalog_file
 import ./instrument
 import ./observatory { Observatory }
 import ./protocol
+import ./sharing
 import ./sky
-import ./threads
 import ./tokens { Tokens }
-import ./turns
 
 // Picks guide stars for a telescope's consoles, over UDP.
 data Options is cli.Cli {
@@ -40,18 +39,19 @@ fn receive(socket: net.Socket) -> tasks.Next<Arrival> {
   }
 }
 
-fn answer(socket: net.Socket, arrival: Arrival, tokens: Tokens) {
-  sender = arrival.sender.endpoint() else panic("a sender over UDP has an address")
-  token = tokens.for_address(sender.address)
-  today = time.date(Clock.now())
+fn reply_to(socket: net.Socket, take arrival: Arrival, tokens: Tokens) {
+  Arrival { sender, datagram } = take arrival
+  endpoint = sender.endpoint() else panic("a sender over UDP has an address")
+  host = endpoint.address
+  job = sharing.Job {
+    host,
+    datagram,
+    token: tokens.for_address(host),
+    today: time.date(Clock.now()),
+  }
 
-  turns.run(sender.address, () => {
-    job = threads.Job { host: sender.address, datagram: arrival.datagram, token, today }
-    reply = threads.reply_to(job) else return
-
-    // A reply that can't be sent is like one that's lost on the way.
-    _ = Udp.reply(socket, arrival.sender, reply)
-  })
+  // A reply that can't be sent is like one that's lost on the way.
+  sharing.handle(job, reply => { _ = Udp.reply(socket, sender, reply) })
 }
 
 // Returns true if it was told to stop, and false if the socket failed.
@@ -60,10 +60,10 @@ fn answer_requests(socket: net.Socket) -> Bool {
 
   // Further requests wait in the socket's buffer, and the system drops what doesn't fit there.
   tasks.workers<Arrival>(
-    max_tasks: turns.max_held,
+    max_tasks: sharing.max_held,
     limits: tasks.request_limits,
     () => receive(socket),
-    arrival => answer(socket, arrival, tokens),
+    arrival => reply_to(socket, arrival, tokens),
   )
   tasks.is_canceled()
 }
@@ -80,14 +80,14 @@ fn listen(address: net.Address, star_count: Size) -> never {
 
 fn serve(address: net.Address, observatory: Observatory) -> u8 {
   _serving = serving.begin()
-  room = turns.memory_for_picks()
-  with threads.Crew = cores.Crew.new(),
-      threads.Jobs = mailbox.new(),
+  room = sharing.room_for_picks()
+  with sharing.Crew = cores.Crew.new(),
+      sharing.Jobs = mailbox.new(),
       slots.Slots = slots.SlotTable.new() {
     cores.with_threads(
-      threads.Crew,
+      sharing.Crew,
       () => listen(address, observatory.catalog.stars.size),
-      _ => threads.do_next_job(observatory, room),
+      _ => sharing.do_next_job(observatory, room),
     )
   }
 }

@@ -85,14 +85,9 @@ inline fn Observatory.patch(self, checked: CheckedPick) -> Patch {
   }
 }
 
-// In bytes. These were measured with the most checked angles, the longest ids and lists that had
-// just grown.
-const memory_per_pick = 8_000_000
-const memory_per_star = 350
-
-// Returns the most memory that `answer` takes for this pick, in bytes.
-pub fn Observatory.memory_needed(self, checked: CheckedPick) -> Size {
-  memory_per_pick + field.size_of(@patch(checked), @catalog) * memory_per_star
+// Returns how many stars `answer` will hold for this pick, without taking the memory for them.
+pub fn Observatory.count_stars(self, checked: CheckedPick) -> Size {
+  field.size_of(@patch(checked), @catalog)
 }
 
 pub fn Observatory.answer(self, checked: CheckedPick) -> Answer {

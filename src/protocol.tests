@@ -27,19 +27,6 @@ fn ask_with_offsets(offsets: Str) -> Text { ask(pick_json(`"offsets":` + offsets
 
 fn ask_with_current(current: Str) -> Text { ask(pick_json(`"current":` + current)) }
 
-// Returns none if there's no pick to work out.
-fn memory_for(datagram: [u8]) -> Size? {
-  stars = [
-    star_at("near", View(0.02, 0.0)),
-    star_at("outside", View(0.1, 0.0)),
-    star_at("far", View(200.0, 0.0)),
-  ]
-  observatory = observatory_of(stars)
-  :work_out(accepted) =
-    read(datagram, token, observatory, time.date(Moment.epoch())) else return none
-  observatory.memory_needed(accepted.checked)
-}
-
 fn copies(offset: Str, count: Int) -> Text {
   "[" + List.filled(count, Text(offset)).join(",") + "]"
 }
@@ -195,23 +182,4 @@ test "an id is only refused for a rule that it really breaks" {
   } else {
     expect is_printable and not has_end_space and reply.starts_with(`{"id":1,"answer"`)
   }
-}
-
-// ---- Memory ----
-
-test "a pick needs memory for each star in its field, which its offsets widen" {
-  expect memory_for(signed(request(pick_json()))) == 8_000_350
-  expect memory_for(signed(request(pick_json(`"offsets":[{"x":0,"y":200}]`)))) == 8_000_700
-}
-
-test "a request that lacks the token, or is refused, needs no memory" {
-  expect memory_for(with_token(request(pick_json()), `"a guess"`)) is none
-
-  pick = each(
-    pick_json(`"limit":0`),
-    pick_json(`"date":"2200-01-01"`),
-    pick_json(`"offsets":[{"x":170,"y":170}]`),
-    pick_json() + "}",
-  )
-  expect memory_for(signed(request(pick))) is none
 }
