@@ -3,7 +3,8 @@ import json { Json }
 import time
 import ./arm { Arm }
 import ./field { Sighting }
-import ./picker { Demands, Flaw }
+import ./pick { CheckedPick, Pick }
+import ./picker { Choice, Demands, Flaw }
 import ./plane { Offset, Point }
 import ./sky
 import ./star { StarId }
@@ -60,7 +61,7 @@ fn Track.of(star: Sighting, offset: Offset, demands: Demands) -> Track {
   }
 }
 
-pub fn Candidate.of(star: Sighting, demands: Demands, lists_poses: Bool) -> Candidate {
+fn Candidate.of(star: Sighting, demands: Demands, lists_poses: Bool) -> Candidate {
   claim result.describes(star, demands) and (result.poses is not none) == lists_poses
   claim if demands.can_follow(star) {
     result.is_safe(demands.arm, demands.exposure.offsets, demands.exposure.clear_radius)
@@ -79,12 +80,26 @@ pub fn Candidate.of(star: Sighting, demands: Demands, lists_poses: Bool) -> Cand
   }
 }
 
-pub fn Rejected.of(flaws: [Flaw]) -> Rejected {
+fn Rejected.of(flaws: [Flaw]) -> Rejected {
   Rejected {
     too_faint: flaws.count(flaw => flaw is :too_faint),
     out_of_reach: flaws.count(flaw => flaw is :out_of_reach),
     shadows_target: flaws.count(flaw => flaw is :shadows_target),
     crowded: flaws.count(flaw => flaw is :crowded),
+  }
+}
+
+pub fn Answer.of(choice: Choice, demands: Demands, checked: CheckedPick) -> Answer {
+  has_offsets = checked.pick.offsets is not none
+  Answer {
+    date: checked.date,
+    checked_angles: demands.exposure.angles.size,
+    candidates: choice.candidates.map(
+      star => Candidate.of(star, demands, lists_poses: has_offsets)
+    ),
+    rejected: Rejected.of(choice.flaws),
+    blocked: if has_offsets { choice.blocked } else { none },
+    kept: if checked.pick.current is not none { choice.kept } else { none },
   }
 }
 
@@ -149,4 +164,12 @@ pub spec fn Candidate.precedes(self, magnitude: Int, id: StarId, current: StarId
 
 pub spec fn Answer.starts_with(self, id: StarId) -> Bool {
   @candidates.size >= 1 and @candidates[0].star == id
+}
+
+// True if it has `poses` and `blocked` just when the pick has offsets, and `kept` just when the
+// pick has a current star.
+pub spec fn Answer.has_fields_for(self, pick: Pick) -> Bool {
+  (@kept is none) == (pick.current is none)
+    and (@blocked is none) == (pick.offsets is none)
+    and every candidate in @candidates { (candidate.poses is none) == (pick.offsets is none) }
 }

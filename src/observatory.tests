@@ -1,5 +1,5 @@
 import time
-import ./answer { Pose, Track }
+import ./answer { Pose, Rejected, Track }
 import ./helpers { near, observatory_of, sample_instrument, star_at, thinnest_arm }
 import ./pick { DateOutOfRange, OffsetInArcseconds }
 

@@ -6,15 +6,14 @@ part of observatory
 spec fn Observatory.is_seen_as(
   self,
   around: Field,
-  pick: Pick,
-  day: Day,
+  checked: CheckedPick,
   demands: Demands,
 ) -> Bool {
   every star in @catalog.stars {
-    if @sight(star, pick, day, demands) is some(seen) { around.stars.has(seen) }
+    if @sight(star, checked, demands) is some(seen) { around.stars.has(seen) }
   }
     and every seen in around.stars {
-      any star in @catalog.stars { @sight(star, pick, day, demands) == seen }
+      any star in @catalog.stars { @sight(star, checked, demands) == seen }
     }
 }
 
@@ -27,18 +26,17 @@ proof fn chosen_are_usable(
   around: Field,
   chosen: [Sighting],
   listed: [Candidate],
-  pick: Pick,
-  day: Day,
+  checked: CheckedPick,
   demands: Demands,
 ) {
-  require observatory.is_seen_as(around, pick, day, demands), describe_each(listed, chosen, demands)
+  require observatory.is_seen_as(around, checked, demands), describe_each(listed, chosen, demands)
   require every star in chosen {
     around.stars.has(star) and demands.is_in_view(star) and demands.are_met(star, around)
   }
 
-  claim observatory.offers_only_usable(listed, pick, day, demands)
+  claim observatory.offers_only_usable(listed, checked, demands)
 
-  prove every star in chosen { observatory.is_usable(star, pick, day, demands) }
+  prove every star in chosen { observatory.is_usable(star, checked, demands) }
 }
 
 proof fn chosen_are_the_best(
@@ -46,23 +44,22 @@ proof fn chosen_are_the_best(
   around: Field,
   chosen: [Sighting],
   listed: [Candidate],
-  pick: Pick,
-  day: Day,
+  checked: CheckedPick,
   demands: Demands,
 ) {
-  require observatory.is_seen_as(around, pick, day, demands), describe_each(listed, chosen, demands)
+  require observatory.is_seen_as(around, checked, demands), describe_each(listed, chosen, demands)
   require every star in around.stars {
     if demands.is_in_view(star) and demands.are_met(star, around) {
       chosen.has(star)
-        or (chosen.size == pick.limit
-          and every other in chosen { picker.precedes(other, star, pick.current) })
+        or (chosen.size == checked.pick.limit
+          and every other in chosen { picker.precedes(other, star, checked.pick.current) })
     }
   }
 
-  claim observatory.offers_the_best(listed, pick, day, demands)
+  claim observatory.offers_the_best(listed, checked, demands)
 
   prove every star in around.stars {
-    if observatory.is_usable(star, pick, day, demands) { demands.are_met(star, around) }
+    if observatory.is_usable(star, checked, demands) { demands.are_met(star, around) }
   }
 }
 
