@@ -8,6 +8,8 @@ import ./sky { Projection }
 
 pub type Degrees = F64 where -360.0 <= it <= 360.0
 
+pub const max_offsets = 16
+
 // How far an offset can be from the origin.
 pub type Spread = sky.Mas where 0 <= it <= 5_100_000
 
@@ -18,7 +20,7 @@ pub type Exposure {
   pub readonly clear_radius: Radius,   // how much around the target has to stay out of shadow
   stride: plane.Chord,                 // the longest step from one angle to the next
 }
-  claim @offsets.size >= 1 and is_spread_of(@spread, @offsets)
+  claim 1 <= @offsets.size <= max_offsets and is_spread_of(@spread, @offsets)
   claim 1 <= @angles.size <= 110_001
   claim every at in 1..@angles.size { @angles[at].is_within(@stride, @angles[at - 1]) }
 
@@ -97,7 +99,7 @@ pub fn Exposure.new(
   clear_radius: Radius,
   offsets: [Offset],
 ) -> Exposure {
-  require offsets.size >= 1
+  require 1 <= offsets.size <= max_offsets
   claim result.clear_radius == clear_radius and result.offsets == offsets
   claim result.spread == spread_of(offsets)
   claim result.turns_through(angle, rotation)

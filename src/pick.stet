@@ -11,7 +11,9 @@ import ./star { RawMagnitude, StarId }
 
 // With this many candidates and offsets, a reply is under 58,000 bytes, so it fits in one datagram.
 type Limit = Int where 1 <= it <= 20
-type Offsets = List<OffsetInArcseconds> where 1 <= it.size <= 16, "must have 1 to 16 offsets"
+
+type Offsets = List<OffsetInArcseconds>
+  where 1 <= it.size <= exposure.max_offsets, "must have 1 to 16 offsets"
 
 // In arcseconds. No instrument has a wider field.
 type Shift = F64 where -3600.0 <= it <= 3600.0

@@ -1,6 +1,8 @@
 // Chooses and ranks the guide stars in a field.
+part proofs/picker
+
 import ./arm { Arm }
-import ./exposure { Exposure }
+import ./exposure { Exposure, max_offsets }
 import ./field { Confusion, Field, Sighting }
 import ./plane { Offset, Point }
 import ./star { Magnitude, StarId }
@@ -59,39 +61,38 @@ spec fn Demands.is_blocked(self, star: Sighting, offset: Offset) -> Bool {
   star.magnitude <= @faintest and not (@is_in_reach(star, offset) and @is_clear(star, offset))
 }
 
-// Returns the first reason not to use a star, or none if it can be used. It also counts the star in
-// `blocked`, at each offset where the arm can't follow it.
-fn Demands.judge(self, star: Sighting, field: Field, edit blocked: List<Int>) -> Flaw? {
-  proved require blocked.size == @exposure.offsets.size
-  proved require every count in blocked { count < Int.max_value() }
+// `flaw` is the first reason not to use a star, or none if it can be used. `is_blocked` begins with
+// an item for each offset.
+data Verdict { flaw: Flaw?, is_blocked: [Bool; max_offsets] }
+
+fn Demands.judge(self, star: Sighting, field: Field) -> Verdict {
   claim never panics
-  claim (result is none) == @are_met(star, field)
+  claim (result.flaw is none) == @are_met(star, field)
 
   // The operator isn't given a reason that's untrue.
-  claim if result is some(reason) { @is_flaw_of(reason, star, field) }
-  claim if result is some(reason) { @has_none_before(reason, star) }
+  claim if result.flaw is some(reason) { @is_flaw_of(reason, star, field) }
+  claim if result.flaw is some(reason) { @has_none_before(reason, star) }
 
-  claim blocked.size == @exposure.offsets.size and every at, offset in @exposure.offsets {
-    blocked[at] == (old blocked)[at] + if @is_blocked(star, offset) { 1 } else { 0 }
-  }
+  claim every at, offset in @exposure.offsets { result.is_blocked[at] == @is_blocked(star, offset) }
 
-  if star.magnitude > @faintest { return :too_faint }
+  var is_blocked = [false; max_offsets]
+  if star.magnitude > @faintest { return Verdict { flaw: :too_faint, is_blocked } }
 
   var is_out_of_reach = false, is_shadowed = false
   for at, offset in @exposure.offsets {
     if not @exposure.stays_in_reach(@arm, star.projection, offset) {
       is_out_of_reach = true
-      blocked[at] += 1
+      is_blocked[at] = true
     } else if @exposure.is_ever_shadowed(@arm, star.projection, offset) {
       is_shadowed = true
-      blocked[at] += 1
+      is_blocked[at] = true
     }
   }
 
-  if is_out_of_reach { return :out_of_reach }
-  if is_shadowed { return :shadows_target }
-  if field.is_crowded(star, @confusion) { return :crowded }
-  none
+  if is_out_of_reach { return Verdict { flaw: :out_of_reach, is_blocked } }
+  if is_shadowed { return Verdict { flaw: :shadows_target, is_blocked } }
+  if field.is_crowded(star, @confusion) { return Verdict { flaw: :crowded, is_blocked } }
+  Verdict { flaw: none, is_blocked }
 }
 
 // True if the star is in the field at the starting angle, with the target there. Turning about the
@@ -132,56 +133,24 @@ pub spec fn precedes(a: Sighting, b: Sighting, current: StarId?) -> Bool {
   current != b.id and (current == a.id or outranks(a, b))
 }
 
-fn ranks_before(a: Sighting, b: Sighting) -> Bool {
-  claim result == outranks(a, b)
-
-  a.magnitude < b.magnitude or (a.magnitude == b.magnitude and a.id < b.id)
-}
-
-// Returns the stars in view, best first, apart from the one that's kept.
-fn rank(field: Field, demands: Demands, current_star: Sighting?) -> List<Sighting> {
-  claim result.all_distinct(star => star.id)
-  claim result.strictly_sorted(outranks)
-  claim every star in result {
-    field.stars.has(star) and demands.is_in_view(star) and current_star != star
-  }
-
-  claim every star in field.stars {
-    if demands.is_in_view(star) and current_star != star { result.has(star) }
-  }
-
-  var stars = field.stars.filter(star => demands.is_in_view(star) and current_star != star)
-  stars.sort_with(ranks_before)
-  stars
-}
-
-// Returns the current star, if it passes every check that another candidate has to.
-fn star_to_keep(field: Field, demands: Demands, current: StarId?) -> Sighting? {
-  claim if result is some(star) {
-    current == star.id
-      and field.stars.has(star)
-      and demands.is_in_view(star)
-      and demands.are_met(star, field)
-  }
-
-  claim every star in field.stars {
-    if current == star.id and demands.is_in_view(star) and demands.are_met(star, field) {
-      result == star
-    }
-  }
-
-  id = try current
-  found = try field.stars.first_where(star => star.id == id)
-  if not demands.is_in_view(found) { return none }
-
-  // If it fails, it's counted when its turn comes by brightness, and not here.
-  var uncounted = List.filled(demands.exposure.offsets.size, 0)
-  if demands.judge(found, field, edit uncounted) is none { found } else { none }
-}
-
 // `flaws` has one for each star that was passed over before the list was full. `blocked` has, for
 // each offset, how many of those were bright enough, but out of reach or in the way there.
 pub data Choice { candidates: List<Sighting>, flaws: List<Flaw>, blocked: List<Int>, kept: Bool }
+
+// True if the star isn't usable, and its turn by rank came before the list was full. The current
+// star takes its place before any other is tried.
+spec fn Choice.passes_over(
+  self,
+  star: Sighting,
+  field: Field,
+  demands: Demands,
+  limit: Int,
+) -> Bool {
+  demands.is_in_view(star)
+    and not demands.are_met(star, field)
+    and (@candidates.size < limit
+      or any at, listed in @candidates { not (@kept and at == 0) and outranks(star, listed) })
+}
 
 pub fn choose(field: Field, demands: Demands, limit: Size, current: StarId?) -> Choice {
   require limit >= 1
@@ -206,22 +175,49 @@ pub fn choose(field: Field, demands: Demands, limit: Size, current: StarId?) -> 
 
   claim result.kept == (result.candidates.first() is some(first) and current == first.id)
 
-  // Each offset's count is of the stars that were tried, and that it blocked.
+  // The counts are of the stars that were passed over before the list was full.
+  spec passed_over = field.stars.filter(star => result.passes_over(star, field, demands, limit))
+  claim result.flaws.size == passed_over.size
   claim result.blocked.size == demands.exposure.offsets.size
   claim every at, offset in demands.exposure.offsets {
-    others = result.candidates.size - if result.kept { 1 } else { 0 }
-    tried =
-      rank(field, demands, star_to_keep(field, demands, current))[..others + result.flaws.size]
-    result.blocked[at] == tried.count(star => demands.is_blocked(star, offset))
+    result.blocked[at] == passed_over.count(star => demands.is_blocked(star, offset))
   }
 
-  claim if not result.kept { result == fill_list(field, demands, limit, none) }
+  // A current star that isn't kept changes nothing.
+  claim if current is not none and not result.kept { result == choose(field, demands, limit, none) }
 
-  fill_list(field, demands, limit, star_to_keep(field, demands, current))
+  current_star = usable_current(field, demands, current)
+  choice = fill_list(field, demands, limit, current_star)
+  spec ranked = rank(field, demands, current_star)
+  proof counts_are_of_the_field(choice, ranked, current_star, field, demands, limit)
+  choice
+}
+
+// Returns the current star, if it passes every check that another candidate has to.
+fn usable_current(field: Field, demands: Demands, current: StarId?) -> Sighting? {
+  claim if result is some(star) {
+    current == star.id
+      and field.stars.has(star)
+      and demands.is_in_view(star)
+      and demands.are_met(star, field)
+  }
+
+  claim every star in field.stars {
+    if current == star.id and demands.is_in_view(star) and demands.are_met(star, field) {
+      result == star
+    }
+  }
+
+  id = try current
+  found = try field.stars.first_where(star => star.id == id)
+  if demands.is_in_view(found) and demands.judge(found, field).flaw is none { found } else { none }
 }
 
 // `current_star` takes the first place, before any other star is tried.
 fn fill_list(field: Field, demands: Demands, limit: Size, current_star: Sighting?) -> Choice {
+  require limit >= 1
+  claim result.counts_the_first_of(rank(field, demands, current_star), field, demands, limit)
+
   ranked = rank(field, demands, current_star)
   var candidates = List<Sighting>(), flaws = List<Flaw>()
   var blocked = List.filled(demands.exposure.offsets.size, 0)
@@ -242,13 +238,52 @@ fn fill_list(field: Field, demands: Demands, limit: Size, current_star: Sighting
       if demands.are_met(seen, field) { candidates.has(seen) }
     }
 
+    invariant flaws.size == ranked[..at].count(seen => not demands.are_met(seen, field))
+    invariant every index, offset in demands.exposure.offsets {
+      blocked[index] == ranked[..at].count(seen => demands.is_blocked(seen, offset))
+    }
+
+    invariant candidates.size <= limit
+    invariant if candidates.size == limit and at > 0 { candidates[limit - 1] == ranked[at - 1] }
+
     if candidates.size == limit { break }
-    if demands.judge(star, field, edit blocked) is some(flaw) {
+    verdict = demands.judge(star, field)
+    if verdict.flaw is some(flaw) {
       flaws.push(flaw)
+      for index, edit count in blocked {
+        if verdict.is_blocked[index] { count += 1 }
+      }
     } else {
       candidates.push(star)
     }
   }
 
   Choice { candidates, flaws, blocked, kept: current_star is not none }
+}
+
+// Returns the stars in view, best first, apart from a current star that's kept.
+fn rank(field: Field, demands: Demands, current_star: Sighting?) -> List<Sighting> {
+  claim result.all_distinct(star => star.id)
+  claim result.strictly_sorted(outranks)
+  claim is_permutation(
+    result,
+    field.stars.filter(star => demands.is_in_view(star) and current_star != star),
+  )
+  claim every star in result {
+    field.stars.has(star) and demands.is_in_view(star) and current_star != star
+  }
+
+  claim every star in field.stars {
+    if demands.is_in_view(star) and current_star != star { result.has(star) }
+  }
+
+  var stars = field.stars.filter(star => demands.is_in_view(star) and current_star != star)
+  stars.sort_with(ranks_before)
+  stars
+}
+
+fn ranks_before(a: Sighting, b: Sighting) -> Bool {
+  claim result == outranks(a, b)
+
+  a.magnitude < b.magnitude or (a.magnitude == b.magnitude and a.id < b.id)
 }
