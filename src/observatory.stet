@@ -1,14 +1,13 @@
 // Answers a pick from the catalog and the instrument. The terms that its claims use are in
-// promises.stet, along with the one claim that compares two answers.
+// promises.stet.
 part promises, proofs/observatory
 
-import time
 import ./answer { Answer, Candidate }
 import ./catalog { Catalog }
 import ./exposure
 import ./field { Field, Patch, Sighting }
 import ./instrument { Instrument }
-import ./pick { CheckedPick, Pick }
+import ./pick { CheckedPick }
 import ./picker { Demands }
 import ./sky { View }
 import ./star { Star, StarId }
@@ -33,6 +32,11 @@ pub fn Observatory.answer(self, checked: CheckedPick) -> Answer {
   claim @keeps_usable_current(result, checked, asked)
   claim if pick.current is some(id) { result.kept == result.starts_with(id) }
 
+  // A current star that isn't kept leaves no trace in the rest of the answer.
+  claim if result.kept == false {
+    @answer(checked.without_current()) == Answer { ..result, kept: none }
+  }
+
   // Whatever the contrast, no candidate has an equally bright or brighter star beside it.
   claim @offers_only_outshining(result.candidates, checked, asked)
 
@@ -50,6 +54,7 @@ pub fn Observatory.answer(self, checked: CheckedPick) -> Answer {
   proof chosen_are_usable(self, field, choice.candidates, answer.candidates, checked, demands)
   proof chosen_are_the_best(self, field, choice.candidates, answer.candidates, checked, demands)
   proof order_is_kept(choice.candidates, answer.candidates, demands, pick.current)
+  proof only_kept_depends_on_current(self, field, checked, demands)
   answer
 }
 
@@ -60,7 +65,7 @@ pub fn Observatory.count_stars(self, checked: CheckedPick) -> Size {
 
 // Returns the part of the sky that a pick searches. An offset brings stars into the field, and one
 // at its edge can have a neighbor outside it.
-inline fn Observatory.patch(self, checked: CheckedPick) -> Patch {
+fn Observatory.patch(self, checked: CheckedPick) -> Patch {
   spread = exposure.spread_of(checked.pick.offsets_in_mas())
   Patch {
     view: View(checked.pick.ra, checked.pick.dec),

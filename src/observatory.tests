@@ -1,7 +1,7 @@
 import time
 import ./answer { Pose, Rejected, Track }
 import ./helpers { near, observatory_of, sample_instrument, star_at, thinnest_arm }
-import ./pick { DateOutOfRange, OffsetInArcseconds }
+import ./pick { DateOutOfRange, OffsetInArcseconds, Pick }
 
 fn date(text: Str) -> time.Date { time.Date.read(text) else panic("that's a date") }
 

@@ -77,6 +77,10 @@ pub fn Pick.check(self, arm: Arm, today: time.Date) -> CheckedPick
   CheckedPick { pick: self, date, day }
 }
 
+pub spec fn CheckedPick.without_current(self) -> CheckedPick {
+  CheckedPick { ..self, pick: Pick { ..@pick, current: none } }
+}
+
 fn OffsetInArcseconds.in_mas(self) -> Offset {
   claim result.x == sky.to_mas(@x) and result.y == sky.to_mas(@y)
 

@@ -109,15 +109,3 @@ spec fn Observatory.offers_only_outshining(
     }
   }
 }
-
-// ---- The claim that compares two answers ----
-
-// A current star that isn't kept leaves no trace in the rest of the answer.
-pub proof fn unkept_star_changes_nothing(observatory: Observatory, pick: Pick, today: time.Date) {
-  claim if pick.check(observatory.instrument.arm, today) returns checked {
-    if observatory.answer(checked) returns answer and answer.kept == false {
-      Pick { ..pick, current: none }.check(observatory.instrument.arm, today) returns plain
-        and observatory.answer(plain) == Answer { ..answer, kept: none }
-    }
-  }
-}

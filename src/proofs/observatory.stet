@@ -75,3 +75,35 @@ proof fn order_is_kept(
   claim listed.strictly_sorted((a, b) => a.precedes(b.mag.units, b.star, current))
   claim listed.all_distinct(candidate => candidate.star)
 }
+
+// Without its current star, a pick has the same demands and the same patch. So if that star isn't
+// kept, each step of the answer comes out the same.
+proof fn only_kept_depends_on_current(
+  observatory: Observatory,
+  around: Field,
+  checked: CheckedPick,
+  demands: Demands,
+) {
+  spec pick = checked.pick
+  spec plain = checked.without_current()
+
+  require identical(demands, pick.demands(observatory.instrument))
+
+  claim identical(plain.pick.demands(observatory.instrument), demands)
+  claim identical(observatory.patch(plain), observatory.patch(checked))
+  claim if picker.choose(around, demands, pick.limit, pick.current) returns choice {
+    if pick.current is not none and not choice.kept {
+      picker.choose(around, demands, pick.limit, none) == choice
+    }
+  }
+
+  claim every choice: picker.Choice {
+    if Answer.of(choice, demands, checked) returns answer {
+      if Answer.of(choice, demands, plain) returns without {
+        without == Answer { ..answer, kept: none }
+      }
+    }
+  }
+
+  prove plain.pick.offsets_in_mas() == pick.offsets_in_mas()
+}
