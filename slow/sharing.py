@@ -48,7 +48,7 @@ def check_short_of_memory(rng):
     with server.running(megabytes=load.megabytes):
         pick = dict(busy.SLOW_PICK, offsets=None)
         alone = server.Console().ask(pick)
-        for sender in busy.send_slow_picks(load, pick)[1:]:
+        for sender in busy.send_slow_picks(load, pick):
             sender.socket.settimeout(120)
             assert all(sender.receive()["answer"] == alone for _ in range(load.picks))
 

@@ -5,7 +5,6 @@ Pass a number of stars to try a larger catalog.
 """
 import json
 import random
-import select
 import subprocess
 import sys
 import time
@@ -53,27 +52,15 @@ def check_many_consoles(picks):
     assert [console.receive()["answer"] for console in consoles] == alone
 
 
-def count_replies(consoles):
-    """Reads the replies that have already arrived."""
-    count = 0
-    for console in consoles:
-        while select.select([console.socket], [], [], 0)[0]:
-            console.receive()
-            count += 1
-    return count
-
-
-def check_flood(requests, sockets, offsets=None):
+def check_flood(picks, sockets, offsets=None):
     """A quick pick doesn't wait in line behind another host's slow ones."""
+    load = busy.Load(hosts=1, picks=picks, sockets=sockets, pause=0.0002)
     with server.running():
-        console, flooders = server.Console(), [server.Console("127.0.0.2") for _ in range(sockets)]
-        for i in range(requests):
-            pick = dict(CLUSTER, angle=i % sockets, rotation=360, offsets=offsets)
-            flooders[i % sockets].send(pick, id=i)
-            time.sleep(0.0002)  # so that the socket's buffer doesn't drop it
-        count_replies(flooders)
+        console = server.Console()
+        flooders = busy.send_slow_picks(load, dict(CLUSTER, angle=0, rotation=360, offsets=offsets))
+        busy.arrived_answers(flooders)
         timed("a pick in a flood", lambda: console.ask(dict(ra=0, dec=0, angle=0, rotation=0)))
-        ahead = count_replies(flooders)
+        ahead = len(busy.arrived_answers(flooders))
         assert ahead < 50, f"it waited for {ahead} of the other host's picks"
 
 

@@ -10,9 +10,10 @@ PATIENCE = 2  # the seconds that README.md's console waits for a reply
 QUICK_PICK = dict(ra=200, dec=0, angle=0, rotation=0, date="2027-01-07")
 SLOW_PICK = dict(QUICK_PICK, ra=10, rotation=360, offsets=server.circle(3))
 
-# Each of the other hosts sends `picks` slow picks, padded to `size`, and the console sends `own`.
-Load = collections.namedtuple("Load", "hosts picks own cores megabytes size",
-                              defaults=[8, 0, 4, None, 0])
+# Each of the other hosts sends `picks` slow picks, padded to `size`, from `sockets` sockets, and the
+# console sends `own`. The `pause` after each is so that the server's socket doesn't drop the next.
+Load = collections.namedtuple("Load", "hosts picks own cores megabytes size sockets pause",
+                              defaults=[8, 0, 4, None, 0, 1, 0.002])
 
 
 def stars_around(rng, ra, count, inner=0, outer=3564):
@@ -29,20 +30,25 @@ def ring(rng, count):
 
 
 def send_slow_picks(load, pick=SLOW_PICK):
-    """Returns the consoles that sent them."""
+    """Returns the consoles that sent them. A host's sockets each ask for a different angle."""
     counts = [load.own] + [load.picks] * load.hosts
-    senders = [server.Console(f"127.0.0.{i + 1}") for i in range(len(counts))]
-    for sender, count in zip(senders, counts):
+    hosts = [([server.Console(f"127.0.0.{i + 1}") for _ in range(load.sockets)], count)
+             for i, count in enumerate(counts) if count]
+    for senders, count in hosts:
         for i in range(count):
-            sender.send(pick, id=i, size=load.size)
-            time.sleep(0.002)  # so that the socket's buffer doesn't drop it
-    return senders
+            at = i % load.sockets
+            senders[at].send(dict(pick, angle=pick["angle"] + at), id=i, size=load.size)
+            time.sleep(load.pause)
+    return [sender for senders, _ in hosts for sender in senders]
 
 
 def arrived_answers(consoles):
+    """Reads the answers that have already arrived."""
+    answers = []
     for console in consoles:
         while select.select([console.socket], [], [], 0)[0]:
-            yield console.receive()["answer"]
+            answers.append(console.receive()["answer"])
+    return answers
 
 
 def time_quick_pick(due):
