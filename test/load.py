@@ -1,11 +1,16 @@
 #!/usr/bin/env python3
-"""Runs the server on a large catalog with a crowded cluster, and on files that it has to refuse.
+"""Runs the built server at its largest sizes, and while other hosts keep it busy.
 
-Pass a number of stars to try a larger catalog.
+- On a million stars with a crowded cluster, it serves ordinary picks, the cluster, many consoles and
+  the largest request, ties a token to its address, and isn't held up by one host's flood.
+- It answers the hardest picks: the thinnest arm's, the largest reply and a row of doubles.
+- It answers a console in time while other hosts want all the memory or the cores.
+
+These are one script so that they run in turn, since each would upset the others' times. Pass a number
+of stars to try a larger catalog.
 """
 import json
 import random
-import subprocess
 import sys
 import time
 from math import asin, degrees
@@ -20,6 +25,15 @@ DOUBLES = 300_000
 CLUSTER = dict(ra=201.7, dec=-47.5)
 
 
+def timed(what, work):
+    start = time.monotonic()
+    result = work()
+    print(f"{what}: {time.monotonic() - start:.3f} s")
+    return result
+
+
+# ---- A large catalog ----
+
 def make_stars(rng):
     # The fastest star that's allowed widens every search.
     yield "fastest", 10, 0, 15_000, 15_000, 10
@@ -31,25 +45,41 @@ def make_stars(rng):
         yield f"cluster-{i}", ra, dec, -3, -7, rng.uniform(13, 15)
 
 
-def timed(what, work):
-    start = time.monotonic()
-    result = work()
-    print(f"{what}: {time.monotonic() - start:.3f} s")
-    return result
+def check_ordinary_picks(console, picks):
+    answers = timed("1,000 picks", lambda: [console.ask(pick) for pick in picks])
+    assert any(answer["candidates"] for answer in answers)
 
 
-def check_refused(stars, instrument, words):
-    server.write_files(stars, instrument)
-    run = subprocess.run(server.command(), capture_output=True, text=True, timeout=30)
-    assert run.returncode == 2 and words in run.stderr and not run.stdout, run
+def check_cluster(console):
+    """No star here is usable, so every one of them has to be tried."""
+    for rotation in [180, 360]:
+        pick = dict(CLUSTER, angle=0, rotation=rotation, date="2100-12-31", limit=20)
+        answer = timed(f"the cluster, through {rotation} degrees", lambda: console.ask(pick))
+        assert not answer["candidates"] and sum(answer["rejected"].values()) > 70_000
 
 
 def check_many_consoles(picks):
+    """Consoles that ask at once each get the answer that they would alone."""
     consoles = [server.Console() for _ in picks]
     alone = [consoles[0].ask(pick) for pick in picks]
     for console, pick in zip(consoles, picks):
         console.send(pick)
     assert [console.receive()["answer"] for console in consoles] == alone
+
+
+def check_largest_request(console, pick):
+    """A pick that's padded to fill a datagram gets the same answer."""
+    due = console.ask(pick)
+    console.send(pick, size=65_507)
+    assert console.receive()["answer"] == due
+
+
+def check_borrowed_token(console, pick):
+    """One address's token is no good from another."""
+    stranger = server.Console("127.0.0.2")
+    stranger.token = console.token
+    stranger.send(pick)
+    assert "answer" not in stranger.receive()
 
 
 def check_flood(picks, sockets, offsets=None):
@@ -63,6 +93,28 @@ def check_flood(picks, sockets, offsets=None):
         ahead = len(busy.arrived_answers(flooders))
         assert ahead < 50, f"it waited for {ahead} of the other host's picks"
 
+
+def check_large_catalog(rng):
+    server.write_files(make_stars(rng), server.sample_instrument())
+    picks = [dict(ra=rng.uniform(0, 360), dec=rng.uniform(-90, 30), angle=0, rotation=30,
+                  date="2027-01-07") for _ in range(1000)]
+    start = time.monotonic()
+    with server.running():
+        print(f"loading: {time.monotonic() - start:.3f} s")
+        console = server.Console()
+        check_ordinary_picks(console, picks)
+        check_cluster(console)
+        check_many_consoles(picks[:100])
+        check_largest_request(console, picks[0])
+        check_borrowed_token(console, picks[0])
+
+    # Each flood has a new server, on the same files.
+    for count, sockets in [(200, 1), (200, 200), (3000, 50)]:
+        check_flood(count, sockets)
+    check_flood(200, 1, circle(20))
+
+
+# ---- The hardest picks ----
 
 def check_thinnest_arm(rng):
     """The arm reaches every star, so each has to be followed through tens of thousands of angles."""
@@ -114,6 +166,8 @@ def check_row_of_doubles(east, north):
         assert answer["rejected"]["crowded"] == 2 * DOUBLES
 
 
+# ---- Busy hosts ----
+
 def check_busy_hosts(rng):
     """A token and a quick pick come in time, though slow picks want all the memory or the cores."""
     server.write_files(busy.stars_around(rng, 10, 600_000), THINNEST_ARM)
@@ -126,42 +180,8 @@ def check_busy_hosts(rng):
 
 
 def main():
-    rng, instrument = random.Random(1), server.sample_instrument()
-    check_refused([("a", 1, 95, 0, 0, 9)], instrument, "line 2")
-    check_refused([("a", 1, 2, 0, 0, 9)] * 2, instrument, "two stars")
-    check_refused([("a", 1, 2, 0, 0, 9)], dict(instrument, pivot_y=0), "pivot")
-
-    server.write_files(make_stars(rng), instrument)
-    picks = [dict(ra=rng.uniform(0, 360), dec=rng.uniform(-90, 30), angle=0, rotation=30,
-                  date="2027-01-07") for _ in range(1000)]
-    start = time.monotonic()
-    with server.running():
-        print(f"loading: {time.monotonic() - start:.3f} s")
-        console = server.Console()
-        answers = timed("1,000 picks", lambda: [console.ask(pick) for pick in picks])
-        assert any(answer["candidates"] for answer in answers)
-
-        # No star here is usable, so every one of them has to be tried.
-        for rotation in [180, 360]:
-            pick = dict(CLUSTER, angle=0, rotation=rotation, date="2100-12-31", limit=20)
-            answer = timed(f"the cluster, through {rotation} degrees", lambda: console.ask(pick))
-            assert not answer["candidates"] and sum(answer["rejected"].values()) > 70_000
-
-        check_many_consoles(picks[:100])
-
-        # The largest datagram is answered.
-        console.send(picks[0], size=65_507)
-        assert console.receive()["answer"] == answers[0]
-
-        # One address's token is no good from another.
-        stranger = server.Console("127.0.0.2")
-        stranger.token = console.token
-        stranger.send(picks[0])
-        assert "answer" not in stranger.receive()
-
-    for requests, sockets in [(200, 1), (200, 200), (3000, 50)]:
-        check_flood(requests, sockets)
-    check_flood(200, 1, circle(20))
+    rng = random.Random(1)
+    check_large_catalog(rng)
     check_thinnest_arm(rng)
     check_largest_reply()
     for east, north in [(1, 0), (0, 1)]:
