@@ -250,8 +250,8 @@ fn fill_list(field: Field, demands: Demands, limit: Size, current_star: Sighting
     verdict = demands.judge(star, field)
     if verdict.flaw is some(flaw) {
       flaws.push(flaw)
-      for index, edit count in blocked {
-        if verdict.is_blocked[index] { count += 1 }
+      if flaw is :out_of_reach | :shadows_target {
+        for index, edit count in blocked { count += Int(verdict.is_blocked[index]) }
       }
     } else {
       candidates.push(star)
