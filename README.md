@@ -1,19 +1,25 @@
 # Guide Star Picker
 
-A UDP server that picks stars which a telescope's guiding arm can reach throughout an exposure,
-without shadowing the object being studied. It searches your catalog, moves each star to where it is
-on the night, rejects those that are too faint or have a confusing neighbor, and returns the
-brightest of the rest with positions for the arm. If you nod or dither the target, it finds stars
-that serve for the whole pattern. If you're already guiding, it keeps you on your star while that's
-still usable.
+During a long exposure, a telescope is held steady by a small camera that's locked onto a star near
+the target. The camera rides on an arm, which has to reach that star for the whole exposure without
+shadowing the target. This program is a UDP server that finds such stars for the operator's console.
+
+The console sends a *pick*, which says where the telescope points and how the instrument will turn.
+The server searches your catalog, moves each star to where it is on the night, and rejects those that
+are too faint, out of reach, in the way or beside a confusing neighbor. It returns the brightest of
+the rest, with positions for the arm. If you nod or dither the target, it finds stars that serve for
+the whole pattern. If you're already guiding, it keeps you on your star while that's still usable.
 
 ## Running it
+
+Build the server, and start it on the sample catalog and instrument:
 
     stet build
     tmp/main --listen 127.0.0.1:7400 --catalog sample/stars.csv --epoch 2016.0 \
       --instrument sample/instrument.json
 
-This is a whole console, in Python:
+It prints `listening on 127.0.0.1:7400 with 8 stars`, and runs until you stop it. The Python below is
+a whole console. Save it as console.py, and run `python3 console.py` in another terminal.
 
 ```python
 import json, socket
@@ -31,16 +37,69 @@ request = {"id": 1, "pick": {"ra": 0, "dec": -30, "angle": 0, "rotation": 10,
 reply = send(request)
 if "token" in reply:
     reply = send(request | {"token": reply["token"]})
-print(json.dumps(reply))
+for candidate in reply["answer"]["candidates"]:
+    print(candidate["star"], candidate["start"])
 ```
 
-```json
-{"id": 1, "answer": {"date": "2027-01-07", "checked_angles": 11,
-  "candidates": [{"star": "runner", "mag": 10.3, "ra": 359.963004, "dec": -30.0112849,
-    "start": {"x": -115.329, "y": -40.644, "swing": 17.7931211, "extension": 377.408},
-    "end": {"x": -106.519, "y": -60.053, "swing": 17.3978618, "extension": 356.244}}],
-  "rejected": {"too_faint": 0, "out_of_reach": 1, "shadows_target": 2, "crowded": 2}}}
-```
+It prints the best guide star, and where to put the arm at the start of the exposure:
+
+    runner {'x': -115.329, 'y': -40.644, 'swing': 17.7931211, 'extension': 377.408}
+
+## Before you guide with it
+
+- **Set the arm's limits inside its hard stops.** The server checks the arm at a series of angles
+  through the exposure, which are at most a degree apart, and doesn't check its reach between them. A
+  star can stray a few hundredths of an arcsecond past the sample arm's limits. It's far more if the
+  pivot is just outside a wide field: with a field of 3600 arcseconds, a star strayed 13 with the pivot
+  at 3700, and 58 with it at 3601. With an offset, a star can also stray past the field's edge.
+- **The moves between offsets aren't checked,** so the arm may cross the target during a nod.
+- **Parallax, radial velocity, refraction, aberration and optical distortion aren't modeled.** They're
+  left to the telescope.
+- **A neighbor that isn't in your catalog can't be noticed.** The next section says how deep it has to
+  go.
+
+## The catalog
+
+The catalog is a CSV file with the columns `id`, `ra`, `dec`, `pmra`, `pmdec` and `mag`, in any order.
+Proper motions are in milliarcseconds a year, and `pmra` includes the factor cos(dec), as Gaia's does.
+`--epoch` is the year that the positions are for. Each star is on one line, so a quote has to be closed
+on the line where it opens.
+
+Every line needs a line ending, LF or CRLF. If the last one has none, the file may have been cut short,
+so the server names that line and won't start. A cut exactly at a line's end can't be noticed, so check
+the count of stars that the server prints.
+
+Comments aren't allowed, since a star that was skipped could still confuse the camera. The server won't
+start if a line after the header begins with `#`, after any spaces or tabs. Anywhere else a `#` is an
+ordinary character, so put a first cell that begins with one in quotes.
+
+If you make a catalog, there are three things that the server can't check:
+
+- **It has to go `neighbor_contrast` deeper than `faintest`,** which is to magnitude 17 for the sample
+  instrument. A neighbor only counts if it's listed.
+- **A target only counts as a neighbor if it's listed too.** An asteroid usually isn't.
+- **An unknown proper motion must be blank.** A number such as -9999 is taken as real.
+
+## The instrument
+
+The instrument is described by a JSON file, such as sample/instrument.json, which needs every setting
+in the table below. Lengths are in arcseconds of sky, and angles are in degrees.
+
+The origin of the instrument's axes is on the rotator's axis, and so is the target unless a pick has
+offsets. At a pick's `angle` of zero, x points east and y north. A straight arm swings about a pivot
+outside the field, and slides in and out to put its round head on a star. Its `swing` is zero when it
+points at the origin, and grows in the sense that takes x toward y. Its `extension` is from the pivot
+to the center of the head.
+
+| In the file | |
+|-|-|
+| `field_radius` | How far from the origin a star can be used, up to 3600 |
+| `pivot_x`, `pivot_y` | Where the pivot is |
+| `min_extension`, `max_extension`, `max_swing` | The arm's travel, with the swing to either side |
+| `arm_width`, `head_radius` | The size of its shadow, including any blur |
+| `clearance` | How much beyond the target's radius has to stay out of shadow |
+| `faintest` | The faintest magnitude that the camera can guide on |
+| `neighbor_radius`, `neighbor_contrast` | A neighbor this close confuses the camera, unless it's at least this many magnitudes fainter. One whose magnitude is the same, to a thousandth, always does |
 
 ## The protocol
 
@@ -66,44 +125,20 @@ The reply repeats the `id`, and has one of these:
 - **`error`:** what's wrong with the request.
 - **`answer`:** the `candidates`, brightest first after any current star, each with its place on that
   date and the arm's pose at the `start` and `end` of the exposure. `rejected` counts the stars in the
-  field that were passed over before the list was full, each under the first of those four reasons
-  that applied.
+  field that were passed over before the list was full, each under the first reason that applied,
+  of `too_faint`, `out_of_reach`, `shadows_target` and `crowded`.
+
+This is the whole reply that the console above gets, with spaces and line breaks added:
+
+```json
+{"id": 1, "answer": {"date": "2027-01-07", "checked_angles": 11,
+  "candidates": [{"star": "runner", "mag": 10.300, "ra": 359.9630040, "dec": -30.0112849,
+    "start": {"x": -115.329, "y": -40.644, "swing": 17.7931211, "extension": 377.408},
+    "end": {"x": -106.519, "y": -60.053, "swing": 17.3978618, "extension": 356.244}}],
+  "rejected": {"too_faint": 0, "out_of_reach": 1, "shadows_target": 2, "crowded": 2}}}
+```
 
 Anything without an `id` and a `pick` gets no reply. If a reply is lost, ask again.
-
-## Sharing the server
-
-The server stands three busy hosts, however many slow picks they send, if it has two cores and the
-memory below. Your token and your pick then start at once, even beside one slow pick of your own. A
-host is an IP address, so consoles on one address share its part.
-
-- **Places.** It works on 64 requests at once, and at most 8 from one host. A host's further requests
-  wait their turn, and any past 256 get no reply. It holds 1,024 in all, so four hosts can fill it.
-- **Cores.** Each running pick has a thread, and the system shares the cores evenly among them. So
-  three busy hosts make your pick about 7 times slower on four cores, and 13 times on two. One of
-  0.06 s took 0.4 s and 0.8 s.
-- **Memory.** The limit is `STET_MEMORY`, as in `STET_MEMORY=2G`, or else the container's or the
-  machine's. Picks share two thirds of it, less the catalog. Each waits until it can set aside the most
-  that it could need, which is 8 MB plus 350 bytes for each star in its field, however faint. The field
-  is widened by the farthest offset. A host's picks keep to a quarter of that room, except that none
-  counts as more than an eighth. Picks that are larger than an eighth leave an eighth between them for
-  smaller ones, unless one of them needs more than the rest by itself.
-
-For three busy hosts, allow 250 bytes for each star in the catalog, add 8 of the largest pick, and give
-the server one and a half times that, and at least 1 GB:
-
-| Stars in the catalog | In the fullest field | Memory |
-|-|-|-|
-| 1 million | 100,000 | 1 GB |
-| 1 million | 600,000 | 3 GB |
-| 10 million | 100,000 | 4.3 GB |
-
-With less, picks wait longer for memory, and get the same answers. 1 GB still stands one host's picks
-of a catalog of 600,000 stars in one field: two of them run at a time, and a pick of up to 100,000
-stars starts at once.
-
-A flood that's faster than the server can read loses anyone's datagrams before it sees them. Three
-hosts that each sent 20,000 picks a second didn't do that, but one that sent without a pause did.
 
 ## Offsets
 
@@ -149,27 +184,7 @@ The answer then has `kept`:
 
 The server remembers nothing between picks, so send `current` each time. Without it there's no `kept`.
 
-## The catalog
-
-It's a CSV file with the columns `id`, `ra`, `dec`, `pmra`, `pmdec` and `mag`, in any order. Proper
-motions are in milliarcseconds a year, and `pmra` includes the factor cos(dec), as Gaia's does.
-`--epoch` is the year that the positions are for. Each star is on one line, so a quote has to be
-closed on the line where it opens.
-
-Every line needs a line ending, LF or CRLF. If the last one has none, the file may have been cut short,
-so the server names that line and won't start. A cut exactly at a line's end can't be noticed, so check
-the count of stars that the server prints.
-
-Comments aren't allowed, since a star that was skipped could still confuse the camera. The server won't
-start if a line after the header begins with `#`, after any spaces or tabs. Anywhere else a `#` is an
-ordinary character, so put a first cell that begins with one in quotes.
-
-If you make a catalog, there are three things that the server can't check:
-
-- **It has to go `neighbor_contrast` deeper than `faintest`,** which is to magnitude 17 for the sample
-  instrument. A neighbor only counts if it's listed.
-- **A target only counts as a neighbor if it's listed too.** An asteroid usually isn't.
-- **An unknown proper motion must be blank.** A number such as -9999 is taken as real.
+## How long it takes
 
 Ten million stars took 9 s and 1.9 GB to load, and then a pick with the sample arm took under a
 millisecond. A pick is slowest when no star is usable, so that all of them are tried. The thinnest
@@ -189,23 +204,39 @@ or 90,479 with an offset at the field's edge.
 A star that stays near a limit takes the most checks, which is why the ring is slow. A pick has no
 time limit, and asking again starts another, so have a console wait longer than its slowest pick.
 
-## The instrument
+## Sharing the server
 
-The origin of the instrument's axes is on the rotator's axis, and so is the target unless a pick has
-offsets. At an `angle` of zero, x points east and y north. A straight arm swings about a pivot outside
-the field, and slides in and out to put its round head on a star. Its `swing` is zero when it points
-at the origin, and grows in the sense that takes x toward y. Its `extension` is from the pivot to the
-center of the head.
+The server stands three busy hosts, however many slow picks they send, if it has two cores and the
+memory below. Your token and your pick then start at once, even beside one slow pick of your own. A
+host is an IP address, so consoles on one address share its part.
 
-| In the file | |
-|-|-|
-| `field_radius` | How far from the origin a star can be used, up to 3600 |
-| `pivot_x`, `pivot_y` | Where the pivot is |
-| `min_extension`, `max_extension`, `max_swing` | The arm's travel, with the swing to either side |
-| `arm_width`, `head_radius` | The size of its shadow, including any blur |
-| `clearance` | How much beyond the target's radius has to stay out of shadow |
-| `faintest` | The faintest magnitude that the camera can guide on |
-| `neighbor_radius`, `neighbor_contrast` | A neighbor this close confuses the camera, unless it's at least this many magnitudes fainter. One whose magnitude is the same, to a thousandth, always does |
+- **Places.** It works on 64 requests at once, and at most 8 from one host. A host's further requests
+  wait their turn, and any past 256 get no reply. It holds 1,024 in all, so four hosts can fill it.
+- **Cores.** Each running pick has a thread, and the system shares the cores evenly among them. So
+  three busy hosts make your pick about 7 times slower on four cores, and 13 times on two. One of
+  0.06 s took 0.4 s and 0.8 s.
+- **Memory.** The limit is `STET_MEMORY`, as in `STET_MEMORY=2G`, or else the container's or the
+  machine's. Picks share two thirds of it, less the catalog. Each waits until it can set aside the most
+  that it could need, which is 8 MB plus 350 bytes for each star in its field, however faint. The field
+  is widened by the farthest offset. A host's picks keep to a quarter of that room, except that none
+  counts as more than an eighth. Picks that are larger than an eighth leave an eighth between them for
+  smaller ones, unless one of them needs more than the rest by itself.
+
+For three busy hosts, allow 250 bytes for each star in the catalog, add 8 of the largest pick, and give
+the server one and a half times that, and at least 1 GB:
+
+| Stars in the catalog | In the fullest field | Memory |
+|-|-|-|
+| 1 million | 100,000 | 1 GB |
+| 1 million | 600,000 | 3 GB |
+| 10 million | 100,000 | 4.3 GB |
+
+With less, picks wait longer for memory, and get the same answers. 1 GB still stands one host's picks
+of a catalog of 600,000 stars in one field: two of them run at a time, and a pick of up to 100,000
+stars starts at once.
+
+A flood that's faster than the server can read loses anyone's datagrams before it sees them. Three
+hosts that each sent 20,000 picks a second didn't do that, but one that sent without a pause did.
 
 ## What's proved, and what's only tested
 
@@ -258,7 +289,8 @@ These are only tested too:
 - That the arm can't cross the target between two checked angles.
 - That the order of the offsets doesn't change the choice.
 - The times and the size of a reply above. The memory for a pick was only measured.
-- Writing and sending a reply, and each address's token and its share of the server.
+- Passing a request from the code that reads it to the code that answers it, writing and sending the
+  reply, and each address's token and its share of the server.
 - That a pick finishes without a panic. One that panicked would get no reply.
 
 test/model.py compares the built server's answers with an independent model, at both poles and where
@@ -266,16 +298,26 @@ right ascension wraps. It tries seven instruments, from the thinnest arm in the 
 head in a small one, and five epochs, with and without offsets and a current star. test/load.py runs
 the server on a million stars, and the thinnest arm on 600,000. It also asks for the largest reply,
 and for a pick while other hosts flood the server or keep it busy. slow/sharing.py, which is run by
-hand, does so with drawn catalogs, hosts, cores and memory.
-
-Reach isn't checked between the checked angles, so set the arm's limits inside its hard stops. A star
-can stray a few hundredths of an arcsecond past the sample arm's limits. It's far more if the pivot is
-just outside a wide field: with a field of 3600, a star strayed 13 arcseconds with the pivot at 3700,
-and 58 with it at 3601. With an offset, a star can also stray past the field's edge.
-Parallax, radial velocity, refraction, aberration and optical distortion aren't modeled.
+hand, does so with drawn catalogs, hosts, cores and memory. test/bad_files.py checks that the server
+won't start on a bad file. To run the proofs and the tests, use `stet prove --thorough` and then
+`stet test --thorough --scripts`.
 
 ## The source
 
-A request goes from src/main.stet through sharing (each host's share), protocol (datagrams), pick (units)
-and observatory to picker, which draws on field (neighbors), catalog (the search), exposure
-(offsets and angles) and arm. The geometry is in sky and plane, and the lemmas are in src/proofs.
+A request goes through these files in src/, in this order:
+
+| File | What it does |
+|-|-|
+| main.stet | It reads the command line and the two files, and receives and sends the datagrams |
+| sharing.stet | It gives each host its share of the places, the cores and the memory |
+| protocol.stet | It reads a datagram, checks the token from tokens.stet, and writes the reply |
+| pick.stet | It checks a pick, and turns it into what's demanded of a star |
+| observatory.stet | It answers the pick, and has the top claims, whose terms are in promises.stet |
+| field.stet | It gathers the stars around the target by catalog.stet's search, and finds neighbors |
+| picker.stet | It judges and ranks those stars, with exposure.stet (offsets and angles) and arm.stet |
+| answer.stet | It turns the choice back into the console's units |
+
+catalog_file.stet and instrument.stet read the two files, and star.stet describes one star. The
+geometry is in sky.stet and plane.stet, and the lemmas are in src/proofs. A module's tests are beside
+it in a .tests file, and the helpers that they share are in helpers.tests. NOTES.md has the rules that
+must always hold, and the smaller ones that aren't given here.
