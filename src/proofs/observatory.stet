@@ -104,6 +104,4 @@ proof fn only_kept_depends_on_current(
       }
     }
   }
-
-  prove plain.pick.offsets_in_mas() == pick.offsets_in_mas()
 }
